@@ -1,0 +1,14 @@
+// Helpers for tests that run the real server on a simulated network, disk and clock. A scene
+// starts on Monday 2027-03-01, just after 09:00 UTC.
+import server/scenarios { TestClient, anonymous, as_user }
+
+pub const manager_settings: List<Text> = ["MANAGER_NAME=meg", "MANAGER_PASSWORD=meg password"]
+
+pub fn sign_up(name: Str) -> TestClient {
+  as_user(name).with_login(anonymous().post("/join", "name={name}&password={name}+password", :form))
+}
+
+pub fn log_in(name: Str) -> TestClient {
+  as_user(name)
+    .with_login(anonymous().post("/login", "name={name}&password={name}+password", :form))
+}
