@@ -11,11 +11,13 @@ import server/members
 import server/saved_state
 import ./access
 import ./accounts
+import ./people
 import ./shelves
 import ./state { database }
 
 fn add_routes(edit router: http.Router<Text>) {
   accounts.add_routes(edit router)
+  people.add_routes(edit router)
   shelves.add_routes(edit router)
   router.health("/healthz", () => true)
 }
@@ -24,7 +26,7 @@ fn sign_in(request: http.SignInRequest) -> auth.SignIn<Text> {
   members.identify_caller(request, database.members())
 }
 
-fn main() {
+pub fn main() {
   system.private_file_modes()  // so that this machine's other users can't read what it saves
   host = settings.host("HOST") else "127.0.0.1"
   port = settings.port("PORT") else 8080
@@ -33,7 +35,12 @@ fn main() {
   // Check the settings first, since opening the data may upgrade it, and that can't be undone.
   http_config.validate(host)
   with saved_state.Store = database.open() {
-    members.add_admin_from_env("MANAGER_NAME", "MANAGER_PASSWORD", database, access.manager_role)
+    members.add_admin_from_env(
+      "MANAGER_NAME",
+      "MANAGER_PASSWORD",
+      database,
+      access.Role.manager.rank,
+    )
     cores.each(config.core_count(port), _ => {
       http.serve(
         host,

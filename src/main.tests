@@ -1,7 +1,5 @@
 import server/scenarios { day, kill, start, wait }
-import ./scenes { log_in, manager_settings, sign_up }
-
-fn with_server(scene: fn()) { scenarios.run(main, settings: manager_settings, scene) }
+import ./scenes { log_in, sign_up, with_server }
 
 test "a manager adds a shelf, which survives a crash" with scenarios {
   with_server(() => {

@@ -1,8 +1,12 @@
 // Helpers for tests that run the real server on a simulated network, disk and clock. A scene
 // starts on Monday 2027-03-01, just after 09:00 UTC.
-import server/scenarios { TestClient, anonymous, as_user }
+import server/scenarios { Reply, TestClient, anonymous, as_user }
+import ./main
 
-pub const manager_settings: List<Text> = ["MANAGER_NAME=meg", "MANAGER_PASSWORD=meg password"]
+// Runs a scene on a new server, whose manager is Meg.
+pub fn with_server(scene: fn()) {
+  scenarios.run(main.main, settings: ["MANAGER_NAME=meg", "MANAGER_PASSWORD=meg password"], scene)
+}
 
 pub fn sign_up(name: Str) -> TestClient {
   as_user(name).with_login(anonymous().post("/join", "name={name}&password={name}+password", :form))
@@ -11,4 +15,15 @@ pub fn sign_up(name: Str) -> TestClient {
 pub fn log_in(name: Str) -> TestClient {
   as_user(name)
     .with_login(anonymous().post("/login", "name={name}&password={name}+password", :form))
+}
+
+pub fn give_role(by: TestClient, person: TestClient, role: Str) -> Reply {
+  by.put("/people/{person.get("/me").text_at("id")}/role", "\{\"role\":\"{role}\"}")
+}
+
+// Signs someone up, and has the manager give them a role.
+pub fn admit(manager: TestClient, name: Str, role: Str) -> TestClient {
+  person = sign_up(name)
+  expect give_role(manager, person, role).status() == 200
+  person
 }

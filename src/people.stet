@@ -1,0 +1,43 @@
+// The routes that say who belongs to the studio, and in which role.
+import error
+import json { Json }
+import server/http { Request, Response, SignedIn }
+import server/members
+import server/verbs { Verbs }
+import ./access { Manager, Role }
+import ./paging { Page, Paging }
+import ./state { database }
+
+pub fn add_routes(edit router: http.Router<Text>) {
+  router.read("GET /me", show_self)
+  router.read("GET /people", list)
+  router.write("PUT /people/:id/role", set_role)
+}
+
+data PersonView is Json { id: Text, name: Text, role: Role }
+
+fn view(person: members.Member) -> PersonView {
+  PersonView { id: person.id, name: person.name, role: Role.of_rank(person.role) }
+}
+
+fn show_self(caller: SignedIn<Text>) -> PersonView {
+  view(error.found(database.members().get(caller.id)))
+}
+
+fn list(_: Manager, paging: Paging) -> Page<PersonView> {
+  page = database.members().list(paging.from, paging.limit)
+  Page { items: page.items.map(view), next: page.next }
+}
+
+data NewRole is Json { role: Role }
+
+fn set_role(manager: Manager, request: Request, id: Str, new: NewRole) -> Response {
+  database.write(request, manager.caller, (_, tx) => {
+    // This keeps the last manager from stepping down by mistake.
+    if id == tx.user_id { fail error.conflict("ask another manager", code: "own_role") }
+
+    members.set_role(edit tx, id, new.role.rank, members.allowed_by_app(), database)
+    tx.withhold_stored_responses(id)
+    http.json_of(200, view(error.found(tx.members.get(id))))
+  })
+}
