@@ -14,11 +14,13 @@ import ./accounts
 import ./people
 import ./shelves
 import ./state { database }
+import ./studio
 
 fn add_routes(edit router: http.Router<Text>) {
   accounts.add_routes(edit router)
   people.add_routes(edit router)
   shelves.add_routes(edit router)
+  studio.add_routes(edit router)
   router.health("/healthz", () => true)
 }
 

@@ -1,6 +1,7 @@
 // The stored data, and the rules that every change to it follows.
 import server/saved_state { Tx }
 import server/store
+import ./drying { Air }
 
 const shelf_letters = ascii_set("abcdefghijklmnopqrstuvwxyz0123456789-")
 
@@ -11,7 +12,8 @@ pub type ShelfName = Text
 
 pub data Shelf {}
 
-pub type State { pub shelves: store.Table<Text, Shelf> = store.Table() }
+pub type State { pub air: Air = Air {}, pub shelves: store.Table<Text, Shelf> = store.Table() }
+
 pub State is store.Tables
 
 pub const database = saved_state.Database<State>.new()
@@ -21,7 +23,7 @@ pub State is saved_state.Stored {
 
   // This runs after every change, whichever route made it. If a rule is broken, nothing is saved.
   fn rules(before: State, after: State, edit tx: Tx) {
-    State { shelves } = after  // A new table won't compile until it's listed here.
+    State { air: _, shelves } = after  // A new table won't compile until it's listed here.
 
     tx.guard_rule(
       "a studio has at most 200 shelves",
