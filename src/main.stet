@@ -12,6 +12,7 @@ import server/saved_state
 import ./access
 import ./accounts
 import ./people
+import ./pieces
 import ./shelves
 import ./state { database }
 import ./studio
@@ -19,6 +20,7 @@ import ./studio
 fn add_routes(edit router: http.Router<Text>) {
   accounts.add_routes(edit router)
   people.add_routes(edit router)
+  pieces.add_routes(edit router)
   shelves.add_routes(edit router)
   studio.add_routes(edit router)
   router.health("/healthz", () => true)

@@ -27,3 +27,29 @@ pub fn admit(manager: TestClient, name: Str, role: Str) -> TestClient {
   expect give_role(manager, person, role).status() == 200
   person
 }
+
+// Meg manages it, Ann is a member and Hal is a helper. Its shelves are a1 and b2.
+pub data Studio { meg: TestClient, ann: TestClient, hal: TestClient }
+
+pub fn with_studio(scene: fn(Studio)) {
+  with_server(() => {
+    meg = log_in("meg")
+    for shelf in [`{"name":"a1"}`, `{"name":"b2"}`] {
+      expect meg.post("/shelves", shelf).status() == 201
+    }
+
+    scene(Studio { meg, ann: admit(meg, "ann", "member"), hal: admit(meg, "hal", "helper") })
+  })
+}
+
+pub const all_help = `{"trimming":true,"wrapping":true}`
+
+// The body that registers a 6 mm bowl on a1. `more` is further fields, each after a comma.
+pub fn bowl(help: Str = all_help, more: Str = "") -> Text {
+  `{"name":"bowl","shelf":"a1","thickness_mm":6,"help":` + help + more + "}"
+}
+
+// Returns the new piece's path.
+pub fn add_piece(member: TestClient, body: Str) -> Text {
+  "/pieces/{member.post("/pieces", body).text_at("id")}"
+}

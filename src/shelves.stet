@@ -4,7 +4,8 @@ import json { Json }
 import server/http { Created, Reply, Request, Response }
 import server/verbs { Verbs }
 import ./access { Manager }
-import ./state { database, Shelf, ShelfName }
+import ./piece { ShelfName }
+import ./state { database, Shelf }
 
 pub fn add_routes(edit router: http.Router<Text>) { router.write("POST /shelves", add) }
 

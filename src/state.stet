@@ -2,33 +2,70 @@
 import server/saved_state { Tx }
 import server/store
 import ./drying { Air }
-
-const shelf_letters = ascii_set("abcdefghijklmnopqrstuvwxyz0123456789-")
-
-// A name has one spelling, and can go in a path as it is.
-pub type ShelfName = Text
-  where 1 <= it.size <= 40 and it.bytes.all(letter => shelf_letters.has(letter)),
-    "must be 1 to 40 lower-case letters, digits or hyphens"
+import ./piece { Piece }
 
 pub data Shelf {}
 
-pub type State { pub air: Air = Air {}, pub shelves: store.Table<Text, Shelf> = store.Table() }
+pub data PieceIndexes { owner: store.Index<Text>, shelf: store.Index<Text> }
+
+pub PieceIndexes is store.Indexes<Text, Piece> {
+  fn add_keys(edit self, _id: Text, piece: Piece) {
+    @owner.add(piece.owner)
+    @shelf.add(piece.details.shelf)
+  }
+}
+
+pub type State {
+  pub air: Air = Air {},
+  pub shelves: store.Table<Text, Shelf> = store.Table(),
+  pub pieces: store.Table<Text, Piece, store.InMemory, PieceIndexes> = store.Table(),
+}
 
 pub State is store.Tables
 
 pub const database = saved_state.Database<State>.new()
+
+// Deletes what a removed member leaves behind. The library calls it as that member.
+pub fn State.remove_member(edit self, edit tx: Tx, _member_id: Str) {
+  State { air: _, shelves: _, pieces: _ } = self  // A new table won't compile until it's listed.
+  for id in @pieces.all_with_key(it => it.owner, tx.user_id).keys() { @pieces.remove(id) }
+}
 
 pub State is saved_state.Stored {
   keeps_members = true
 
   // This runs after every change, whichever route made it. If a rule is broken, nothing is saved.
   fn rules(before: State, after: State, edit tx: Tx) {
-    State { air: _, shelves } = after  // A new table won't compile until it's listed here.
+    State { air: _, shelves, pieces } = after  // A new table won't compile until it's listed here.
 
+    own_pieces = pieces.all_new_values(before.pieces, piece => piece.owner, id => id == tx.user_id)
+    tx.guard_rule("a piece belongs to the member who registered it", own_pieces)
+
+    // A request may run into these quotas. Each has a message, so it gets 409 and not 500.
     tx.guard_rule(
       "a studio has at most 200 shelves",
       shelves.size() <= max(200, before.shelves.size()),
       message: "The studio has too many shelves.",
+    )
+
+    tx.guard_rule(
+      "a shelf holds at most 200 pieces",
+      pieces.all_new_values(
+        before.pieces,
+        piece => piece.details.shelf,
+        shelf => pieces.count_by(it => it.shelf, shelf) <= 200,
+      ),
+      message: "That shelf is full.",
+    )
+
+    tx.guard_rule(
+      "a member has at most 1,000 pieces",
+      pieces.all_new_values(
+        before.pieces,
+        piece => piece.owner,
+        owner => pieces.count_by(it => it.owner, owner) <= 1_000,
+      ),
+      message: "You have too many pieces. Remove some that are finished.",
     )
   }
 }

@@ -1,0 +1,80 @@
+// The routes by which members register their pieces and follow them.
+import error
+import json { Json }
+import server/http { Created, Reply, Request, Response }
+import server/verbs { Verbs }
+import ./access { Member }
+import ./drying { Drying, Wrapping }
+import ./paging { Page, Paging }
+import ./piece { Clay, Details, Help, Millimeters, Piece, PieceName, ShelfName }
+import ./state { database, State }
+import ./views { piece_view, PieceView }
+
+pub fn add_routes(edit router: http.Router<Text>) {
+  router.write("POST /pieces", register)
+  router.read("GET /pieces", list_own)
+  router.read("GET /pieces/:id", show)
+  router.write("PATCH /pieces/:id", revise)
+  router.write("DELETE /pieces/:id", remove)
+}
+
+type Hours = Int where 0 <= it <= 366 * 24
+
+data NewPiece is Json {
+  name: PieceName,
+  shelf: ShelfName,
+  thickness_mm: Millimeters,
+  help: Help,
+  clay: Clay = :stoneware,
+  wrapping: Wrapping = :open,
+  hours_old: Hours = 0,
+}
+
+fn check_shelf(state: State, name: Str) {
+  error.check(state.shelves.has(name), "there's no such shelf", code: "no_such_shelf")
+}
+
+fn register(member: Member, request: Request, new: NewPiece) -> Response {
+  database.write(request, member.caller, (state, tx) => {
+    check_shelf(state, new.shelf)
+    details = Details { name: new.name, shelf: new.shelf, wrapping: new.wrapping, help: new.help }
+    drying = Drying.start(new.wrapping, new.hours_old * 1h, state.air, tx.now)
+    piece = Piece(tx.user_id, details, new.clay, new.thickness_mm, drying)
+    id = tx.new_id()
+    state.pieces.insert(id, piece)
+    Created(piece_view(id, piece, tx.members)).respond()
+  })
+}
+
+fn list_own(member: Member, request: Request, paging: Paging) -> Page<PieceView> {
+  people = database.members()
+  database.read(request, state => {
+    rows = state.pieces.all_with_key(it => it.owner, member.caller.id).reversed()
+    page = rows.page(paging.from, paging.limit, (id, piece) => piece_view(id, piece, people))
+    Page { items: page.items, next: page.next }
+  })
+}
+
+fn show(member: Member, id: Str) -> PieceView {
+  piece = access.piece_for(:see, database.state(), access.viewer_for(member.caller), id)
+  piece_view(id, piece, database.members())
+}
+
+fn revise(member: Member, request: Request, id: Str, patch: http.Patch<Details>) -> Response {
+  database.write(request, member.caller, (state, tx) => {
+    var piece = access.piece_for(:revise, state, access.writer_for(tx), id)
+    details = patch.applied_to(piece.details)
+    check_shelf(state, details.shelf)
+    piece.revise(details, state.air, tx.now)
+    state.pieces.put(id, piece)
+    http.json_of(200, piece_view(id, piece, tx.members))
+  })
+}
+
+fn remove(member: Member, request: Request, id: Str) -> Response {
+  database.write(request, member.caller, (state, tx) => {
+    _ = access.piece_for(:remove, state, access.writer_for(tx), id)
+    state.pieces.remove(id)
+    http.empty(204)
+  })
+}

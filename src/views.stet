@@ -1,0 +1,35 @@
+// What clients are sent. These have their own types, so that a new stored field isn't sent by
+// accident.
+import json { Json }
+import server/members { Members }
+import ./drying { Wrapping }
+import ./piece { Clay, Help, Piece }
+
+pub data PieceView {
+  id: Text,
+  name: Text,
+  owner: Text?,
+  shelf: Text,
+  clay: Clay,
+  thickness_mm: Int,
+  wrapping: Wrapping,
+  help: Help,
+}
+
+pub PieceView is Json { writes_null = true }
+
+// Returns none for someone who has deleted their account.
+pub fn name_of(id: Str, people: Members) -> Text? { people.get(id)?.name }
+
+pub fn piece_view(id: Str, piece: Piece, people: Members) -> PieceView {
+  PieceView {
+    id,
+    name: piece.details.name,
+    owner: name_of(piece.owner, people),
+    shelf: piece.details.shelf,
+    clay: piece.clay,
+    thickness_mm: piece.thickness_mm,
+    wrapping: piece.details.wrapping,
+    help: piece.details.help,
+  }
+}
