@@ -13,6 +13,7 @@ import ./access
 import ./accounts
 import ./people
 import ./pieces
+import ./rounds
 import ./shelves
 import ./state { database }
 import ./studio
@@ -21,6 +22,7 @@ fn add_routes(edit router: http.Router<Text>) {
   accounts.add_routes(edit router)
   people.add_routes(edit router)
   pieces.add_routes(edit router)
+  rounds.add_routes(edit router)
   shelves.add_routes(edit router)
   studio.add_routes(edit router)
   router.health("/healthz", () => true)

@@ -53,3 +53,7 @@ pub fn bowl(help: Str = all_help, more: Str = "") -> Text {
 pub fn add_piece(member: TestClient, body: Str) -> Text {
   "/pieces/{member.post("/pieces", body).text_at("id")}"
 }
+
+pub fn claim_a1(helper: TestClient) {
+  expect helper.post("/round", `{"shelves":["a1"]}`).status() == 200
+}

@@ -4,7 +4,20 @@ import server/store
 import ./drying { Air }
 import ./piece { Piece }
 
-pub data Shelf {}
+// A helper's claim on a shelf, as part of their round.
+pub data Hold { helper: Text, until: Moment }
+
+pub data Shelf { hold: Hold? = none }
+
+// Returns the shelf's hold, unless it has run out.
+pub fn Shelf.hold_at(self, now: Moment) -> Hold? {
+  hold = try @hold
+  if now < hold.until { hold } else { none }
+}
+
+pub fn Shelf.is_held_by(self, helper: Str, now: Moment) -> Bool {
+  @hold_at(now) is some(hold) and hold.helper == helper
+}
 
 pub data PieceIndexes { owner: store.Index<Text>, shelf: store.Index<Text> }
 
@@ -37,6 +50,14 @@ pub State is saved_state.Stored {
   // This runs after every change, whichever route made it. If a rule is broken, nothing is saved.
   fn rules(before: State, after: State, edit tx: Tx) {
     State { air: _, shelves, pieces } = after  // A new table won't compile until it's listed here.
+
+    holds_last = shelves.all_old_rows(before.shelves, shelf => {
+      hold = shelf.hold else return true
+      hold.until <= tx.now or hold.helper == tx.user_id
+    })
+
+    kept_holds_last = tx.keeps_rule("only its helper can change a shelf that's held", holds_last)
+    proved require kept_holds_last
 
     own_pieces = pieces.all_new_values(before.pieces, piece => piece.owner, id => id == tx.user_id)
     tx.guard_rule("a piece belongs to the member who registered it", own_pieces)

@@ -11,13 +11,24 @@ fn new_piece(owner: Str, shelf: piece.ShelfName) -> Piece {
 }
 
 // Returns whether the rules let `user_id` make this edit, in a studio that has Ann's bowl.
+// Hal holds the shelf a1, and his hold on b2 has just run out.
 fn is_allowed(user_id: Str, make_edit: fn(edit State)) -> Bool {
   var before = State {}
   before.pieces.put("bowl", new_piece("ann", "a1"))
+  before.shelves.put("a1", Shelf { hold: Hold { helper: "hal", until: now + 1s } })
+  before.shelves.put("b2", Shelf { hold: Hold { helper: "hal", until: now } })
   var after = copy before, tx = saved_state.fake_tx(user_id, now)
   make_edit(edit after)
   saved_state.run_rules(before, after, edit tx)
   tx.broken_rule is none
+}
+
+test "only its helper can change a shelf that's held" {
+  taken = Shelf { hold: Hold { helper: "ida", until: now + 1h } }
+  expect not is_allowed("ida", state => state.shelves.put("a1", taken))
+  expect not is_allowed("ida", state => state.shelves.remove("a1"))
+  expect is_allowed("ida", state => state.shelves.put("b2", taken))
+  expect is_allowed("hal", state => state.shelves.put("a1", Shelf {}))
 }
 
 test "a piece belongs to the member who registered it" {
@@ -28,7 +39,7 @@ test "a piece belongs to the member who registered it" {
 test "the quotas allow just what they say" {
   extra = each(0, 1)
   expect (extra == 0) == is_allowed("meg", state => {
-    for i in 0..200 + extra { state.shelves.put("{i}", Shelf {}) }
+    for i in 0..198 + extra { state.shelves.put("{i}", Shelf {}) }
   })
 
   expect (extra == 0) == is_allowed("bo", state => {

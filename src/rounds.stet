@@ -1,0 +1,66 @@
+// The routes for a helper's round, which is the shelves that they hold.
+import error
+import json { Json }
+import server/http { Request, Response }
+import server/verbs { Verbs }
+import ./access { Helper }
+import ./piece { ShelfName }
+import ./state { database, Hold, Shelf, State }
+
+pub fn add_routes(edit router: http.Router<Text>) {
+  router.write("POST /round", claim_shelves)
+  router.read("GET /round", show)
+  router.write("DELETE /round", finish)
+}
+
+// After this long, the shelves of a helper who went home without finishing are free again.
+const hold_time = 2h
+
+data HeldShelf is Json { name: Text, until: Moment }
+data RoundView is Json { shelves: List<HeldShelf> }
+
+fn held_shelves(state: State, helper: Str, now: Moment) -> List<HeldShelf> {
+  state.shelves.all().to_list().filter_map(((name, shelf)) => {
+    hold = try shelf.hold_at(now)
+    if hold.helper == helper { HeldShelf { name, until: hold.until } } else { none }
+  })
+}
+
+type ShelfNames = List<ShelfName> where not it.is_empty(), "needs at least one shelf"
+data Wanted is Json { shelves: ShelfNames }
+
+// Adds all of these shelves to the helper's round, or none. One that they hold already is renewed.
+fn claim_shelves(helper: Helper, request: Request, wanted: Wanted) -> Response {
+  database.write(request, helper.caller, (state, tx) => {
+    for name in wanted.shelves {
+      shelf = state.shelves.get(name)
+        else fail error.bad_request("there's no such shelf", code: "no_such_shelf")
+      if shelf.hold_at(tx.now) is some(hold) and hold.helper != tx.user_id {
+        fail error.conflict("another helper holds one of those shelves", code: "shelf_held")
+      }
+
+      state.shelves.put(name, Shelf {
+        hold: Hold { helper: tx.user_id, until: tx.now + hold_time },
+      })
+    }
+
+    http.json_of(200, RoundView { shelves: held_shelves(state, tx.user_id, tx.now) })
+  })
+}
+
+fn show(helper: Helper, request: Request) -> RoundView {
+  now = Clock.now()
+  database.read(request, state => RoundView { shelves: held_shelves(state, helper.caller.id, now) })
+}
+
+fn finish(helper: Helper, request: Request) -> Response {
+  database.write(request, helper.caller, (state, tx) => {
+    for name in state.shelves.all().keys() {
+      if state.shelves.get(name) is some(shelf) and shelf.is_held_by(tx.user_id, tx.now) {
+        state.shelves.put(name, Shelf {})
+      }
+    }
+
+    http.empty(204)
+  })
+}
