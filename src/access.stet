@@ -26,36 +26,50 @@ pub type Member = verbs.HasRole<Text, 1>
 pub type Helper = verbs.HasRole<Text, 2>
 pub type Manager = verbs.HasRole<Text, 3>
 
-// Who is asking.
-pub check Viewer { pub id: Text, rank: Int }
+// Who is asking, and when.
+pub check Viewer { pub id: Text, rank: Int, now: Moment }
 
-pub fn viewer_for(caller: http.SignedIn<Text>) -> Viewer {
-  Viewer { id: caller.id, rank: caller.role }
+pub fn viewer_for(caller: http.SignedIn<Text>, now: Moment) -> Viewer {
+  Viewer { id: caller.id, rank: caller.role, now }
 }
 
 // Who a change is for, which a handler can't set.
-pub fn writer_for(tx: Tx) -> Viewer { Viewer { id: tx.user_id, rank: tx.role } }
+pub fn writer_for(tx: Tx) -> Viewer { Viewer { id: tx.user_id, rank: tx.role, now: tx.now } }
 
-pub fn Viewer.sees_every_piece(self) -> Bool { @rank >= Role.helper.rank }
+pub fn Viewer.is_helper(self) -> Bool { @rank >= Role.helper.rank }
 
-pub type Action = see | revise | remove
+fn Viewer.holds_shelf_of(self, piece: Piece, state: State) -> Bool {
+  state.shelves.get(piece.details.shelf) is some(shelf) and shelf.is_held_by(@id, @now)
+}
 
-// Says whether someone may act on a piece that they can see.
-fn Viewer.may(self, action: Action, piece: Piece) -> Bool {
-  is_owner = piece.owner == @id
+pub type Action = see | revise | remove | report | trim
+
+// Returns why a helper may not do this to someone else's piece, or none if they may.
+fn Viewer.refusal(self, action: Action, piece: Piece, state: State) -> error.Error? {
   match action {
-    :see => true
-    :revise => is_owner
-    :remove => is_owner or @rank >= Role.manager.rank
+    :see => none
+    :remove if @rank >= Role.manager.rank => none
+    :revise | :remove => error.forbidden("only its owner may do that", code: "not_owner")
+    :trim if not piece.details.help.trimming => {
+      error.forbidden("its owner didn't ask for that help", code: "help_not_wanted")
+    }
+    :report | :trim if @holds_shelf_of(piece, state) => none
+    :report | :trim => error.forbidden("claim its shelf first", code: "shelf_not_held")
   }
 }
 
 // Another member's piece gets 404, as if it didn't exist.
 pub fn piece_for(action: Action, state: State, viewer: Viewer, id: Str) -> Piece {
-  claim if succeeds { result.owner == viewer.id or viewer.rank >= Role.helper.rank }
+  claim if succeeds { state.pieces.row(id) == result }
+  claim if succeeds and result.owner != viewer.id {
+    viewer.rank >= Role.helper.rank
+      and action is not :revise
+      and (action is not :trim or result.details.help.trimming)
+  }
 
   piece = error.found(state.pieces.get(id))
-  if piece.owner != viewer.id and not viewer.sees_every_piece() { fail error.not_found() }
-  if not viewer.may(action, piece) { fail error.forbidden(code: "not_allowed") }
+  if piece.owner == viewer.id { return piece }
+  if not viewer.is_helper() { fail error.not_found() }
+  if viewer.refusal(action, piece, state) is some(refusal) { fail refusal }
   piece
 }

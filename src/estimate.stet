@@ -1,4 +1,5 @@
 // What is believed about how fast a piece dries, and how a report changes that.
+import json { Json }
 
 pub const slowest_pace = 30 * 24 * 3_600
 
@@ -17,6 +18,7 @@ pub const window_factor = 2
 // What a person found. The first three are relative to trimming, but a piece that isn't ready to
 // fire is too wet as well.
 pub type Finding = too_wet | just_right | too_dry | fully_dry
+pub Finding is Json
 
 pub fn Range.has(self, pace: Int) -> Bool { @low <= pace <= @high }
 

@@ -17,6 +17,7 @@ import ./rounds
 import ./shelves
 import ./state { database }
 import ./studio
+import ./work
 
 fn add_routes(edit router: http.Router<Text>) {
   accounts.add_routes(edit router)
@@ -25,6 +26,7 @@ fn add_routes(edit router: http.Router<Text>) {
   rounds.add_routes(edit router)
   shelves.add_routes(edit router)
   studio.add_routes(edit router)
+  work.add_routes(edit router)
   router.health("/healthz", () => true)
 }
 

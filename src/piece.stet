@@ -1,7 +1,10 @@
 // One piece of pottery. Only this module can change one.
+import error
 import json { Json }
 import server/store
 import ./drying { Air, Drying, Wrapping }
+import ./estimate { Finding, Range }
+import ./kind { Clay, Millimeters, Step }
 
 const shelf_letters = ascii_set("abcdefghijklmnopqrstuvwxyz0123456789-")
 
@@ -11,10 +14,6 @@ pub type ShelfName = Text
     "must be 1 to 40 lower-case letters, digits or hyphens"
 
 pub type PieceName = Text where 1 <= it.size <= 200
-pub type Millimeters = Int where 1 <= it <= 100
-
-pub type Clay = earthenware | stoneware | porcelain
-pub Clay is Json
 
 // What the owner wants helpers to do, besides looking at the piece.
 pub data Help is Json { trimming: Bool = false, wrapping: Bool = false }
@@ -22,12 +21,38 @@ pub data Help is Json { trimming: Bool = false, wrapping: Bool = false }
 // What the owner may change later.
 pub data Details is Json { name: PieceName, shelf: ShelfName, wrapping: Wrapping, help: Help }
 
+pub table Stage   | step: Step {
+  wet             | :trimming
+  ready_to_trim   | :trimming
+  too_dry_to_trim | :trimming
+  trimmed         | :firing
+}
+
+pub Stage is Json
+
+// Returns none if the finding makes no sense at this stage. A piece that was too dry may have been
+// dampened since, so any report can move it on.
+table stage_after(stage: Stage, finding: Finding) -> Stage? {
+  :wet or :ready_to_trim or :too_dry_to_trim | :too_wet => :wet
+  :wet or :ready_to_trim or :too_dry_to_trim | :just_right => :ready_to_trim
+  :wet or :ready_to_trim or :too_dry_to_trim | :too_dry => :too_dry_to_trim
+  :trimmed | :too_wet => :trimmed
+  _        | _        => none
+}
+
+pub data Report { finding: Finding, by: Text, at: Moment }
+
 pub type Piece {
   pub readonly owner: Text,
   pub readonly details: Details,
   pub readonly clay: Clay,
   pub readonly thickness_mm: Millimeters,
   pub readonly drying: Drying,
+  pub readonly stage: Stage = :wet,
+  pub readonly own_range: Range = estimate.unknown,  // from its reports for the current step
+  pub readonly last_report: Report? = none,
+  pub readonly postponements: Int = 0,
+  pub readonly failures: Int = 0,  // how often it has passed its trimming window
 }
 
 pub Piece is store.Row
@@ -48,4 +73,43 @@ pub fn Piece.revise(edit self, details: Details, air: Air, now: Moment) {
   }
 
   @details = details
+}
+
+pub fn Piece.kind(self) -> (Text, Text, Text) { kind.kind_key(@stage.step, @clay, @thickness_mm) }
+
+// Records what someone found, and returns the paces that would explain it.
+pub fn Piece.record(edit self, report: Report, air: Air) -> Range {
+  claim if fails { self == old self }
+  claim if succeeds { @last_report == report and @own_range.is_within(result) }
+  claim if succeeds and (old @own_range).overlaps(result) { @own_range.is_within(old @own_range) }
+  claim if report.finding is :too_wet {
+    succeeds
+      and @stage is :wet | :trimmed
+      and @stage.step == (old @stage).step
+      and @postponements == old @postponements + 1
+  }
+
+  claim if report.finding is not :too_dry { @failures == old @failures }
+
+  stage = stage_after(@stage, report.finding)
+    else fail error.conflict("that finding doesn't apply at this stage", code: "wrong_stage")
+  dried = @drying.amount_at(air, report.at).seconds() / @thickness_mm
+  evidence = estimate.evidence(report.finding, dried)
+
+  if report.finding is :too_wet { @postponements += 1 }
+  if stage is :too_dry_to_trim and @stage != stage { @failures += 1 }
+  @stage = stage
+  @own_range = @own_range.with_report(evidence)
+  @last_report = report
+  evidence
+}
+
+// This is also how an owner lets a piece go on without trimming.
+pub fn Piece.mark_trimmed(edit self) {
+  if @stage.step is not :trimming {
+    fail error.conflict("it's already trimmed", code: "wrong_stage")
+  }
+
+  @stage = :trimmed
+  @own_range = estimate.unknown
 }

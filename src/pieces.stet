@@ -5,8 +5,9 @@ import server/http { Created, Reply, Request, Response }
 import server/verbs { Verbs }
 import ./access { Member }
 import ./drying { Drying, Wrapping }
+import ./kind { Clay, Millimeters }
 import ./paging { Page, Paging }
-import ./piece { Clay, Details, Help, Millimeters, Piece, PieceName, ShelfName }
+import ./piece { Details, Help, Piece, PieceName, ShelfName }
 import ./state { database, State }
 import ./views { piece_view, PieceView }
 
@@ -56,7 +57,8 @@ fn list_own(member: Member, request: Request, paging: Paging) -> Page<PieceView>
 }
 
 fn show(member: Member, id: Str) -> PieceView {
-  piece = access.piece_for(:see, database.state(), access.viewer_for(member.caller), id)
+  viewer = access.viewer_for(member.caller, Clock.now())
+  piece = access.piece_for(:see, database.state(), viewer, id)
   piece_view(id, piece, database.members())
 }
 

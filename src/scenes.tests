@@ -57,3 +57,7 @@ pub fn add_piece(member: TestClient, body: Str) -> Text {
 pub fn claim_a1(helper: TestClient) {
   expect helper.post("/round", `{"shelves":["a1"]}`).status() == 200
 }
+
+pub fn send_report(by: TestClient, path: Str, finding: Str) -> Reply {
+  by.post("{path}/reports", "\{\"finding\":\"{finding}\"}")
+}

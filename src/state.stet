@@ -2,6 +2,7 @@
 import server/saved_state { Tx }
 import server/store
 import ./drying { Air }
+import ./estimate { Range }
 import ./piece { Piece }
 
 // A helper's claim on a shelf, as part of their round.
@@ -32,15 +33,27 @@ pub type State {
   pub air: Air = Air {},
   pub shelves: store.Table<Text, Shelf> = store.Table(),
   pub pieces: store.Table<Text, Piece, store.InMemory, PieceIndexes> = store.Table(),
+  kinds: store.Table<(Text, Text, Text), Range> = store.Table(),  // what reports have taught
 }
 
 pub State is store.Tables
 
 pub const database = saved_state.Database<State>.new()
 
+// Returns the range of paces for pieces like this one.
+pub fn State.similar_to(self, piece: Piece) -> Range {
+  @kinds.get(piece.kind()) else piece.stage.step.first_guess()
+}
+
+pub fn State.learn_from(edit self, piece: Piece, evidence: Range) {
+  claim @similar_to(piece) == (old self).similar_to(piece).taught_by(evidence)
+
+  @kinds.put(piece.kind(), @similar_to(piece).taught_by(evidence))
+}
+
 // Deletes what a removed member leaves behind. The library calls it as that member.
 pub fn State.remove_member(edit self, edit tx: Tx, _member_id: Str) {
-  State { air: _, shelves: _, pieces: _ } = self  // A new table won't compile until it's listed.
+  State { air: _, shelves: _, pieces: _, kinds: _ } = self  // A new table has to be listed here.
   for id in @pieces.all_with_key(it => it.owner, tx.user_id).keys() { @pieces.remove(id) }
 }
 
@@ -49,7 +62,7 @@ pub State is saved_state.Stored {
 
   // This runs after every change, whichever route made it. If a rule is broken, nothing is saved.
   fn rules(before: State, after: State, edit tx: Tx) {
-    State { air: _, shelves, pieces } = after  // A new table won't compile until it's listed here.
+    State { air: _, shelves, pieces, kinds: _ } = after  // A new table has to be listed here.
 
     holds_last = shelves.all_old_rows(before.shelves, shelf => {
       hold = shelf.hold else return true

@@ -3,7 +3,12 @@
 import json { Json }
 import server/members { Members }
 import ./drying { Wrapping }
-import ./piece { Clay, Help, Piece }
+import ./estimate { Finding }
+import ./kind { Clay }
+import ./piece { Help, Piece, Stage }
+
+pub data ReportView { finding: Finding, by: Text?, at: Moment }
+pub ReportView is Json { writes_null = true }
 
 pub data PieceView {
   id: Text,
@@ -14,6 +19,10 @@ pub data PieceView {
   thickness_mm: Int,
   wrapping: Wrapping,
   help: Help,
+  stage: Stage,
+  last_report: ReportView?,
+  postponements: Int,
+  failures: Int,
 }
 
 pub PieceView is Json { writes_null = true }
@@ -31,5 +40,11 @@ pub fn piece_view(id: Str, piece: Piece, people: Members) -> PieceView {
     thickness_mm: piece.thickness_mm,
     wrapping: piece.details.wrapping,
     help: piece.details.help,
+    stage: piece.stage,
+    last_report: piece.last_report.map(report => {
+      ReportView { finding: report.finding, by: name_of(report.by, people), at: report.at }
+    }),
+    postponements: piece.postponements,
+    failures: piece.failures,
   }
 }

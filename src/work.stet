@@ -1,0 +1,38 @@
+// The routes that record what someone found on a shelf, or did there.
+import json { Json }
+import server/http { Request, Response }
+import server/verbs { Verbs }
+import ./access { Member }
+import ./estimate { Finding }
+import ./piece { Report }
+import ./state { database }
+import ./views { piece_view }
+
+pub fn add_routes(edit router: http.Router<Text>) {
+  router.write("POST /pieces/:id/reports", report)
+  router.write("POST /pieces/:id/trimmed", mark_trimmed)
+}
+
+data NewReport is Json { finding: Finding }
+
+fn report(member: Member, request: Request, id: Str, new: NewReport) -> Response {
+  database.write(request, member.caller, (state, tx) => {
+    viewer = access.writer_for(tx)
+    var piece = access.piece_for(:report, state, viewer, id)
+    evidence = piece.record(Report { finding: new.finding, by: tx.user_id, at: tx.now }, state.air)
+    state.pieces.put(id, piece)
+
+    // Only helpers are trusted with the estimates for other people's pieces.
+    if viewer.is_helper() { state.learn_from(piece, evidence) }
+    http.json_of(200, piece_view(id, piece, tx.members))
+  })
+}
+
+fn mark_trimmed(member: Member, request: Request, id: Str) -> Response {
+  database.write(request, member.caller, (state, tx) => {
+    var piece = access.piece_for(:trim, state, access.writer_for(tx), id)
+    piece.mark_trimmed()
+    state.pieces.put(id, piece)
+    http.json_of(200, piece_view(id, piece, tx.members))
+  })
+}

@@ -1,0 +1,54 @@
+import tasks
+import server/scenarios { move_clock, Reply }
+import ./scenes { add_piece, admit, bowl, claim_a1, send_report, with_studio, Studio }
+
+with scenarios
+
+fn progress(piece: Reply) -> (Text, Int, Int) {
+  (piece.text_at("stage"), piece.int_at("postponements"), piece.int_at("failures"))
+}
+
+test "too wet is a postponement, and only passing the window is a failure" {
+  with_studio((Studio { ann, hal, .. }) => {
+    path = add_piece(ann, bowl())
+    claim_a1(hal)
+    expect progress(send_report(hal, path, "too_wet")) == ("wet", 1, 0)
+    expect progress(send_report(hal, path, "just_right")) == ("ready_to_trim", 1, 0)
+    expect progress(send_report(hal, path, "too_dry")) == ("too_dry_to_trim", 1, 1)
+    expect progress(send_report(hal, path, "too_dry")) == ("too_dry_to_trim", 1, 1)
+    expect ann.get(path).text_at("last_report.by") == "hal"
+
+    // Ann dampens it.
+    expect progress(send_report(ann, path, "just_right")) == ("ready_to_trim", 1, 1)
+    expect progress(hal.post("{path}/trimmed", "")) == ("trimmed", 1, 1)
+    expect progress(send_report(hal, path, "too_wet")) == ("trimmed", 2, 1)
+    expect hal.post("{path}/trimmed", "").text_at("error") == "wrong_stage"
+  })
+}
+
+test "a helper needs the shelf to report, and the owner's wish to trim" {
+  with_studio((Studio { meg, ann, hal }) => {
+    path = add_piece(ann, bowl(help: `{"wrapping":true}`))
+    expect send_report(hal, path, "too_wet").text_at("error") == "shelf_not_held"
+    claim_a1(hal)
+    expect send_report(meg, path, "too_wet").text_at("error") == "shelf_not_held"
+    expect send_report(admit(meg, "bo", "member"), path, "too_wet").status() == 404
+    expect hal.post("{path}/trimmed", "").text_at("error") == "help_not_wanted"
+
+    move_clock(2h)
+    expect send_report(hal, path, "too_wet").text_at("error") == "shelf_not_held"
+    expect ann.post("{path}/trimmed", "").text_at("stage") == "trimmed"
+  })
+}
+
+test "reports that arrive at once are all counted" {
+  with_studio((Studio { ann, hal, .. }) => {
+    path = add_piece(ann, bowl())
+    claim_a1(hal)
+    _ = simulate(only: [], () => {
+      tasks.map_index(4, i => send_report([ann, hal][i % 2], path, "too_wet").status())
+    })
+
+    expect progress(ann.get(path)) == ("wet", 4, 0)
+  })
+}
