@@ -42,12 +42,12 @@ fn Viewer.holds_shelf_of(self, piece: Piece, state: State) -> Bool {
   state.shelves.get(piece.details.shelf) is some(shelf) and shelf.is_held_by(@id, @now)
 }
 
-pub type Action = see | revise | remove | report | trim
+pub type Action = see | revise | remove | report | trim | fire
 
 // Returns why a helper may not do this to someone else's piece, or none if they may.
 fn Viewer.refusal(self, action: Action, piece: Piece, state: State) -> error.Error? {
   match action {
-    :see => none
+    :see | :fire => none
     :remove if @rank >= Role.manager.rank => none
     :revise | :remove => error.forbidden("only its owner may do that", code: "not_owner")
     :trim if not piece.details.help.trimming => {

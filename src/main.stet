@@ -11,6 +11,7 @@ import server/members
 import server/saved_state
 import ./access
 import ./accounts
+import ./firing
 import ./people
 import ./pieces
 import ./rounds
@@ -21,6 +22,7 @@ import ./work
 
 fn add_routes(edit router: http.Router<Text>) {
   accounts.add_routes(edit router)
+  firing.add_routes(edit router)
   people.add_routes(edit router)
   pieces.add_routes(edit router)
   rounds.add_routes(edit router)

@@ -26,18 +26,21 @@ pub table Stage   | step: Step {
   ready_to_trim   | :trimming
   too_dry_to_trim | :trimming
   trimmed         | :firing
+  ready_to_fire   | :firing
+  fired           | :firing
 }
 
 pub Stage is Json
 
 // Returns none if the finding makes no sense at this stage. A piece that was too dry may have been
-// dampened since, so any report can move it on.
+// dampened since, so a new report can move it back.
 table stage_after(stage: Stage, finding: Finding) -> Stage? {
-  :wet or :ready_to_trim or :too_dry_to_trim | :too_wet => :wet
+  :wet or :ready_to_trim or :too_dry_to_trim | :too_wet    => :wet
   :wet or :ready_to_trim or :too_dry_to_trim | :just_right => :ready_to_trim
-  :wet or :ready_to_trim or :too_dry_to_trim | :too_dry => :too_dry_to_trim
-  :trimmed | :too_wet => :trimmed
-  _        | _        => none
+  :wet or :ready_to_trim or :too_dry_to_trim | :too_dry    => :too_dry_to_trim
+  :trimmed or :ready_to_fire | :too_wet                    => :trimmed
+  :trimmed                   | :fully_dry                  => :ready_to_fire
+  _                          | _                           => none
 }
 
 pub data Report { finding: Finding, by: Text, at: Moment }
@@ -54,6 +57,7 @@ pub type Piece {
   pub readonly postponements: Int = 0,
   pub readonly failures: Int = 0,  // how often it has passed its trimming window
 }
+  claim if @stage is :ready_to_fire | :fired { @last_report?.finding == :fully_dry }
 
 pub Piece is store.Row
 
@@ -82,7 +86,9 @@ pub fn Piece.record(edit self, report: Report, air: Air) -> Range {
   claim if fails { self == old self }
   claim if succeeds { @last_report == report and @own_range.is_within(result) }
   claim if succeeds and (old @own_range).overlaps(result) { @own_range.is_within(old @own_range) }
-  claim if report.finding is :too_wet {
+  claim (succeeds and @stage is :ready_to_fire)
+    == (report.finding is :fully_dry and (old @stage) is :trimmed)
+  claim if report.finding is :too_wet and (old @stage) is not :fired {
     succeeds
       and @stage is :wet | :trimmed
       and @stage.step == (old @stage).step
@@ -112,4 +118,19 @@ pub fn Piece.mark_trimmed(edit self) {
 
   @stage = :trimmed
   @own_range = estimate.unknown
+}
+
+// Returns the report that put the piece on the firing list, or none if it isn't on it.
+pub fn Piece.confirmation(self) -> Report? {
+  if @stage is :ready_to_fire { @last_report } else { none }
+}
+
+pub fn Piece.mark_fired(edit self) {
+  claim succeeds == (old @stage == :ready_to_fire)
+
+  if @stage is not :ready_to_fire {
+    fail error.conflict("it isn't on the firing list", code: "wrong_stage")
+  }
+
+  @stage = :fired
 }

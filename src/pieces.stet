@@ -66,7 +66,7 @@ fn revise(member: Member, request: Request, id: Str, patch: http.Patch<Details>)
   database.write(request, member.caller, (state, tx) => {
     var piece = access.piece_for(:revise, state, access.writer_for(tx), id)
     details = patch.applied_to(piece.details)
-    check_shelf(state, details.shelf)
+    if details.shelf != piece.details.shelf { check_shelf(state, details.shelf) }
     piece.revise(details, state.air, tx.now)
     state.pieces.put(id, piece)
     http.json_of(200, piece_view(id, piece, tx.members))

@@ -3,7 +3,7 @@ import server/saved_state { Tx }
 import server/store
 import ./drying { Air }
 import ./estimate { Range }
-import ./piece { Piece }
+import ./piece { Piece, Report }
 
 // A helper's claim on a shelf, as part of their round.
 pub data Hold { helper: Text, until: Moment }
@@ -20,12 +20,17 @@ pub fn Shelf.is_held_by(self, helper: Str, now: Moment) -> Bool {
   @hold_at(now) is some(hold) and hold.helper == helper
 }
 
-pub data PieceIndexes { owner: store.Index<Text>, shelf: store.Index<Text> }
+pub data PieceIndexes {
+  owner: store.Index<Text>,
+  shelf: store.Index<Text>,
+  confirmed: store.Index<Moment>,
+}
 
 pub PieceIndexes is store.Indexes<Text, Piece> {
   fn add_keys(edit self, _id: Text, piece: Piece) {
     @owner.add(piece.owner)
-    @shelf.add(piece.details.shelf)
+    if piece.stage is not :fired { @shelf.add(piece.details.shelf) }
+    if piece.confirmation() is some(report) { @confirmed.add(report.at) }
   }
 }
 
@@ -63,6 +68,25 @@ pub State is saved_state.Stored {
   // This runs after every change, whichever route made it. If a rule is broken, nothing is saved.
   fn rules(before: State, after: State, edit tx: Tx) {
     State { air: _, shelves, pieces, kinds: _ } = after  // A new table has to be listed here.
+
+    // So neither time nor an estimate can put a piece on the list.
+    confirmed = pieces.all_changes(before.pieces, (_, old_piece, new_piece) => {
+      piece = new_piece else return true
+      if piece.stage is not :ready_to_fire or old_piece?.stage == :ready_to_fire { return true }
+      piece.last_report == Report { finding: :fully_dry, by: tx.user_id, at: tx.now }
+    })
+
+    kept_confirmed = tx.keeps_rule("a person confirms each piece on the firing list", confirmed)
+    proved require kept_confirmed
+
+    // A background job has no user, and so can't stand in for that person.
+    by_person = tx.user_id != ""
+      or pieces.all_new_values(
+        before.pieces,
+        piece => piece.stage,
+        stage => stage != :ready_to_fire,
+      )
+    tx.guard_rule("only someone who is signed in adds to the firing list", by_person)
 
     holds_last = shelves.all_old_rows(before.shelves, shelf => {
       hold = shelf.hold else return true

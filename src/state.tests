@@ -23,6 +23,20 @@ fn is_allowed(user_id: Str, make_edit: fn(edit State)) -> Bool {
   tx.broken_rule is none
 }
 
+fn put_confirmed(edit state: State, by: Str, at: Moment) {
+  var bowl = new_piece("ann", "a1")
+  bowl.mark_trimmed()
+  _ = bowl.record(Report { finding: :fully_dry, by, at }, Air {})
+  state.pieces.put("bowl", bowl)
+}
+
+test "a piece joins the firing list only in the change in which a person confirms it" {
+  expect is_allowed("hal", state => put_confirmed(edit state, "hal", now))
+  expect not is_allowed("hal", state => put_confirmed(edit state, "ida", now))
+  expect not is_allowed("hal", state => put_confirmed(edit state, "hal", now - 1h))
+  expect not is_allowed("", state => put_confirmed(edit state, "", now))
+}
+
 test "only its helper can change a shelf that's held" {
   taken = Shelf { hold: Hold { helper: "ida", until: now + 1h } }
   expect not is_allowed("ida", state => state.shelves.put("a1", taken))
