@@ -1,6 +1,7 @@
 // The stored data, and the rules that every change to it follows.
 import server/saved_state { Tx }
 import server/store
+import ./calendar { Calendar }
 import ./drying { Air }
 import ./estimate { Range }
 import ./piece { Piece, Report }
@@ -36,6 +37,7 @@ pub PieceIndexes is store.Indexes<Text, Piece> {
 
 pub type State {
   pub air: Air = Air {},
+  pub calendar: Calendar = Calendar {},
   pub shelves: store.Table<Text, Shelf> = store.Table(),
   pub pieces: store.Table<Text, Piece, store.InMemory, PieceIndexes> = store.Table(),
   kinds: store.Table<(Text, Text, Text), Range> = store.Table(),  // what reports have taught
@@ -58,7 +60,8 @@ pub fn State.learn_from(edit self, piece: Piece, evidence: Range) {
 
 // Deletes what a removed member leaves behind. The library calls it as that member.
 pub fn State.remove_member(edit self, edit tx: Tx, _member_id: Str) {
-  State { air: _, shelves: _, pieces: _, kinds: _ } = self  // A new table has to be listed here.
+  // A new table won't compile until it's listed here.
+  State { air: _, calendar: _, shelves: _, pieces: _, kinds: _ } = self
   for id in @pieces.all_with_key(it => it.owner, tx.user_id).keys() { @pieces.remove(id) }
 }
 
@@ -67,7 +70,8 @@ pub State is saved_state.Stored {
 
   // This runs after every change, whichever route made it. If a rule is broken, nothing is saved.
   fn rules(before: State, after: State, edit tx: Tx) {
-    State { air: _, shelves, pieces, kinds: _ } = after  // A new table has to be listed here.
+    // A new table won't compile until it's listed here.
+    State { air: _, calendar: _, shelves, pieces, kinds: _ } = after
 
     // So neither time nor an estimate can put a piece on the list.
     confirmed = pieces.all_changes(before.pieces, (_, old_piece, new_piece) => {

@@ -1,0 +1,75 @@
+// The days on which the studio is closed.
+import json { Json }
+import time { Date }
+import tzdata
+
+pub type Weekday = monday | tuesday | wednesday | thursday | friday | saturday | sunday
+
+pub type ClosedWeekdays = List<Weekday> where it.size <= 6, "may list at most 6 days"
+pub type ZoneName = Text where tzdata.tzif(it) is not none, "must be a name such as Europe/London"
+
+// Both days are closed, and so is every day between them.
+pub data Holiday { first: Date, last: Date }
+  where 0 <= time.days_between(first, last) < 366, "must last from 1 to 366 days"
+
+pub type Holidays = List<Holiday> where it.size <= 100, "may list at most 100 holidays"
+
+pub data Calendar is Json {
+  time_zone: ZoneName = "UTC",
+  closed_weekdays: ClosedWeekdays = [],
+  holidays: Holidays = [],
+}
+
+// A run of closed days, from local midnight to local midnight. `eve` is the start of the last open
+// day before it.
+pub data Closure { first_day: Date, reopens_on: Date, eve: Moment, starts: Moment, ends: Moment }
+
+// A closure that's further off than this comes into view in good time.
+const days_ahead = 366
+
+// Days are numbered from 1970-01-01, which was a Thursday.
+fn Calendar.is_closed(self, day: Int) -> Bool {
+  @closed_weekdays.has(Weekday.all[(day + 3).floor_mod(7)])
+    or @holidays.any(holiday => holiday.first.day_number() <= day <= holiday.last.day_number())
+}
+
+data ClosedDays { first: Int, reopens: Int }
+
+fn Calendar.closed_days(self, today: Int) -> List<ClosedDays> {
+  claim every day in today..today + days_ahead {
+    if @is_closed(day) {
+      any run in result { run.first <= day < run.reopens }
+    }
+  }
+
+  // Each is a whole closure, so there's an open day before it on which to wrap.
+  claim every run in result {
+    not @is_closed(run.first - 1) and not @is_closed(run.reopens)
+  }
+
+  var runs = List<ClosedDays>(), open_day = today
+  while @is_closed(open_day) { open_day -= 1 }
+  while open_day < today + days_ahead {
+    first = open_day + 1
+    open_day = first
+    while @is_closed(open_day) { open_day += 1 }
+    if open_day > first { runs.push(ClosedDays { first, reopens: open_day }) }
+  }
+
+  runs
+}
+
+// Returns the closures of the coming year in order, starting with any that's under way.
+pub fn Calendar.closures(self, now: Moment) -> List<Closure> {
+  zone = tzdata.load(@time_zone) else panic("a ZoneName is in the database")
+  @closed_days(zone.to_local(now).date.day_number()).map(run => {
+    (first_day, reopens_on) = (Date.from_day_number(run.first), Date.from_day_number(run.reopens))
+    Closure {
+      first_day,
+      reopens_on,
+      eve: zone.start_of_day(Date.from_day_number(run.first - 1)),
+      starts: zone.start_of_day(first_day),
+      ends: zone.start_of_day(reopens_on),
+    }
+  })
+}
