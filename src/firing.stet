@@ -4,7 +4,7 @@ import server/verbs { Verbs }
 import ./access { Helper }
 import ./paging { Page, Paging }
 import ./state { database }
-import ./views { piece_view, PieceView }
+import ./views { piece_view, saved_view, PieceView }
 
 pub fn add_routes(edit router: http.Router<Text>) {
   router.read("GET /firing-list", list)
@@ -13,10 +13,14 @@ pub fn add_routes(edit router: http.Router<Text>) {
 
 // The piece that was confirmed first comes first.
 fn list(_: Helper, request: Request, paging: Paging) -> Page<PieceView> {
-  people = database.members()
+  (people, now) = (database.members(), Clock.now())
   database.read(request, state => {
+    outlook = state.outlook(now)
     rows = state.pieces.all_by(it => it.confirmed)
-    page = rows.page(paging.from, paging.limit, (id, piece) => piece_view(id, piece, people))
+    page = rows.page(paging.from, paging.limit, (id, piece) => {
+      piece_view(id, piece, state, outlook, people)
+    })
+
     Page { items: page.items, next: page.next }
   })
 }
@@ -26,6 +30,6 @@ fn mark_fired(helper: Helper, request: Request, id: Str) -> Response {
     var piece = access.piece_for(:fire, state, access.writer_for(tx), id)
     piece.mark_fired()
     state.pieces.put(id, piece)
-    http.json_of(200, piece_view(id, piece, tx.members))
+    http.json_of(200, saved_view(id, piece, state, tx))
   })
 }

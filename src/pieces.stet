@@ -9,7 +9,7 @@ import ./kind { Clay, Millimeters }
 import ./paging { Page, Paging }
 import ./piece { Details, Help, Piece, PieceName, ShelfName }
 import ./state { database, State }
-import ./views { piece_view, PieceView }
+import ./views { piece_view, saved_view, PieceView }
 
 pub fn add_routes(edit router: http.Router<Text>) {
   router.write("POST /pieces", register)
@@ -43,23 +43,27 @@ fn register(member: Member, request: Request, new: NewPiece) -> Response {
     piece = Piece(tx.user_id, details, new.clay, new.thickness_mm, drying)
     id = tx.new_id()
     state.pieces.insert(id, piece)
-    Created(piece_view(id, piece, tx.members)).respond()
+    Created(saved_view(id, piece, state, tx)).respond()
   })
 }
 
 fn list_own(member: Member, request: Request, paging: Paging) -> Page<PieceView> {
-  people = database.members()
+  (people, now) = (database.members(), Clock.now())
   database.read(request, state => {
+    outlook = state.outlook(now)
     rows = state.pieces.all_with_key(it => it.owner, member.caller.id).reversed()
-    page = rows.page(paging.from, paging.limit, (id, piece) => piece_view(id, piece, people))
+    page = rows.page(paging.from, paging.limit, (id, piece) => {
+      piece_view(id, piece, state, outlook, people)
+    })
+
     Page { items: page.items, next: page.next }
   })
 }
 
 fn show(member: Member, id: Str) -> PieceView {
-  viewer = access.viewer_for(member.caller, Clock.now())
-  piece = access.piece_for(:see, database.state(), viewer, id)
-  piece_view(id, piece, database.members())
+  (state, now) = (database.state(), Clock.now())
+  piece = access.piece_for(:see, state, access.viewer_for(member.caller, now), id)
+  piece_view(id, piece, state, state.outlook(now), database.members())
 }
 
 fn revise(member: Member, request: Request, id: Str, patch: http.Patch<Details>) -> Response {
@@ -69,7 +73,7 @@ fn revise(member: Member, request: Request, id: Str, patch: http.Patch<Details>)
     if details.shelf != piece.details.shelf { check_shelf(state, details.shelf) }
     piece.revise(details, state.air, tx.now)
     state.pieces.put(id, piece)
-    http.json_of(200, piece_view(id, piece, tx.members))
+    http.json_of(200, saved_view(id, piece, state, tx))
   })
 }
 

@@ -5,6 +5,7 @@ import ./calendar { Calendar }
 import ./drying { Air }
 import ./estimate { Range }
 import ./piece { Piece, Report }
+import ./plan { Outlook, Plan }
 
 // A helper's claim on a shelf, as part of their round.
 pub data Hold { helper: Text, until: Moment }
@@ -56,6 +57,14 @@ pub fn State.learn_from(edit self, piece: Piece, evidence: Range) {
   claim @similar_to(piece) == (old self).similar_to(piece).taught_by(evidence)
 
   @kinds.put(piece.kind(), @similar_to(piece).taught_by(evidence))
+}
+
+pub fn State.outlook(self, now: Moment) -> Outlook {
+  Outlook { now, air: @air, closures: @calendar.closures(now) }
+}
+
+pub fn State.plan(self, piece: Piece, outlook: Outlook) -> Plan {
+  plan.plan_for(piece, @similar_to(piece), outlook)
 }
 
 // Deletes what a removed member leaves behind. The library calls it as that member.

@@ -2,10 +2,13 @@
 // accident.
 import json { Json }
 import server/members { Members }
+import server/saved_state { Tx }
 import ./drying { Wrapping }
 import ./estimate { Finding }
 import ./kind { Clay }
 import ./piece { Help, Piece, Stage }
+import ./plan { Forecast, Job, Outlook, Warning }
+import ./state { State }
 
 pub data ReportView { finding: Finding, by: Text?, at: Moment }
 pub ReportView is Json { writes_null = true }
@@ -23,6 +26,9 @@ pub data PieceView {
   last_report: ReportView?,
   postponements: Int,
   failures: Int,
+  forecast: Forecast?,
+  jobs: List<Job>,
+  warnings: List<Warning>,
 }
 
 pub PieceView is Json { writes_null = true }
@@ -30,7 +36,14 @@ pub PieceView is Json { writes_null = true }
 // Returns none for someone who has deleted their account.
 pub fn name_of(id: Str, people: Members) -> Text? { people.get(id)?.name }
 
-pub fn piece_view(id: Str, piece: Piece, people: Members) -> PieceView {
+pub fn piece_view(
+  id: Str,
+  piece: Piece,
+  state: State,
+  outlook: Outlook,
+  people: Members,
+) -> PieceView {
+  plan = state.plan(piece, outlook)
   PieceView {
     id,
     name: piece.details.name,
@@ -46,5 +59,13 @@ pub fn piece_view(id: Str, piece: Piece, people: Members) -> PieceView {
     }),
     postponements: piece.postponements,
     failures: piece.failures,
+    forecast: plan.forecast,
+    jobs: plan.jobs,
+    warnings: plan.warnings,
   }
+}
+
+// Returns the view of a piece that this change has just saved.
+pub fn saved_view(id: Str, piece: Piece, state: State, tx: Tx) -> PieceView {
+  piece_view(id, piece, state, state.outlook(tx.now), tx.members)
 }

@@ -6,7 +6,7 @@ import ./access { Member }
 import ./estimate { Finding }
 import ./piece { Report }
 import ./state { database }
-import ./views { piece_view }
+import ./views { saved_view }
 
 pub fn add_routes(edit router: http.Router<Text>) {
   router.write("POST /pieces/:id/reports", report)
@@ -24,7 +24,7 @@ fn report(member: Member, request: Request, id: Str, new: NewReport) -> Response
 
     // Only helpers are trusted with the estimates for other people's pieces.
     if viewer.is_helper() { state.learn_from(piece, evidence) }
-    http.json_of(200, piece_view(id, piece, tx.members))
+    http.json_of(200, saved_view(id, piece, state, tx))
   })
 }
 
@@ -33,6 +33,6 @@ fn mark_trimmed(member: Member, request: Request, id: Str) -> Response {
     var piece = access.piece_for(:trim, state, access.writer_for(tx), id)
     piece.mark_trimmed()
     state.pieces.put(id, piece)
-    http.json_of(200, piece_view(id, piece, tx.members))
+    http.json_of(200, saved_view(id, piece, state, tx))
   })
 }

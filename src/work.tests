@@ -1,4 +1,5 @@
 import tasks
+import time
 import server/scenarios { move_clock, Reply }
 import ./scenes { add_piece, admit, bowl, claim_a1, send_report, with_studio, Studio }
 
@@ -50,5 +51,39 @@ test "reports that arrive at once are all counted" {
     })
 
     expect progress(ann.get(path)) == ("wet", 4, 0)
+  })
+}
+
+// The hours between the earliest and the latest time at which the piece may be ready.
+fn uncertainty(piece: Reply) -> Int {
+  earliest = time.parse(piece.text_at("forecast.ready.earliest")) else panic("that's a time")
+  latest = time.parse(piece.text_at("forecast.ready.latest")) else panic("that's a time")
+  (latest - earliest + 1m) / 1h
+}
+
+test "a helper's report narrows the forecast for similar pieces, and an owner's only for theirs" {
+  with_studio((Studio { ann, hal, .. }) => {
+    paths = [bowl(), bowl(), bowl(more: `,"clay":"porcelain"`), bowl().replace(":6", ":12")].map(
+      body => add_piece(ann, body)
+    )
+    expect paths.map(path => uncertainty(ann.get(path))) == [33, 33, 33, 66]
+
+    move_clock(25h)
+    _ = send_report(ann, paths[0], "too_wet")
+    expect paths.map(path => uncertainty(ann.get(path))) == [23, 33, 33, 66]
+
+    claim_a1(hal)
+    _ = send_report(hal, paths[0], "too_wet")
+    expect paths.map(path => uncertainty(ann.get(path))) == [23, 28, 33, 66]
+  })
+}
+
+test "wrapping and weather stretch the forecast" {
+  with_studio((Studio { ann, hal, .. }) => {
+    path = add_piece(ann, bowl())
+    expect uncertainty(ann.patch(path, `{"wrapping":"tight"}`)) == 330
+    expect hal.put("/weather", `{"weather":"dry"}`).status() == 200
+    expect uncertainty(ann.get(path)) == 220
+    expect uncertainty(ann.post("/pieces", bowl(more: `,"hours_old":20`))) == 12
   })
 }

@@ -1,0 +1,127 @@
+// What should happen to a piece, and when. A plan is never stored. It's worked out when it's read,
+// so it always reflects the latest reports, weather and calendar.
+import json { Json }
+import ./calendar { Closure }
+import ./drying { Air }
+import ./estimate { Range, window_factor }
+import ./kind { Step }
+import ./piece { Piece }
+
+// What lies ahead for the whole studio.
+pub data Outlook { now: Moment, air: Air, closures: List<Closure> }
+
+pub data Span { earliest: Moment, latest: Moment }
+
+// When the piece will be ready for its next step, and when it will be too dry to trim.
+pub data Forecast { step: Step, ready: Span, too_dry: Span? }
+
+pub type Task = look | trim
+
+// A job is worth doing from `due`, and may be too late after `deadline`.
+pub data Job { task: Task, due: Moment, deadline: Moment? }
+
+pub type Reason = yours_to_trim | too_dry_to_trim
+pub data Warning { reason: Reason }
+
+pub data Plan { forecast: Forecast? = none, jobs: List<Job> = [], warnings: List<Warning> = [] }
+
+pub Task is Json
+pub Job is Json { writes_null = true }
+pub Forecast is Json { writes_null = true }
+pub Warning is Json
+
+// However fast a piece dries, nobody is sent back to it sooner than this.
+const rest_after_report = 1h
+
+// Returns the first time from `wanted` on that isn't in the past, and at which the studio is open.
+fn Outlook.next_open(self, wanted: Moment) -> Moment {
+  claim result >= wanted and result >= @now
+
+  from = max(wanted, @now)
+  @closures.first_where(closure => closure.starts <= from < closure.ends)?.ends else from
+}
+
+// Returns the drying for each millimeter after which to look. Later is likelier to find the piece
+// ready, but it has to be in time for the fastest pace that's thought possible.
+fn drying_before_look(own: Range, similar: Range) -> Int {
+  claim estimate.for_piece(own, similar).low <= result < 2 * estimate.for_piece(own, similar).low
+
+  paces = estimate.for_piece(own, similar)
+  max(min(paces.high, paces.low * 3 / 2), own.low * 3 / 2)
+}
+
+// A too-wet report never brings the look forward, whether or not similar pieces learn from it.
+pub proof fn too_wet_postpones(own: Range, similar: Range, dried: Int) {
+  spec report = estimate.evidence(:too_wet, dried)
+  claim drying_before_look(own.with_report(report), similar) >= drying_before_look(own, similar)
+  claim drying_before_look(own.with_report(report), similar.taught_by(report))
+    >= drying_before_look(own, similar)
+}
+
+// Returns when the piece will have dried this many seconds for each millimeter.
+fn time_of(dried: Int, piece: Piece, outlook: Outlook) -> Moment {
+  piece.drying.reaches(Duration.from_seconds(dried * piece.thickness_mm), outlook.air)
+}
+
+fn forecast_for(piece: Piece, paces: Range, outlook: Outlook) -> Forecast {
+  ready = Span {
+    earliest: time_of(paces.low, piece, outlook),
+    latest: time_of(paces.high, piece, outlook),
+  }
+
+  too_dry = Span {
+    earliest: time_of(window_factor * paces.low, piece, outlook),
+    latest: time_of(window_factor * paces.high, piece, outlook),
+  }
+
+  step = piece.stage.step
+  Forecast { step, ready, too_dry: if step is :trimming { too_dry } else { none } }
+}
+
+fn look_job(wanted: Moment, deadline: Moment?, piece: Piece, outlook: Outlook) -> Job {
+  rested = if piece.last_report is some(report) { report.at + rest_after_report } else { wanted }
+  Job { task: :look, due: outlook.next_open(max(wanted, rested)), deadline }
+}
+
+pub fn plan_for(piece: Piece, similar: Range, outlook: Outlook) -> Plan {
+  // No piece that's drying is forgotten.
+  claim if piece.stage is :wet | :ready_to_trim | :trimmed {
+    any job in result.jobs { job.task is :look | :trim }
+  }
+
+  // After a too-wet report, the job is still there, and is at least an hour off.
+  claim if piece.stage is :wet | :trimmed and piece.last_report is some(report) {
+    (any job in result.jobs { job.task is :look }) and every job in result.jobs {
+      if job.task is :look { job.due >= report.at + 1h }
+    }
+  }
+
+  // Nobody is asked to trim a piece that wasn't found just right, or against its owner's wish.
+  claim every job in result.jobs {
+    if job.task is :trim {
+      piece.stage is :ready_to_trim and piece.details.help.trimming
+    }
+  }
+
+  if piece.stage is :ready_to_fire | :fired { return Plan {} }
+  if piece.stage is :too_dry_to_trim {
+    return Plan { warnings: [Warning { reason: :too_dry_to_trim }] }
+  }
+
+  forecast = forecast_for(piece, estimate.for_piece(piece.own_range, similar), outlook)
+  deadline = forecast.too_dry?.earliest
+  var plan = Plan { forecast }
+  if piece.stage is not :ready_to_trim {
+    wanted = time_of(drying_before_look(piece.own_range, similar), piece, outlook)
+    plan.jobs.push(look_job(wanted, deadline, piece, outlook))
+  } else if piece.details.help.trimming {
+    plan.jobs.push(Job { task: :trim, due: outlook.next_open(outlook.now), deadline })
+  } else {
+    // If the owner doesn't come, a helper finds out once the window has surely passed.
+    too_dry = forecast.too_dry else panic("a piece that's ready to trim has a window")
+    plan.jobs.push(look_job(too_dry.latest, none, piece, outlook))
+    plan.warnings.push(Warning { reason: :yours_to_trim })
+  }
+
+  plan
+}

@@ -1,0 +1,82 @@
+import time
+import ./calendar { Calendar }
+import ./drying { Drying, Wrapping }
+import ./estimate { Finding }
+import ./piece { Details, Help, Report }
+
+const monday = Moment.from_seconds(1_803_859_200)  // 2027-03-01 at 00:00 UTC
+const all_help = Help { trimming: true, wrapping: true }
+
+// A 6 mm bowl, which is first expected to be ready to trim after 15 to 48 hours in the open.
+fn bowl(made: Moment, help: Help = all_help, wrapping: Wrapping = :open) -> Piece {
+  details = Details { name: "bowl", shelf: "a1", wrapping, help }
+  Piece("ann", details, :stoneware, 6, Drying.start(wrapping, 0s, Air {}, made))
+}
+
+fn Piece.find(edit self, finding: Finding, at: Moment) {
+  _ = @record(Report { finding, by: "hal", at }, Air {})
+}
+
+fn plan_at(now: Moment, piece: Piece, calendar: Calendar = Calendar {}) -> Plan {
+  outlook = Outlook { now, air: Air {}, closures: calendar.closures(now) }
+  plan_for(piece, piece.stage.step.first_guess(), outlook)
+}
+
+test "the first look is in time for the fastest pot, and too wet postpones it" {
+  var piece = bowl(monday)
+  first = plan_at(monday, piece)
+  expect first.forecast?.ready == Span { earliest: monday + 15h, latest: monday + 48h }
+  expect first.jobs == [Job { task: :look, due: monday + 22h + 30m, deadline: monday + 30h }]
+
+  piece.find(:too_wet, monday + 24h)
+  second = plan_at(monday + 24h, piece)
+  expect second.forecast?.ready == Span { earliest: monday + 24h + 6s, latest: monday + 48h }
+  expect second.jobs == [Job { task: :look, due: monday + 36h + 6s, deadline: monday + 48h + 12s }]
+}
+
+test "a piece that's just right is for a helper to trim, or else for its owner" {
+  var helped = bowl(monday), unhelped = bowl(monday, Help {})
+  now = monday + 24h
+  helped.find(:just_right, now)
+  unhelped.find(:just_right, now)
+  expect plan_at(now, helped).jobs == [Job { task: :trim, due: now, deadline: monday + 30h }]
+  expect plan_at(now, helped).warnings.is_empty()
+  expect plan_at(now, unhelped).jobs == [Job { task: :look, due: monday + 48h, deadline: none }]
+  expect plan_at(now, unhelped).warnings.map(it => it.reason) == [:yours_to_trim]
+}
+
+test "a piece that's too dry waits for its owner, and is looked at again once it's trimmed" {
+  var piece = bowl(monday)
+  now = monday + 60h
+  piece.find(:too_dry, now)
+  expect plan_at(now, piece) == Plan { warnings: [Warning { reason: :too_dry_to_trim }] }
+  piece.mark_trimmed()
+  expect plan_at(now, piece).jobs == [Job { task: :look, due: monday + 108h, deadline: none }]
+}
+
+test "a look that falls on a closed day waits until the studio reopens" {
+  var piece = bowl(monday)
+  piece.mark_trimmed()
+  calendar = Calendar { closed_weekdays: [:friday, :saturday] }
+  expect time.date(monday + 108h).weekday() == 5
+  expect plan_at(monday, piece, calendar).jobs.map(job => job.due) == [monday + 6 * 24h]
+}
+
+type Hours = Int where 12 <= it <= 400
+
+// This follows the plan for a pot whose real needs it doesn't know.
+test "a helper who looks on time catches the window, even far outside the first guess" (
+  hours: Hours,
+) {
+  var piece = bowl(monday), now = monday
+  while piece.stage is :wet {
+    now = plan_at(now, piece).jobs[0].due
+    age = now - monday
+    piece.find(
+      if age < hours * 1h { :too_wet } else if age < hours * 2h { :just_right } else { :too_dry },
+      now,
+    )
+  }
+
+  expect piece.stage is :ready_to_trim and piece.postponements <= 8
+}
