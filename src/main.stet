@@ -14,6 +14,7 @@ import ./accounts
 import ./firing
 import ./people
 import ./pieces
+import ./queue
 import ./rounds
 import ./shelves
 import ./state { database }
@@ -25,6 +26,7 @@ fn add_routes(edit router: http.Router<Text>) {
   firing.add_routes(edit router)
   people.add_routes(edit router)
   pieces.add_routes(edit router)
+  queue.add_routes(edit router)
   rounds.add_routes(edit router)
   shelves.add_routes(edit router)
   studio.add_routes(edit router)

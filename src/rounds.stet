@@ -4,7 +4,9 @@ import json { Json }
 import server/http { Request, Response }
 import server/verbs { Verbs }
 import ./access { Helper }
+import ./paging { PageSize }
 import ./piece { ShelfName }
+import ./queue { JobList }
 import ./state { database, Hold, Shelf, State }
 
 pub fn add_routes(edit router: http.Router<Text>) {
@@ -17,7 +19,7 @@ pub fn add_routes(edit router: http.Router<Text>) {
 const hold_time = 2h
 
 data HeldShelf is Json { name: Text, until: Moment }
-data RoundView is Json { shelves: List<HeldShelf> }
+data Claimed is Json { shelves: List<HeldShelf> }
 
 fn held_shelves(state: State, helper: Str, now: Moment) -> List<HeldShelf> {
   state.shelves.all().to_list().filter_map(((name, shelf)) => {
@@ -44,13 +46,24 @@ fn claim_shelves(helper: Helper, request: Request, wanted: Wanted) -> Response {
       })
     }
 
-    http.json_of(200, RoundView { shelves: held_shelves(state, tx.user_id, tx.now) })
+    http.json_of(200, Claimed { shelves: held_shelves(state, tx.user_id, tx.now) })
   })
 }
 
-fn show(helper: Helper, request: Request) -> RoundView {
-  now = Clock.now()
-  database.read(request, state => RoundView { shelves: held_shelves(state, helper.caller.id, now) })
+data RoundView is Json { shelves: List<HeldShelf>, jobs: JobList }
+data JobLimit is http.Query { limit: PageSize = 100 }
+
+// A round's jobs are those that fall due while their shelf is held.
+fn show(helper: Helper, request: Request, wanted: JobLimit) -> RoundView {
+  (people, now) = (database.members(), Clock.now())
+  database.read(request, state => {
+    (shelves, outlook) = (held_shelves(state, helper.caller.id, now), state.outlook(now))
+    jobs = shelves.flat_map(shelf => {
+      queue.jobs_on(shelf.name, state, outlook, people).filter(job => job.due < shelf.until)
+    })
+
+    RoundView { shelves, jobs: queue.most_urgent(jobs, wanted.limit) }
+  })
 }
 
 fn finish(helper: Helper, request: Request) -> Response {

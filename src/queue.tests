@@ -1,0 +1,58 @@
+import server/scenarios { move_clock, Reply }
+import ./scenes { add_piece, admit, bowl, claim_a1, send_report, with_studio, Studio }
+
+with scenarios
+
+// Returns the task and the piece's path for each job in the list at `field`.
+fn jobs(reply: Reply, field: Str) -> List<(Text, Text)> {
+  List.filled_by(reply.int_at("{field}.size"), i => {
+    (reply.text_at("{field}.{i}.task"), "/pieces/{reply.text_at("{field}.{i}.piece")}")
+  })
+}
+
+test "jobs are listed by when they're due, and overdue ones by deadline" {
+  with_studio((Studio { ann, hal, .. }) => {
+    fresh = add_piece(ann, bowl())
+    due = add_piece(ann, bowl(more: `,"hours_old":24`))
+    urgent = add_piece(ann, bowl(more: `,"hours_old":28`).replace("a1", "b2"))
+    expect jobs(hal.get("/jobs"), "items") == [("look", urgent), ("look", due), ("look", fresh)]
+
+    first_on_a1 = hal.get("/jobs?shelf=a1&limit=1")
+    expect jobs(first_on_a1, "items") == [("look", due)] and first_on_a1.int_at("total") == 2
+    expect ann.get("/jobs").status() == 403
+  })
+}
+
+test "a too-wet report takes a job out of this round, and it comes back in a later one" {
+  with_studio((Studio { ann, hal, .. }) => {
+    path = add_piece(ann, bowl(more: `,"hours_old":24`))
+    _ = add_piece(ann, bowl(more: `,"hours_old":24`).replace("a1", "b2"))
+    claim_a1(hal)
+    expect jobs(hal.get("/round"), "jobs.items") == [("look", path)]
+    expect send_report(hal, path, "too_wet").int_at("failures") == 0
+    expect hal.get("/round").int_at("jobs.total") == 0
+
+    move_clock(12h)
+    claim_a1(hal)
+    expect jobs(hal.get("/round"), "jobs.items") == [("look", path)]
+    _ = send_report(hal, path, "just_right")
+    expect jobs(hal.get("/round"), "jobs.items") == [("trim", path)]
+    _ = hal.post("{path}/trimmed", "")
+    expect hal.get("/round").int_at("jobs.total") == 0
+  })
+}
+
+test "a warning is shown to the piece's owner and to helpers" {
+  with_studio((Studio { meg, ann, hal }) => {
+    (path, _) = (add_piece(ann, bowl(help: "\{}")), add_piece(ann, bowl()))
+    claim_a1(hal)
+    _ = send_report(hal, path, "just_right")
+    for person in [ann, hal] {
+      warned = person.get("/warnings")
+      expect warned.int_at("items.size") == 1
+      expect warned.text_at("items.0.warnings.0.reason") == "yours_to_trim"
+    }
+
+    expect admit(meg, "bo", "member").get("/warnings").int_at("items.size") == 0
+  })
+}
