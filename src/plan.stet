@@ -1,6 +1,7 @@
 // What should happen to a piece, and when. A plan is never stored. It's worked out when it's read,
 // so it always reflects the latest reports, weather and calendar.
 import json { Json }
+import time { Date }
 import ./calendar { Closure }
 import ./drying { Air }
 import ./estimate { Range, window_factor }
@@ -15,13 +16,21 @@ pub data Span { earliest: Moment, latest: Moment }
 // When the piece will be ready for its next step, and when it will be too dry to trim.
 pub data Forecast { step: Step, ready: Span, too_dry: Span? }
 
-pub type Task = look | trim
+pub type Task = look | trim | wrap
 
 // A job is worth doing from `due`, and may be too late after `deadline`.
 pub data Job { task: Task, due: Moment, deadline: Moment? }
 
-pub type Reason = yours_to_trim | too_dry_to_trim
-pub data Warning { reason: Reason }
+pub type Reason =
+  | yours_to_trim
+  | too_dry_to_trim
+  | wrap_it_yourself
+  | wrapping_may_not_hold
+  | studio_already_closed
+
+// A warning has a closure if the piece may pass its trimming window during that.
+pub data ClosureDates { first_day: Date, reopens_on: Date }
+pub data Warning { reason: Reason, closure: ClosureDates? = none }
 
 pub data Plan { forecast: Forecast? = none, jobs: List<Job> = [], warnings: List<Warning> = [] }
 
@@ -32,6 +41,9 @@ pub Warning is Json
 
 // However fast a piece dries, nobody is sent back to it sooner than this.
 const rest_after_report = 1h
+
+// A closure ends at midnight, but nobody can be counted on to reach a piece before noon.
+const reopening_morning = 12h
 
 // Returns the first time from `wanted` on that isn't in the past, and at which the studio is open.
 fn Outlook.next_open(self, wanted: Moment) -> Moment {
@@ -83,7 +95,63 @@ fn look_job(wanted: Moment, deadline: Moment?, piece: Piece, outlook: Outlook) -
   Job { task: :look, due: outlook.next_open(max(wanted, rested)), deadline }
 }
 
+// A piece that's overdue may still be fit to trim, so on a closure's eve it's at risk too.
+fn threatens(closure: Closure, too_dry: Span, now: Moment) -> Bool {
+  now < closure.ends
+    and too_dry.earliest < closure.ends + reopening_morning
+    and (closure.starts <= too_dry.latest or closure.eve <= now)
+}
+
+// Adds a wrapping job, a warning or both, for the first closure that threatens the piece.
+fn Plan.protect(edit self, piece: Piece, paces: Range, too_dry: Span, outlook: Outlook) {
+  threats = outlook.closures.filter(closure => threatens(closure, too_dry, outlook.now))
+  closure = threats.min_by(threat => threat.starts) else return
+  dates = ClosureDates { first_day: closure.first_day, reopens_on: closure.reopens_on }
+  if piece.drying.wrapping is :tight {
+    return @warnings.push(Warning { reason: :wrapping_may_not_hold, closure: dates })
+  }
+
+  if closure.starts <= outlook.now {
+    return @warnings.push(Warning { reason: :studio_already_closed, closure: dates })
+  }
+
+  if not piece.details.help.wrapping {
+    return @warnings.push(Warning { reason: :wrap_it_yourself, closure: dates })
+  }
+
+  due = max(closure.eve, outlook.now)
+  @jobs.push(Job { task: :wrap, due, deadline: closure.starts })
+
+  // If the window may end before the eve, the looks until then will tell more than a warning could.
+  if outlook.now < closure.eve and too_dry.earliest < closure.eve { return }
+  wrapped = piece.drying.rewrapped(:tight, outlook.air, due)
+  amount = Duration.from_seconds(window_factor * paces.low * piece.thickness_mm)
+  if wrapped.reaches(amount, outlook.air) < closure.ends + reopening_morning {
+    @warnings.push(Warning { reason: :wrapping_may_not_hold, closure: dates })
+  }
+}
+
+// There's a wrapping job that can still be done before the closure, or a warning about a closure.
+spec fn has_precaution(plan: Plan, closure: Closure, now: Moment) -> Bool {
+  (any job in plan.jobs {
+    job.task is :wrap and job.deadline is some(deadline) and now < deadline <= closure.starts
+  }) or any warning in plan.warnings { warning.closure is not none }
+}
+
 pub fn plan_for(piece: Piece, similar: Range, outlook: Outlook) -> Plan {
+  // Every piece that may yet be trimmed has a forecast of when it will be too dry. If any part of
+  // that is in a closure, the piece gets a wrapping job or a warning.
+  claim if piece.stage is :wet | :ready_to_trim { result.forecast?.too_dry is not none }
+  claim if result.forecast?.too_dry is some(too_dry) {
+    every closure in outlook.closures {
+      if outlook.now < closure.ends
+          and too_dry.earliest < closure.ends
+          and closure.starts <= too_dry.latest {
+        has_precaution(result, closure, outlook.now)
+      }
+    }
+  }
+
   // No piece that's drying is forgotten.
   claim if piece.stage is :wet | :ready_to_trim | :trimmed {
     any job in result.jobs { job.task is :look | :trim }
@@ -96,7 +164,7 @@ pub fn plan_for(piece: Piece, similar: Range, outlook: Outlook) -> Plan {
     }
   }
 
-  // Nobody is asked to trim a piece that wasn't found just right, or against its owner's wish.
+  // Nobody is asked to trim a piece that wasn't found just right, or to give unwanted help.
   claim every job in result.jobs {
     if job.task is :trim {
       piece.stage is :ready_to_trim and piece.details.help.trimming
@@ -108,7 +176,8 @@ pub fn plan_for(piece: Piece, similar: Range, outlook: Outlook) -> Plan {
     return Plan { warnings: [Warning { reason: :too_dry_to_trim }] }
   }
 
-  forecast = forecast_for(piece, estimate.for_piece(piece.own_range, similar), outlook)
+  paces = estimate.for_piece(piece.own_range, similar)
+  forecast = forecast_for(piece, paces, outlook)
   deadline = forecast.too_dry?.earliest
   var plan = Plan { forecast }
   if piece.stage is not :ready_to_trim {
@@ -123,5 +192,6 @@ pub fn plan_for(piece: Piece, similar: Range, outlook: Outlook) -> Plan {
     plan.warnings.push(Warning { reason: :yours_to_trim })
   }
 
+  if forecast.too_dry is some(too_dry) { plan.protect(piece, paces, too_dry, outlook) }
   plan
 }

@@ -1,5 +1,5 @@
 import time
-import ./calendar { Calendar }
+import ./calendar { Calendar, Holiday }
 import ./drying { Drying, Wrapping }
 import ./estimate { Finding }
 import ./piece { Details, Help, Report }
@@ -79,4 +79,60 @@ test "a helper who looks on time catches the window, even far outside the first 
   }
 
   expect piece.stage is :ready_to_trim and piece.postponements <= 8
+}
+
+const saturday = monday + 5 * 24h
+const sundays_and_mondays = Calendar { closed_weekdays: [:sunday, :monday] }
+
+fn tasks_and_reasons(plan: Plan) -> (List<Task>, List<Reason>) {
+  (plan.jobs.map(job => job.task), plan.warnings.map(warning => warning.reason))
+}
+
+test "a piece at risk in a closure gets a wrapping job for the last open day" {
+  made = saturday - 6h
+  plan = plan_at(made, bowl(made), sundays_and_mondays)
+  expect plan.jobs.last() == Job { task: :wrap, due: saturday, deadline: saturday + 24h }
+  expect plan.warnings.is_empty()
+}
+
+test "a piece that will be done before a closure, or still wet after it, is left alone" {
+  tuesday = monday + 24h
+  expect tasks_and_reasons(plan_at(tuesday, bowl(tuesday), sundays_and_mondays)) == ([:look], [])
+
+  late = saturday + 20h
+  one_sunday = Calendar {
+    holidays: [Holiday { first: time.date(late + 4h), last: time.date(late + 4h) }],
+  }
+
+  expect tasks_and_reasons(plan_at(late, bowl(late, wrapping: :loose), one_sunday)) == ([:look], [])
+
+  // In the open, this one may pass its window at 02:00 on Monday, before anyone is in.
+  expect tasks_and_reasons(plan_at(late, bowl(late), one_sunday)) == ([:look, :wrap], [])
+}
+
+test "a warning says why a wrapping job won't do" {
+  now = saturday + 10h
+  unhelped = plan_at(now, bowl(now, Help {}), sundays_and_mondays)
+  expect tasks_and_reasons(unhelped) == ([:look], [:wrap_it_yourself])
+  expect "{unhelped.warnings[0].closure?.reopens_on else panic("it has one")}" == "2027-03-09"
+
+  too_late = plan_at(now + 24h, bowl(now), sundays_and_mondays)
+  expect tasks_and_reasons(too_late) == ([:look], [:studio_already_closed])
+
+  long_break = Calendar {
+    holidays: [Holiday { first: time.date(now + 24h), last: time.date(now + 21 * 24h) }],
+  }
+
+  expect tasks_and_reasons(plan_at(now, bowl(now), long_break))
+    == ([:look, :wrap], [:wrapping_may_not_hold])
+  expect tasks_and_reasons(plan_at(now, bowl(now, wrapping: :tight), long_break))
+    == ([:look], [:wrapping_may_not_hold])
+}
+
+test "an overdue piece is still wrapped on the eve of a closure, and a trimmed one isn't" {
+  var piece = bowl(monday)
+  expect tasks_and_reasons(plan_at(saturday, piece, sundays_and_mondays))
+    == ([:look, :wrap], [:wrapping_may_not_hold])
+  piece.mark_trimmed()
+  expect tasks_and_reasons(plan_at(saturday, piece, sundays_and_mondays)) == ([:look], [])
 }
