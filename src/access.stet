@@ -42,7 +42,11 @@ fn Viewer.holds_shelf_of(self, piece: Piece, state: State) -> Bool {
   state.shelves.get(piece.details.shelf) is some(shelf) and shelf.is_held_by(@id, @now)
 }
 
-pub type Action = see | revise | remove | report | trim | fire
+pub type Action = see | revise | remove | report | trim | wrap | unwrap | fire
+
+fn help_not_wanted() -> error.Error {
+  error.forbidden("its owner didn't ask for that help", code: "help_not_wanted")
+}
 
 // Returns why a helper may not do this to someone else's piece, or none if they may.
 fn Viewer.refusal(self, action: Action, piece: Piece, state: State) -> error.Error? {
@@ -50,11 +54,12 @@ fn Viewer.refusal(self, action: Action, piece: Piece, state: State) -> error.Err
     :see | :fire => none
     :remove if @rank >= Role.manager.rank => none
     :revise | :remove => error.forbidden("only its owner may do that", code: "not_owner")
-    :trim if not piece.details.help.trimming => {
-      error.forbidden("its owner didn't ask for that help", code: "help_not_wanted")
+    :trim if not piece.details.help.trimming => help_not_wanted()
+    :wrap if not piece.details.help.wrapping => help_not_wanted()
+    :report | :trim | :wrap | :unwrap => {
+      if @holds_shelf_of(piece, state) { return none }
+      error.forbidden("claim its shelf first", code: "shelf_not_held")
     }
-    :report | :trim if @holds_shelf_of(piece, state) => none
-    :report | :trim => error.forbidden("claim its shelf first", code: "shelf_not_held")
   }
 }
 
@@ -65,6 +70,7 @@ pub fn piece_for(action: Action, state: State, viewer: Viewer, id: Str) -> Piece
     viewer.rank >= Role.helper.rank
       and action is not :revise
       and (action is not :trim or result.details.help.trimming)
+      and (action is not :wrap or result.details.help.wrapping)
   }
 
   piece = error.found(state.pieces.get(id))

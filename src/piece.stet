@@ -79,6 +79,32 @@ pub fn Piece.revise(edit self, details: Details, air: Air, now: Moment) {
   @details = details
 }
 
+// Whether it's under a temporary wrapping, in place of the one that its owner chose.
+pub fn Piece.is_covered(self) -> Bool { @drying.wrapping != @details.wrapping }
+
+// Helpers take a cover off whenever no closure needs it. So an owner who hasn't asked them to put
+// it back can't add one, and changes the piece's own wrapping instead.
+pub fn Piece.cover(edit self, air: Air, now: Moment) {
+  if not @details.help.wrapping {
+    fail error.conflict("change the piece's wrapping instead", code: "help_not_wanted")
+  }
+
+  if @stage.step is not :trimming {
+    fail error.conflict("it's already trimmed", code: "wrong_stage")
+  }
+
+  if @drying.wrapping is :tight { fail error.conflict("it's already wrapped", code: "wrapped") }
+  @drying = @drying.rewrapped(:tight, air, now)
+}
+
+pub fn Piece.uncover(edit self, air: Air, now: Moment) {
+  if not @is_covered() {
+    fail error.conflict("it has no temporary wrapping", code: "not_wrapped")
+  }
+
+  @drying = @drying.rewrapped(@details.wrapping, air, now)
+}
+
 pub fn Piece.kind(self) -> (Text, Text, Text) { kind.kind_key(@stage.step, @clay, @thickness_mm) }
 
 // Records what someone found, and returns the paces that would explain it.

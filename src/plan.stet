@@ -3,9 +3,9 @@
 import json { Json }
 import time { Date }
 import ./calendar { Closure }
-import ./drying { Air }
+import ./drying { Air, Drying }
 import ./estimate { Range, window_factor }
-import ./kind { Step }
+import ./kind { Millimeters, Step }
 import ./piece { Piece }
 
 // What lies ahead for the whole studio.
@@ -16,7 +16,7 @@ pub data Span { earliest: Moment, latest: Moment }
 // When the piece will be ready for its next step, and when it will be too dry to trim.
 pub data Forecast { step: Step, ready: Span, too_dry: Span? }
 
-pub type Task = look | trim | wrap
+pub type Task = look | trim | wrap | unwrap
 
 // A job is worth doing from `due`, and may be too late after `deadline`.
 pub data Job { task: Task, due: Moment, deadline: Moment? }
@@ -70,24 +70,42 @@ pub proof fn too_wet_postpones(own: Range, similar: Range, dried: Int) {
     >= drying_before_look(own, similar)
 }
 
-// Returns when the piece will have dried this many seconds for each millimeter.
-fn time_of(dried: Int, piece: Piece, outlook: Outlook) -> Moment {
-  piece.drying.reaches(Duration.from_seconds(dried * piece.thickness_mm), outlook.air)
+// How a piece is expected to dry. `unwrapped` is how it goes on once its cover has come off.
+type Course { drying: Drying, unwrapped: Drying?, air: Air, thickness_mm: Millimeters }
+
+fn Course.new(piece: Piece, air: Air, unwrapped_at: Moment) -> Course {
+  unwrapped = if piece.is_covered() {
+    some(piece.drying.rewrapped(piece.details.wrapping, air, unwrapped_at))
+  } else {
+    none
+  }
+
+  Course { drying: piece.drying, unwrapped, air, thickness_mm: piece.thickness_mm }
 }
 
-fn forecast_for(piece: Piece, paces: Range, outlook: Outlook) -> Forecast {
-  ready = Span {
-    earliest: time_of(paces.low, piece, outlook),
-    latest: time_of(paces.high, piece, outlook),
-  }
+fn Course.drying_at(self, when: Moment) -> Drying {
+  if @unwrapped is some(unwrapped) and unwrapped.since <= when { unwrapped } else { @drying }
+}
 
-  too_dry = Span {
-    earliest: time_of(window_factor * paces.low, piece, outlook),
-    latest: time_of(window_factor * paces.high, piece, outlook),
-  }
+fn Course.wrapped_at(self, when: Moment) -> Course {
+  Course { ..self, drying: @drying_at(when).rewrapped(:tight, @air, when), unwrapped: none }
+}
 
-  step = piece.stage.step
-  Forecast { step, ready, too_dry: if step is :trimming { too_dry } else { none } }
+// Returns when the piece will have dried this many seconds for each millimeter.
+fn Course.time_of(self, dried: Int) -> Moment {
+  amount = Duration.from_seconds(dried * @thickness_mm)
+  @drying_at(@drying.reaches(amount, @air)).reaches(amount, @air)
+}
+
+fn Course.ready(self, paces: Range) -> Span {
+  Span { earliest: @time_of(paces.low), latest: @time_of(paces.high) }
+}
+
+fn Course.too_dry(self, paces: Range) -> Span {
+  Span {
+    earliest: @time_of(window_factor * paces.low),
+    latest: @time_of(window_factor * paces.high),
+  }
 }
 
 fn look_job(wanted: Moment, deadline: Moment?, piece: Piece, outlook: Outlook) -> Job {
@@ -102,12 +120,26 @@ fn threatens(closure: Closure, too_dry: Span, now: Moment) -> Bool {
     and (closure.starts <= too_dry.latest or closure.eve <= now)
 }
 
+// Returns the closure that a piece's cover has to stay on for, or none if it can come off now. One
+// that was put on for a closure stays, so that no job undoes it on the same day.
+fn covered_for(piece: Piece, paces: Range, outlook: Outlook) -> Closure? {
+  if not piece.is_covered() { return none }
+  closure = try outlook.closures.first()
+  if closure.starts <= outlook.now { return closure }
+  if outlook.now < closure.eve or piece.stage.step is not :trimming { return none }
+
+  too_dry = Course(piece, outlook.air, unwrapped_at: outlook.now).too_dry(paces)
+  is_needed = closure.eve <= piece.drying.since or threatens(closure, too_dry, outlook.now)
+  if is_needed { closure } else { none }
+}
+
 // Adds a wrapping job, a warning or both, for the first closure that threatens the piece.
-fn Plan.protect(edit self, piece: Piece, paces: Range, too_dry: Span, outlook: Outlook) {
+fn Plan.protect(edit self, piece: Piece, course: Course, paces: Range, outlook: Outlook) {
+  too_dry = course.too_dry(paces)
   threats = outlook.closures.filter(closure => threatens(closure, too_dry, outlook.now))
   closure = threats.min_by(threat => threat.starts) else return
   dates = ClosureDates { first_day: closure.first_day, reopens_on: closure.reopens_on }
-  if piece.drying.wrapping is :tight {
+  if course.drying_at(max(closure.starts, outlook.now)).wrapping is :tight {
     return @warnings.push(Warning { reason: :wrapping_may_not_hold, closure: dates })
   }
 
@@ -124,9 +156,7 @@ fn Plan.protect(edit self, piece: Piece, paces: Range, too_dry: Span, outlook: O
 
   // If the window may end before the eve, the looks until then will tell more than a warning could.
   if outlook.now < closure.eve and too_dry.earliest < closure.eve { return }
-  wrapped = piece.drying.rewrapped(:tight, outlook.air, due)
-  amount = Duration.from_seconds(window_factor * paces.low * piece.thickness_mm)
-  if wrapped.reaches(amount, outlook.air) < closure.ends + reopening_morning {
+  if course.wrapped_at(due).too_dry(paces).earliest < closure.ends + reopening_morning {
     @warnings.push(Warning { reason: :wrapping_may_not_hold, closure: dates })
   }
 }
@@ -171,27 +201,42 @@ pub fn plan_for(piece: Piece, similar: Range, outlook: Outlook) -> Plan {
     }
   }
 
+  claim every job in result.jobs {
+    if job.task is :wrap { piece.details.help.wrapping }
+  }
+
   if piece.stage is :ready_to_fire | :fired { return Plan {} }
   if piece.stage is :too_dry_to_trim {
     return Plan { warnings: [Warning { reason: :too_dry_to_trim }] }
   }
 
   paces = estimate.for_piece(piece.own_range, similar)
-  forecast = forecast_for(piece, paces, outlook)
-  deadline = forecast.too_dry?.earliest
-  var plan = Plan { forecast }
+  closure = covered_for(piece, paces, outlook)
+  unwrapped_at = if closure is some(next) { next.ends + reopening_morning } else { outlook.now }
+  course = Course(piece, outlook.air, unwrapped_at)
+
+  step = piece.stage.step
+  too_dry = if step is :trimming { some(course.too_dry(paces)) } else { none }
+  var plan = Plan { forecast: Forecast { step, ready: course.ready(paces), too_dry } }
   if piece.stage is not :ready_to_trim {
-    wanted = time_of(drying_before_look(piece.own_range, similar), piece, outlook)
-    plan.jobs.push(look_job(wanted, deadline, piece, outlook))
+    wanted = course.time_of(drying_before_look(piece.own_range, similar))
+    plan.jobs.push(look_job(wanted, too_dry?.earliest, piece, outlook))
   } else if piece.details.help.trimming {
-    plan.jobs.push(Job { task: :trim, due: outlook.next_open(outlook.now), deadline })
+    plan.jobs.push(Job {
+      task: :trim,
+      due: outlook.next_open(outlook.now),
+      deadline: too_dry?.earliest,
+    })
   } else {
     // If the owner doesn't come, a helper finds out once the window has surely passed.
-    too_dry = forecast.too_dry else panic("a piece that's ready to trim has a window")
-    plan.jobs.push(look_job(too_dry.latest, none, piece, outlook))
+    plan.jobs.push(look_job(course.too_dry(paces).latest, none, piece, outlook))
     plan.warnings.push(Warning { reason: :yours_to_trim })
   }
 
-  if forecast.too_dry is some(too_dry) { plan.protect(piece, paces, too_dry, outlook) }
+  if piece.is_covered() {
+    plan.jobs.push(Job { task: :unwrap, due: closure?.ends else outlook.now, deadline: none })
+  }
+
+  if step is :trimming { plan.protect(piece, course, paces, outlook) }
   plan
 }

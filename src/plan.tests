@@ -136,3 +136,27 @@ test "an overdue piece is still wrapped on the eve of a closure, and a trimmed o
   piece.mark_trimmed()
   expect tasks_and_reasons(plan_at(saturday, piece, sundays_and_mondays)) == ([:look], [])
 }
+
+test "a wrapped piece stays wrapped for the closure, and is then unwrapped" {
+  var piece = bowl(saturday + 10h)
+  piece.cover(Air {}, saturday + 12h)
+  tuesday = saturday + 3 * 24h
+  now = each(saturday + 12h, saturday + 23h, saturday + 40h, tuesday + 9h)
+  plan = plan_at(now, piece, sundays_and_mondays)
+  expect plan.jobs[1] == Job { task: :unwrap, due: max(now, tuesday), deadline: none }
+
+  // The forecast expects the unwrapping, so next week's closure is no threat.
+  expect tasks_and_reasons(plan) == ([:look, :unwrap], [])
+  expect tuesday < plan.jobs[0].due < tuesday + 30h
+}
+
+test "a cover stays on between two closures if the second threatens the piece too" {
+  var piece = bowl(saturday + 10h)
+  piece.cover(Air {}, saturday + 12h)
+  open_on_monday = Calendar { closed_weekdays: [:sunday, :tuesday] }
+  plan = plan_at(saturday + 57h, piece, open_on_monday)
+  expect plan.jobs[1] == Job { task: :unwrap, due: saturday + 4 * 24h, deadline: none }
+
+  piece.mark_trimmed()
+  expect plan_at(saturday + 57h, piece, open_on_monday).jobs[1].due == saturday + 57h
+}

@@ -56,3 +56,31 @@ test "a warning is shown to the piece's owner and to helpers" {
     expect admit(meg, "bo", "member").get("/warnings").int_at("items.size") == 0
   })
 }
+
+test "a piece is wrapped before a new closure, and unwrapped after it" {
+  with_studio((Studio { meg, ann, hal }) => {
+    (helped, unhelped) = (add_piece(ann, bowl()), add_piece(ann, bowl(help: "\{}")))
+    claim_a1(hal)
+    expect hal.get("/round").int_at("jobs.total") == 0
+
+    _ = meg.patch("/calendar", `{"holidays":[{"first":"2027-03-02","last":"2027-03-04"}]}`)
+    expect jobs(hal.get("/round"), "jobs.items") == [("wrap", helped)]
+    expect ann.get("/warnings").json_at("items.0.warnings")
+      == `[{"reason":"wrap_it_yourself","closure":{"first_day":"2027-03-02","reopens_on":"2027-03-05"}}]`
+
+    expect hal.post("{unhelped}/wrapped", "").text_at("error") == "help_not_wanted"
+    expect hal.post("{helped}/unwrapped", "").text_at("error") == "not_wrapped"
+    expect hal.post("{helped}/wrapped", "").json_at("is_covered") == "true"
+    expect hal.post("{helped}/wrapped", "").text_at("error") == "wrapped"
+    expect ann.post("{unhelped}/wrapped", "").text_at("error") == "help_not_wanted"
+    expect ann.patch(unhelped, `{"wrapping":"tight"}`).status() == 200
+    expect hal.get("/round").int_at("jobs.total") == 0
+    expect ann.get("/warnings").int_at("items.size") == 0
+
+    move_clock(4 * 24h)
+    expect hal.post("{helped}/unwrapped", "").text_at("error") == "shelf_not_held"
+    claim_a1(hal)
+    expect jobs(hal.get("/round"), "jobs.items") == [("unwrap", helped)]
+    expect hal.post("{helped}/unwrapped", "").json_at("is_covered") == "false"
+  })
+}

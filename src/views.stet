@@ -21,6 +21,7 @@ pub data PieceView {
   clay: Clay,
   thickness_mm: Int,
   wrapping: Wrapping,
+  is_covered: Bool,
   help: Help,
   stage: Stage,
   last_report: ReportView?,
@@ -52,6 +53,7 @@ pub fn piece_view(
     clay: piece.clay,
     thickness_mm: piece.thickness_mm,
     wrapping: piece.details.wrapping,
+    is_covered: piece.is_covered(),
     help: piece.details.help,
     stage: piece.stage,
     last_report: piece.last_report.map(report => {

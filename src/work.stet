@@ -11,6 +11,8 @@ import ./views { saved_view }
 pub fn add_routes(edit router: http.Router<Text>) {
   router.write("POST /pieces/:id/reports", report)
   router.write("POST /pieces/:id/trimmed", mark_trimmed)
+  router.write("POST /pieces/:id/wrapped", mark_wrapped)
+  router.write("POST /pieces/:id/unwrapped", mark_unwrapped)
 }
 
 data NewReport is Json { finding: Finding }
@@ -32,6 +34,24 @@ fn mark_trimmed(member: Member, request: Request, id: Str) -> Response {
   database.write(request, member.caller, (state, tx) => {
     var piece = access.piece_for(:trim, state, access.writer_for(tx), id)
     piece.mark_trimmed()
+    state.pieces.put(id, piece)
+    http.json_of(200, saved_view(id, piece, state, tx))
+  })
+}
+
+fn mark_wrapped(member: Member, request: Request, id: Str) -> Response {
+  database.write(request, member.caller, (state, tx) => {
+    var piece = access.piece_for(:wrap, state, access.writer_for(tx), id)
+    piece.cover(state.air, tx.now)
+    state.pieces.put(id, piece)
+    http.json_of(200, saved_view(id, piece, state, tx))
+  })
+}
+
+fn mark_unwrapped(member: Member, request: Request, id: Str) -> Response {
+  database.write(request, member.caller, (state, tx) => {
+    var piece = access.piece_for(:unwrap, state, access.writer_for(tx), id)
+    piece.uncover(state.air, tx.now)
     state.pieces.put(id, piece)
     http.json_of(200, saved_view(id, piece, state, tx))
   })
