@@ -1,5 +1,12 @@
-import server/scenarios { day, kill, start, wait }
-import ./scenes { log_in, sign_up, with_server }
+// Tests of the whole server: crashes, and access to every route.
+import tasks
+import server/access_test { Customer }
+import server/request_search
+import server/scenarios { Reply, TestClient, anonymous, day, kill, start, wait }
+import server/two_worlds
+import ./scenes {
+  add_piece, admit, bowl, claim_a1, log_in, send_report, sign_up, with_server, with_studio, Studio,
+}
 
 test "a manager adds a shelf, which survives a crash" with scenarios {
   with_server(() => {
@@ -20,5 +27,87 @@ test "an old session needs the password to delete the account" with scenarios {
     wait(day)
     expect ann.delete("/me").status() == 403
     expect ann.call("DELETE", "/me", `{"password":"ann password"}`).status() == 204
+  })
+}
+
+fn report_with_key(helper: TestClient, path: Str, number: Int) -> Reply {
+  send_report(helper.with_header("idempotency-key", "key-{number}"), path, "too_wet")
+}
+
+// Each run has another fault: a crash, a power loss, a full disk or a failed sync.
+test "whatever fails, an acknowledged report is kept and a retry doesn't count twice"
+    with scenarios {
+  with_studio((Studio { ann, hal, .. }) => {
+    path = add_piece(ann, bowl(more: `,"hours_old":24`))
+    claim_a1(hal)
+    replies = simulate(() => tasks.map_index(3, i => report_with_key(hal, path, i)))
+    expect ann.get(path).int_at("postponements") >= replies.count(it => it.end is :status(200))
+
+    expect tasks.map_index(3, i => report_with_key(hal, path, i).status()) == [200, 200, 200]
+    expect ann.get(path).int_at("postponements") == 3
+  })
+}
+
+// The shelves and the calendar belong to the whole studio, so they're set up just once.
+fn with_busy_studio(scene: fn()) {
+  with_studio((Studio { meg, hal, .. }) => {
+    expect meg.patch("/calendar", `{"closed_weekdays":["tuesday"]}`).status() == 200
+    claim_a1(hal)
+    scene()
+  })
+}
+
+// A customer here is one member. Their pieces pass through each stage, so that the searches below
+// can reach them all.
+fn set_up_member(name: Str) -> Customer {
+  (meg, helper) = (log_in("meg"), log_in("hal"))
+  owner = admit(meg, name, "member")
+  body = bowl().replace("bowl", "bowl of {name}")
+  (covered, spoiled, finished) =
+    (add_piece(owner, body), add_piece(owner, body), add_piece(owner, body))
+  _ = owner.post("{covered}/wrapped", "")
+  _ = send_report(owner, spoiled, "too_dry")
+  _ = send_report(owner, finished, "just_right")
+  _ = owner.post("{finished}/trimmed", "")
+  _ = send_report(owner, finished, "fully_dry")
+
+  spare = log_in(name)
+  Customer {
+    people: [owner],
+    staff: [meg, helper],
+    staff_only: [
+      "/people/*",
+      "/round",
+      "/jobs",
+      "/firing-list",
+      "/pieces/:id/fired",
+      "POST DELETE /shelves/*",
+      "PUT /weather",
+      "PATCH /calendar",
+    ],
+    leavers: [(spare, spare.new_request("POST", "/logout", ""))],
+  }
+}
+
+test "each route keeps members' pieces apart" with scenarios {
+  set_time_limit(5m)
+  access_test.run(with_busy_studio, set_up_member)
+}
+
+// This fails if a generated request breaks a rule in state.stet, causes a panic or gets a 500.
+test "no sequence of requests breaks a rule" (seed: request_search.Seed) with scenarios {
+  request_search.run(with_busy_studio, seed, set_up_member)
+}
+
+test "no other member or stranger can tell that Ann has a piece" with scenarios {
+  two_worlds.run(with_server, worlds => {
+    meg = log_in("meg")
+    _ = meg.post("/shelves", `{"name":"a1"}`)
+    (ann, bo) = (admit(meg, "ann", "member"), admit(meg, "bo", "member"))
+    _ = worlds.secretly(
+      owner: ann,
+      outsiders: [bo, sign_up("eve"), anonymous()],
+      () => ann.post("/pieces", bowl()),
+    )
   })
 }
