@@ -31,13 +31,17 @@ pub fn Air.with_weather(self, weather: Weather, now: Moment) -> Air {
   Air { weather, since: max(now, @since), meter: @meter_at(now) }
 }
 
+// Returns how much a piece dries in this much time.
+pub fn Air.dries(self, wrapping: Wrapping, time: Duration) -> Duration {
+  time * @weather.speed / 100 * wrapping.speed / 100
+}
+
 // A piece's drying, as it stood when its wrapping last changed.
 pub data Drying { wrapping: Wrapping, since: Moment, meter: Duration, amount: Duration }
 
 // Starts to track a piece that was made `age` ago, and is taken to have been kept as it is now.
 pub fn Drying.start(wrapping: Wrapping, age: Duration, air: Air, now: Moment) -> Drying {
-  amount = age * air.weather.speed / 100 * wrapping.speed / 100
-  Drying { wrapping, since: now, meter: air.meter_at(now), amount }
+  Drying { wrapping, since: now, meter: air.meter_at(now), amount: air.dries(wrapping, age) }
 }
 
 pub fn Drying.amount_at(self, air: Air, when: Moment) -> Duration {

@@ -42,6 +42,9 @@ pub Warning is Json
 // However fast a piece dries, nobody is sent back to it sooner than this.
 const rest_after_report = 1h
 
+// How long the shelves may go unvisited between two open days.
+const night = 16h
+
 // A closure ends at midnight, but nobody can be counted on to reach a piece before noon.
 const reopening_morning = 12h
 
@@ -54,20 +57,23 @@ fn Outlook.next_open(self, wanted: Moment) -> Moment {
 }
 
 // Returns the drying for each millimeter after which to look. Later is likelier to find the piece
-// ready, but it has to be in time for the fastest pace that's thought possible.
-fn drying_before_look(own: Range, similar: Range) -> Int {
+// ready, but it has to be in time for the fastest pace that's thought possible. That should hold
+// even if the look falls due as everyone goes home, and the piece dries by `overnight` first.
+fn drying_before_look(own: Range, similar: Range, overnight: Size) -> Int {
   claim estimate.for_piece(own, similar).low <= result < 2 * estimate.for_piece(own, similar).low
 
   paces = estimate.for_piece(own, similar)
-  max(min(paces.high, paces.low * 3 / 2), own.low * 3 / 2)
+  likeliest = max(min(paces.high, paces.low * 3 / 2), own.low * 3 / 2)
+  in_time = max(window_factor * paces.low - overnight, paces.low * 5 / 4)
+  min(likeliest, in_time)
 }
 
 // A too-wet report never brings the look forward, whether or not similar pieces learn from it.
-pub proof fn too_wet_postpones(own: Range, similar: Range, dried: Int) {
+pub proof fn too_wet_postpones(own: Range, similar: Range, dried: Int, overnight: Size) {
   spec report = estimate.evidence(:too_wet, dried)
-  claim drying_before_look(own.with_report(report), similar) >= drying_before_look(own, similar)
-  claim drying_before_look(own.with_report(report), similar.taught_by(report))
-    >= drying_before_look(own, similar)
+  spec before = drying_before_look(own, similar, overnight)
+  claim drying_before_look(own.with_report(report), similar, overnight) >= before
+  claim drying_before_look(own.with_report(report), similar.taught_by(report), overnight) >= before
 }
 
 // How a piece is expected to dry. `unwrapped` is how it goes on once its cover has come off.
@@ -219,7 +225,8 @@ pub fn plan_for(piece: Piece, similar: Range, outlook: Outlook) -> Plan {
   too_dry = if step is :trimming { some(course.too_dry(paces)) } else { none }
   var plan = Plan { forecast: Forecast { step, ready: course.ready(paces), too_dry } }
   if piece.stage is not :ready_to_trim {
-    wanted = course.time_of(drying_before_look(piece.own_range, similar))
+    overnight = outlook.air.dries(piece.details.wrapping, night).seconds() / piece.thickness_mm
+    wanted = course.time_of(drying_before_look(piece.own_range, similar, overnight))
     plan.jobs.push(look_job(wanted, too_dry?.earliest, piece, outlook))
   } else if piece.details.help.trimming {
     plan.jobs.push(Job {

@@ -26,12 +26,12 @@ test "the first look is in time for the fastest pot, and too wet postpones it" {
   var piece = bowl(monday)
   first = plan_at(monday, piece)
   expect first.forecast?.ready == Span { earliest: monday + 15h, latest: monday + 48h }
-  expect first.jobs == [Job { task: :look, due: monday + 22h + 30m, deadline: monday + 30h }]
+  expect first.jobs == [Job { task: :look, due: monday + 18h + 45m, deadline: monday + 30h }]
 
   piece.find(:too_wet, monday + 24h)
   second = plan_at(monday + 24h, piece)
   expect second.forecast?.ready == Span { earliest: monday + 24h + 6s, latest: monday + 48h }
-  expect second.jobs == [Job { task: :look, due: monday + 36h + 6s, deadline: monday + 48h + 12s }]
+  expect second.jobs == [Job { task: :look, due: monday + 32h + 12s, deadline: monday + 48h + 12s }]
 }
 
 test "a piece that's just right is for a helper to trim, or else for its owner" {
@@ -78,7 +78,7 @@ test "a helper who looks on time catches the window, even far outside the first 
     )
   }
 
-  expect piece.stage is :ready_to_trim and piece.postponements <= 8
+  expect piece.stage is :ready_to_trim and piece.postponements <= 9
 }
 
 const saturday = monday + 5 * 24h

@@ -1,0 +1,78 @@
+// Half a year in a studio that's closed on Sundays and Mondays. Each pot has a real pace that the
+// plan doesn't know, and a helper does whatever is due at 09:00 and 17:00 on each open day.
+import random
+import ./calendar { Calendar }
+import ./drying { Air, Drying }
+import ./estimate { Finding, Range }
+import ./kind { Step }
+import ./piece { Details, Help, Piece, Report }
+import ./plan { Outlook }
+
+const first_monday = Moment.from_seconds(1_803_859_200)
+const weekends_off = Calendar { closed_weekdays: [:sunday, :monday] }
+
+// `needs` is its drying until it can be trimmed, and `dried` is kept apart from the server's sum.
+type Pot { piece: Piece, needs: Duration, dried: Duration = 0s }
+
+fn Pot.finding(self) -> Finding {
+  if @dried < @needs { :too_wet } else if @dried < @needs * 2 { :just_right } else { :too_dry }
+}
+
+fn throw_pot(needs: Duration, help: Help, now: Moment) -> Pot {
+  details = Details { name: "pot", shelf: "a1", wrapping: :open, help }
+  Pot { piece: Piece("ann", details, :stoneware, 6, Drying.start(:open, 0s, Air {}, now)), needs }
+}
+
+fn visit(edit pot: Pot, edit similar: Range, now: Moment) {
+  outlook = Outlook { now, air: Air {}, closures: weekends_off.closures(now) }
+  while pot.piece.stage is :wet | :ready_to_trim {
+    job = plan.plan_for(pot.piece, similar, outlook).jobs.first_where(job => job.due < now + 2h)
+      else return
+    match job.task {
+      :look => {
+        evidence = pot.piece.record(Report { finding: pot.finding(), by: "hal", at: now }, Air {})
+        similar = similar.taught_by(evidence)
+      }
+      :trim => pot.piece.mark_trimmed()
+      :wrap => pot.piece.cover(Air {}, now)
+      :unwrap => pot.piece.uncover(Air {}, now)
+    }
+  }
+}
+
+// Returns the pots in the order they were thrown, one on each open day. They need up to a quarter
+// more than `hours`.
+fn season(hours: Int, wrapping: Bool) -> List<Piece> {
+  var similar = Step.trimming.first_guess(), pots = List<Pot>(), rng = random.new(7)
+  for hour in 0..200 * 24 {
+    (now, day) = (first_monday + hour * 1h, hour / 24)
+    is_open = 1 <= day % 7 <= 5
+    if is_open and hour % 24 == 12 and day < 26 * 7 {
+      needs = hours * 1h * (100 + rng.below(26)) / 100
+      pots.push(throw_pot(needs, Help { trimming: true, wrapping }, now))
+    }
+
+    for edit pot in pots {
+      if pot.piece.stage is :trimmed { continue }
+      if is_open and hour % 24 is 9 | 17 { visit(edit pot, edit similar, now) }
+      pot.dried += if pot.piece.is_covered() { 6m } else { 1h }
+    }
+  }
+
+  pots.map(pot => pot.piece)
+}
+
+test "no pot is lost to a weekend if it may be wrapped, though many would be otherwise" {
+  hours = each(18, 30, 60)
+  wrapped = season(hours, wrapping: true)
+  expect wrapped.size == 130 and wrapped.all(piece => piece.stage is :trimmed)
+  if hours < 60 {
+    expect season(hours, wrapping: false).sum(piece => piece.failures) >= 10
+  }
+}
+
+test "once a slow clay has been learned, helpers make fewer wasted trips" {
+  wasted = season(60, wrapping: true).map(piece => piece.postponements)
+  expect wasted[0] >= 2
+  expect wasted.last_items(50).sum() <= 10
+}
