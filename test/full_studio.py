@@ -1,0 +1,116 @@
+#!/usr/bin/env python3
+"""Fills the built server to its quotas, kills it, and then times every long list."""
+import datetime
+import http.client
+import json
+import os
+import subprocess
+import time
+from concurrent.futures import ThreadPoolExecutor
+
+SHELVES, PER_SHELF, PER_MEMBER = 200, 200, 1000
+PASSWORD = "a long password"
+
+
+def start():
+    settings = {**os.environ, "MANAGER_NAME": "meg", "MANAGER_PASSWORD": PASSWORD}
+    server = subprocess.Popen(
+        [os.environ["PROGRAM"]], env=settings, stdout=subprocess.PIPE, stderr=open("log", "a")
+    )
+    assert server.stdout.readline(), "the server didn't start"
+    return server
+
+
+class Client:
+    def __init__(self, token=None):
+        self.headers = {"content-type": "application/json"}
+        if token:
+            self.headers["authorization"] = f"Bearer {token}"
+        self.connection = http.client.HTTPConnection("127.0.0.1", os.environ["PORT"], timeout=60)
+
+    def call(self, method, path, body=None, status=200):
+        self.connection.request(method, path, body and json.dumps(body), self.headers)
+        reply = self.connection.getresponse()
+        text = reply.read()
+        assert reply.status == status, (method, path, reply.status, text[:300])
+        return json.loads(text) if text else None
+
+    def timed(self, method, path, body=None, status=200):
+        began = time.monotonic()
+        reply = self.call(method, path, body, status)
+        print(f"{method} {path}: {time.monotonic() - began:.3f} s")
+        return reply
+
+
+def piece(number):
+    return {
+        "name": "n" * 200,
+        "shelf": f"s{number // PER_SHELF}",
+        "thickness_mm": 1 + number % 100,
+        "hours_old": number % 50,
+        "help": {"trimming": True, "wrapping": number % 2 == 0},
+    }
+
+
+def fill(first, token):
+    member = Client(token)
+    for number in range(first, first + PER_MEMBER):
+        member.call("POST", "/pieces", piece(number), 201)
+
+
+def busiest_calendar():
+    """Closed every other day, and with as many holidays as are allowed."""
+    today = datetime.date.today()
+    days = [str(today + datetime.timedelta(days=2 + 7 * week)) for week in range(100)]
+    return {
+        "time_zone": "Europe/London",
+        "closed_weekdays": ["monday", "wednesday", "friday"],
+        "holidays": [{"first": day, "last": day} for day in days],
+    }
+
+
+server = start()
+try:
+    token = Client().call("POST", "/login", {"name": "meg", "password": PASSWORD})["token"]
+    meg = Client(token)
+    shelves = [f"s{number}" for number in range(SHELVES)]
+    for name in shelves:
+        meg.call("POST", "/shelves", {"name": name}, 201)
+    meg.call("POST", "/shelves", {"name": "extra"}, 409)
+
+    firsts, tokens = range(0, SHELVES * PER_SHELF, PER_MEMBER), []
+    for first in firsts:
+        joined = Client().call("POST", "/join", {"name": f"m{first}", "password": PASSWORD})
+        meg.call("PUT", f"/people/{joined['id']}/role", {"role": "member"})
+        tokens.append(joined["token"])
+    with ThreadPoolExecutor(len(tokens)) as pool:
+        list(pool.map(fill, firsts, tokens))
+
+    server.kill()
+    server.wait()
+    server = start()
+    meg, member = Client(token), Client(tokens[0])
+    meg.call("POST", "/pieces", piece(0), 409)
+    meg.timed("PATCH", "/calendar", busiest_calendar())
+    meg.timed("POST", "/round", {"shelves": shelves})
+    assert meg.timed("GET", "/jobs?limit=1000")["total"] >= SHELVES * PER_SHELF
+    assert len(meg.timed("GET", "/round?limit=1000")["shelves"]) == SHELVES
+    assert meg.timed("GET", "/warnings?limit=1000")["items"]
+    own = member.timed("GET", "/pieces?limit=1000")["items"]
+    assert len(own) == PER_MEMBER
+
+    meg.timed("POST", f"/pieces/{own[0]['id']}/reports", {"finding": "too_wet"})
+    for each in own:
+        member.call("POST", f"/pieces/{each['id']}/trimmed")
+        member.call("POST", f"/pieces/{each['id']}/reports", {"finding": "fully_dry"})
+    assert len(meg.timed("GET", "/firing-list?limit=1000")["items"]) == PER_MEMBER
+
+    # With no closures there are no warnings, so this looks at every piece.
+    meg.call("PATCH", "/calendar", {"closed_weekdays": [], "holidays": []})
+    assert not meg.timed("GET", "/warnings")["items"]
+    meg.timed("DELETE", "/round", status=204)
+
+    server.terminate()
+    assert server.wait(30) == 0, "the server didn't stop cleanly"
+finally:
+    server.kill()
