@@ -10,6 +10,26 @@
 1. My piece joins the firing list only after a person confirms that it's fully dry.
 2. A too-wet report postpones the job, and never counts as a failure.
 3. If my piece is predicted to pass its trimming window while the studio is closed, it gets a wrapping job or I get a warning.
-4. A report narrows the estimate for that piece and similar ones. Only a report that contradicts an estimate can widen it.
+4. A report narrows the estimate for that piece and similar ones. An estimate only widens when reports disagree with it.
 5. Two helpers never hold the same shelf at once.
 6. Other members can't see or change my pieces, and helpers only trim or wrap them if I asked for that.
+
+## Other rules
+- Pieces are similar if they have the same clay and the same band of thickness: up to 4 mm, up to 10 mm, or more. Drying time is taken to grow in proportion to thickness.
+- Before any reports, a 6 mm pot is expected to be ready to trim after 15 to 48 hours, and to fire after 3 to 9 days. The two are learned separately.
+- The trimming window ends when a piece has dried twice as much as it needed to enter it.
+- Loose wrapping dries at 40% of the usual speed and tight at 10%. Humid weather dries at 60% and dry at 150%.
+- A helper's report moves the range for similar pieces halfway to what it shows, unless that would leave less than 25% between its ends. An owner who isn't a helper only changes the estimate for their own piece.
+- A piece's own reports outweigh those on similar pieces, and its newest outweighs any that it contradicts.
+- A failure is a piece's becoming too dry to trim. Later reports can bring it back, as after dampening. Marking it trimmed lets it go on as it is.
+- Only a trimmed piece can be confirmed fully dry, and "just right" and "too dry" are refused for one. "Too wet" takes a piece off the firing list.
+- Every piece is looked at, whatever help its owner asked for. A look is brought forward if the window might otherwise close overnight, and one that falls on a closed day waits for the reopening.
+- A closure is a run of whole days in the studio's time zone. It also threatens a piece that may pass its window before noon on the day of reopening. Closures are seen a year ahead, and a piece's job or warning is for the first that threatens it.
+- A wrapping job is due on the last open day. If even tight wrapping may not be enough, there's a warning as well.
+- `/wrapped` records a temporary tight cover, which helpers get a job to remove once no closure needs it. An owner who hasn't asked for wrapping help changes the piece's `wrapping` instead, and helpers leave that alone.
+- Warnings are only shown when asked for. Nothing is mailed or pushed.
+- A job that's overdue shows the present as its due time. A forecast time that has passed is never earlier than the last change of wrapping or weather.
+- Claiming shelves gets all of them or none, and renews those already held. The holds of a helper who is demoted or leaves just run out.
+- A manager can't change their own role. There's no way to change or reset a password.
+- A shelf can be removed only while it's empty and in no round.
+- The quotas are 200 shelves, 200 unfired pieces on a shelf, 1,000 pieces for a member, and 100 holidays of up to 366 days. At least one weekday stays open. A piece is 1 to 100 mm thick, and at most 366 days old when it's registered.
