@@ -1,0 +1,138 @@
+// What the running server learns from one bowl for the next, when some bowls are slow.
+import time
+import server/scenarios { Reply, checkpoint, kill, move_clock, start }
+import ./scenes { add_piece, bowl, claim_a1, log_in, send_report, with_studio, Studio }
+
+with scenarios
+
+fn now() -> Moment { Moment.from_ms(checkpoint().at) }
+
+fn moment_at(reply: Reply, field: Str) -> Moment {
+  time.parse(reply.text_at(field)) else panic("that's a time")
+}
+
+// How far off a time in the reply is, to the nearest minute.
+fn time_until(reply: Reply, field: Str) -> Duration {
+  (moment_at(reply, field) - now() + 30s) / 1m * 1m
+}
+
+fn earliest(piece: Reply) -> Duration { time_until(piece, "forecast.ready.earliest") }
+
+data Followed { path: Text, looks: Int, stage: Text }
+
+// Registers a bowl that needs this many hours, and makes each look a second after it falls due,
+// until the bowl isn't too wet.
+fn follow(hours: Int) -> Followed {
+  hal = log_in("hal")  // A session wouldn't last for a whole term.
+  var piece = hal.post("/pieces", bowl()), looks = 0
+  (path, made) = ("/pieces/{piece.text_at("id")}", now())
+  while piece.text_at("stage") == "wet" {
+    move_clock(moment_at(piece, "jobs.0.due") + 1s - now())
+    age = now() - made
+    piece = send_report(
+      hal,
+      path,
+      if age < hours * 1h {
+        "too_wet"
+      } else if age < hours * 2h {
+        "just_right"
+      } else {
+        "too_dry"
+      },
+    )
+    looks += 1
+  }
+
+  Followed { path, looks, stage: piece.text_at("stage") }
+}
+
+fn follow_all(needs: [Int]) -> List<Followed> { needs.map(hours => follow(hours)) }
+
+fn count_lost(bowls: [Followed]) -> Int { bowls.count(it => it.stage != "ready_to_trim") }
+
+test "one slow bowl doesn't delay the look at the next, even once the others are deleted" {
+  is_deleted = each(false, true)
+  with_studio(_ => {
+    ordinary = follow_all([18; 20])
+    if is_deleted {
+      hal = log_in("hal")
+      for followed in ordinary { expect hal.delete(followed.path).status() == 204 }
+      kill()
+      start([])
+    }
+
+    _ = follow(100)
+    next = log_in("ann").post("/pieces", bowl())
+    expect earliest(next) == 15h
+    expect time_until(next, "jobs.0.due") == 18h + 45m
+  })
+}
+
+test "one slow bowl doesn't cost the next its wrapping job" {
+  with_studio(_ => {
+    _ = follow_all([18; 20])
+    _ = follow(100)
+    expect log_in("meg").patch("/calendar", `{"closed_weekdays":["sunday"]}`).status() == 200
+    saturday_morning = time.parse("2027-03-27T09:00:00Z") else panic("that's a time")
+    expect now() < saturday_morning
+    move_clock(saturday_morning - now())
+
+    next = log_in("ann").post("/pieces", bowl())
+    expect next.text_at("jobs.1.task") == "wrap" and time_until(next, "jobs.1.due") == 0s
+  })
+}
+
+test "a studio's first bowl may be the slow one" {
+  with_studio(_ => { expect count_lost(follow_all([100, 18, 18])) == 0 })
+}
+
+test "reports on one bowl, however many, make the earliest at most half as late again" {
+  with_studio((Studio { ann, hal, .. }) => {
+    path = add_piece(ann, bowl(more: `,"hours_old":200`))
+    claim_a1(hal)
+    for _ in 0..10 { expect send_report(hal, path, "too_wet").status() == 200 }
+    expect earliest(ann.post("/pieces", bowl())) == 22h + 30m
+  })
+}
+
+test "no bowl is lost in a term of varied ones" {
+  with_studio(_ => {
+    bowls = follow_all(List.filled_by(100, i => [20, 30, 45, 25, 60][i % 5]))
+    expect count_lost(bowls) == 0
+    expect bowls.sum(it => it.looks) < 300
+  })
+}
+
+test "a studio whose clay is slow learns to look later" {
+  with_studio(_ => {
+    bowls = follow_all([60; 10])
+    expect count_lost(bowls) == 0 and bowls[9].looks <= 2
+  })
+}
+
+test "a studio whose clay becomes slow learns to look later" {
+  with_studio(_ => {
+    expect count_lost(follow_all([18; 20])) == 0
+    bowls = follow_all([60; 30])
+    expect count_lost(bowls) == 0 and bowls[29].looks <= 2
+  })
+}
+
+test "one slow bowl doesn't delay the firing of the next" {
+  with_studio((Studio { ann, hal, .. }) => {
+    claim_a1(hal)
+    for _ in 0..20 {
+      path = add_piece(ann, bowl(more: `,"hours_old":108`))
+      _ = hal.post("{path}/trimmed", "")
+      expect send_report(hal, path, "fully_dry").status() == 200
+    }
+
+    slow = add_piece(ann, bowl(more: `,"hours_old":400`))
+    _ = hal.post("{slow}/trimmed", "")
+    for _ in 0..10 {
+      expect send_report(hal, slow, "too_wet").text_at("stage") == "trimmed"
+    }
+
+    expect earliest(hal.post("{add_piece(ann, bowl())}/trimmed", "")) == 72h
+  })
+}
