@@ -3,7 +3,7 @@ import error
 import json { Json }
 import server/store
 import ./drying { Air, Drying, Wrapping }
-import ./estimate { Finding, Range }
+import ./estimate { Finding, Pace, Range }
 import ./kind { Clay, Millimeters, Step }
 
 const shelf_letters = ascii_set("abcdefghijklmnopqrstuvwxyz0123456789-")
@@ -53,6 +53,9 @@ pub type Piece {
   pub readonly drying: Drying,
   pub readonly stage: Stage = :wet,
   pub readonly own_range: Range = estimate.unknown,  // from its reports for the current step
+  // The earliest for similar pieces before the first of those reports. If they were saved without
+  // it, it's taken to have been as soon as can be.
+  pub readonly earliest_before: Pace = 1,
   pub readonly last_report: Report? = none,
   pub readonly postponements: Int = 0,
   pub readonly failures: Int = 0,  // how often it has passed its trimming window
@@ -107,9 +110,18 @@ pub fn Piece.uncover(edit self, air: Air, now: Moment) {
 
 pub fn Piece.kind(self) -> (Text, Text, Text) { kind.kind_key(@stage.step, @clay, @thickness_mm) }
 
-// Records what someone found, and returns the paces that would explain it.
-pub fn Piece.record(edit self, report: Report, air: Air) -> Range {
+// Whether it has had a report since it began its current step.
+pub fn Piece.has_reports(self) -> Bool { @own_range != estimate.unknown }
+
+// Records what someone found, and returns the paces that would explain it. `earliest` is that of
+// similar pieces, before this report.
+pub fn Piece.record(edit self, report: Report, air: Air, earliest: Pace) -> Range {
   claim if fails { self == old self }
+  claim if succeeds {
+    @has_reports()
+      and @earliest_before == if (old self).has_reports() { old @earliest_before } else { earliest }
+  }
+
   claim if succeeds { @last_report == report and @own_range.is_within(result) }
   claim if succeeds and (old @own_range).overlaps(result) { @own_range.is_within(old @own_range) }
   claim (succeeds and @stage is :ready_to_fire)
@@ -130,6 +142,7 @@ pub fn Piece.record(edit self, report: Report, air: Air) -> Range {
 
   if report.finding is :too_wet { @postponements += 1 }
   if stage is :too_dry_to_trim and @stage != stage { @failures += 1 }
+  if not @has_reports() { @earliest_before = earliest }
   @stage = stage
   @own_range = @own_range.with_report(evidence)
   @last_report = report

@@ -14,7 +14,7 @@ fn bowl(made: Moment, help: Help = all_help, wrapping: Wrapping = :open) -> Piec
 }
 
 fn Piece.find(edit self, finding: Finding, at: Moment) {
-  _ = @record(Report { finding, by: "hal", at }, Air {})
+  _ = @record(Report { finding, by: "hal", at }, Air {}, @stage.step.first_low)
 }
 
 fn plan_at(now: Moment, piece: Piece, calendar: Calendar = Calendar {}) -> Plan {

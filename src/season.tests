@@ -3,16 +3,15 @@
 import random
 import ./calendar { Calendar }
 import ./drying { Air, Drying }
-import ./estimate { Finding, Range }
-import ./kind { Step }
+import ./estimate { Finding }
 import ./piece { Details, Help, Piece, Report }
-import ./plan { Outlook }
+import ./state { State }
 
 const first_monday = Moment.from_seconds(1_803_859_200)
 const weekends_off = Calendar { closed_weekdays: [:sunday, :monday] }
 
 // `needs` is its drying until it can be trimmed, and `dried` is kept apart from the server's sum.
-type Pot { piece: Piece, needs: Duration, dried: Duration = 0s }
+type Pot { id: Text, piece: Piece, needs: Duration, dried: Duration = 0s }
 
 fn Pot.finding(self) -> Finding {
   if @dried < @needs { :too_wet } else if @dried < @needs * 2 { :just_right } else { :too_dry }
@@ -20,18 +19,18 @@ fn Pot.finding(self) -> Finding {
 
 fn throw_pot(needs: Duration, help: Help, now: Moment) -> Pot {
   details = Details { name: "pot", shelf: "a1", wrapping: :open, help }
-  Pot { piece: Piece("ann", details, :stoneware, 6, Drying.start(:open, 0s, Air {}, now)), needs }
+  piece = Piece("ann", details, :stoneware, 6, Drying.start(:open, 0s, Air {}, now))
+  Pot { id: "{now}", piece, needs }
 }
 
-fn visit(edit pot: Pot, edit similar: Range, now: Moment) {
-  outlook = Outlook { now, air: Air {}, closures: weekends_off.closures(now) }
+fn visit(edit pot: Pot, edit state: State, now: Moment) {
+  outlook = state.outlook(now)
   while pot.piece.stage is :wet | :ready_to_trim {
-    job = plan.plan_for(pot.piece, similar, outlook).jobs.first_where(job => job.due < now + 2h)
-      else return
+    job = state.plan(pot.piece, outlook).jobs.first_where(job => job.due < now + 2h) else return
     match job.task {
       :look => {
-        evidence = pot.piece.record(Report { finding: pot.finding(), by: "hal", at: now }, Air {})
-        similar = similar.taught_by(evidence)
+        report = Report { finding: pot.finding(), by: "hal", at: now }
+        state.add_report(pot.id, edit pot.piece, report, is_helper: true)
       }
       :trim => pot.piece.mark_trimmed()
       :wrap => pot.piece.cover(Air {}, now)
@@ -43,7 +42,8 @@ fn visit(edit pot: Pot, edit similar: Range, now: Moment) {
 // Returns the pots in the order they were thrown, one on each open day. They need up to a quarter
 // more than `hours`.
 fn season(hours: Int, wrapping: Bool) -> List<Piece> {
-  var similar = Step.trimming.first_guess(), pots = List<Pot>(), rng = random.new(7)
+  var state = State(), pots = List<Pot>(), rng = random.new(7)
+  state.calendar = weekends_off
   for hour in 0..200 * 24 {
     (now, day) = (first_monday + hour * 1h, hour / 24)
     is_open = 1 <= day % 7 <= 5
@@ -54,7 +54,7 @@ fn season(hours: Int, wrapping: Bool) -> List<Piece> {
 
     for edit pot in pots {
       if pot.piece.stage is :trimmed { continue }
-      if is_open and hour % 24 is 9 | 17 { visit(edit pot, edit similar, now) }
+      if is_open and hour % 24 is 9 | 17 { visit(edit pot, edit state, now) }
       pot.dried += if pot.piece.is_covered() { 6m } else { 1h }
     }
   }

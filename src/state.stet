@@ -6,6 +6,7 @@ import ./drying { Air }
 import ./estimate { Range }
 import ./piece { Piece, Report }
 import ./plan { Outlook, Plan }
+import ./recent { ReadyPiece, Recent }
 
 // A helper's claim on a shelf, as part of their round.
 pub data Hold { helper: Text, until: Moment }
@@ -41,10 +42,13 @@ pub type State {
   pub calendar: Calendar = Calendar {},
   pub shelves: store.Table<Text, Shelf> = store.Table(),
   pub pieces: store.Table<Text, Piece, store.InMemory, PieceIndexes> = store.Table(),
-  kinds: store.Table<(Text, Text, Text), Range> = store.Table(),  // what reports have taught
+  kinds: store.Table<(Text, Text, Text), Range> = store.Table(),    // what reports have taught
+  recent: store.Table<(Text, Text, Text), Recent> = store.Table(),  // for each of those kinds
 }
 
 pub State is store.Tables
+
+pub fn State.new() -> State { State {} }
 
 pub const database = saved_state.Database<State>.new()
 
@@ -53,7 +57,28 @@ pub fn State.similar_to(self, piece: Piece) -> Range {
   @kinds.get(piece.kind()) else piece.stage.step.first_guess()
 }
 
-pub fn State.learn_from(edit self, piece: Piece, evidence: Range) {
+fn State.recent_like(self, piece: Piece) -> Recent { @recent.get(piece.kind()) else Recent() }
+
+// Saves the piece with a new report, and learns from that for similar pieces.
+pub fn State.add_report(edit self, id: Str, edit piece: Piece, report: Report, is_helper: Bool) {
+  evidence = piece.record(report, @air, earliest: @similar_to(piece).low)
+  @pieces.put(id, piece)
+
+  var recent = @recent_like(piece)
+  ready = ReadyPiece { id, soonest: piece.own_range.low }
+  if is_helper and report.finding is not :too_wet {
+    recent.add(ready)
+  } else {
+    recent.revise(ready)
+  }
+
+  @recent.put(piece.kind(), recent)
+
+  // Only helpers are trusted with the estimates for other people's pieces.
+  if is_helper { @learn_from(piece, evidence) }
+}
+
+fn State.learn_from(edit self, piece: Piece, evidence: Range) {
   claim @similar_to(piece) == (old self).similar_to(piece).taught_by(evidence)
 
   @kinds.put(piece.kind(), @similar_to(piece).taught_by(evidence))
@@ -70,7 +95,7 @@ pub fn State.plan(self, piece: Piece, outlook: Outlook) -> Plan {
 // Deletes what a removed member leaves behind. The library calls it as that member.
 pub fn State.remove_member(edit self, edit tx: Tx, _member_id: Str) {
   // A new table won't compile until it's listed here.
-  State { air: _, calendar: _, shelves: _, pieces: _, kinds: _ } = self
+  State { air: _, calendar: _, shelves: _, pieces: _, kinds: _, recent: _ } = self
   for id in @pieces.all_with_key(it => it.owner, tx.user_id).keys() { @pieces.remove(id) }
 }
 
@@ -80,7 +105,7 @@ pub State is saved_state.Stored {
   // This runs after every change, whichever route made it. If a rule is broken, nothing is saved.
   fn rules(before: State, after: State, edit tx: Tx) {
     // A new table won't compile until it's listed here.
-    State { air: _, calendar: _, shelves, pieces, kinds: _ } = after
+    State { air: _, calendar: _, shelves, pieces, kinds: _, recent: _ } = after
 
     // So neither time nor an estimate can put a piece on the list.
     confirmed = pieces.all_changes(before.pieces, (_, old_piece, new_piece) => {

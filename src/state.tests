@@ -26,7 +26,7 @@ fn is_allowed(user_id: Str, make_edit: fn(edit State)) -> Bool {
 fn put_confirmed(edit state: State, by: Str, at: Moment) {
   var bowl = new_piece("ann", "a1")
   bowl.mark_trimmed()
-  _ = bowl.record(Report { finding: :fully_dry, by, at }, Air {})
+  _ = bowl.record(Report { finding: :fully_dry, by, at }, Air {}, bowl.stage.step.first_low)
   state.pieces.put("bowl", bowl)
 }
 

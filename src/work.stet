@@ -21,11 +21,8 @@ fn report(member: Member, request: Request, id: Str, new: NewReport) -> Response
   database.write(request, member.caller, (state, tx) => {
     viewer = access.writer_for(tx)
     var piece = access.piece_for(:report, state, viewer, id)
-    evidence = piece.record(Report { finding: new.finding, by: tx.user_id, at: tx.now }, state.air)
-    state.pieces.put(id, piece)
-
-    // Only helpers are trusted with the estimates for other people's pieces.
-    if viewer.is_helper() { state.learn_from(piece, evidence) }
+    found = Report { finding: new.finding, by: tx.user_id, at: tx.now }
+    state.add_report(id, edit piece, found, viewer.is_helper())
     http.json_of(200, saved_view(id, piece, state, tx))
   })
 }

@@ -1,0 +1,30 @@
+// The last pieces of one kind that a helper found ready for their step, or past it.
+import server/store
+import ./estimate { Pace }
+
+const remembered = 20
+
+// `soonest` is the least drying after which the piece may have been ready, by its own reports. It's
+// kept here because the piece may go on to its next step, or be deleted.
+pub data ReadyPiece { id: Text, soonest: Pace }
+
+// The one that was found last comes last.
+pub type Recent { pub readonly pieces: List<ReadyPiece> = [] }
+
+pub Recent is store.Row
+
+pub fn Recent.new() -> Recent { Recent {} }
+
+// A piece that's found ready again still counts once.
+pub fn Recent.add(edit self, piece: ReadyPiece) {
+  claim @pieces.last() == piece
+
+  @pieces.retain(other => other.id != piece.id)
+  if @pieces.size >= remembered { _ = @pieces.remove(0) }
+  @pieces.push(piece)
+}
+
+// Follows a later report on a piece, if it's one of these.
+pub fn Recent.revise(edit self, piece: ReadyPiece) {
+  if @pieces.find_where(other => other.id == piece.id) is some(at) { @pieces[at] = piece }
+}
