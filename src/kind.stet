@@ -28,3 +28,7 @@ table thickness_band(thickness: Millimeters) -> Str {
 pub fn kind_key(step: Step, clay: Clay, thickness: Millimeters) -> (Text, Text, Text) {
   (step.name, clay.name, thickness_band(thickness))
 }
+
+pub fn first_guess_for(key: (Text, Text, Text)) -> Range {
+  (Step.from_name(key.0) else panic("a key begins with a step's name")).first_guess()
+}

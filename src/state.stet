@@ -4,6 +4,7 @@ import server/store
 import ./calendar { Calendar }
 import ./drying { Air }
 import ./estimate { Range }
+import ./kind
 import ./piece { Piece, Report }
 import ./plan { Outlook, Plan }
 import ./recent { ReadyPiece, Recent }
@@ -61,6 +62,13 @@ fn State.recent_like(self, piece: Piece) -> Recent { @recent.get(piece.kind()) e
 
 // Saves the piece with a new report, and learns from that for similar pieces.
 pub fn State.add_report(edit self, id: Str, edit piece: Piece, report: Report, is_helper: Bool) {
+  // One piece's reports never move the earliest past one and a half times what it was before them.
+  claim @similar_to(piece).low <= (old self).similar_to(piece).low
+    or 2 * @similar_to(piece).low <= 3 * piece.earliest_before
+  claim if succeeds and not (old piece).has_reports() {
+    piece.earliest_before == (old self).similar_to(piece).low
+  }
+
   evidence = piece.record(report, @air, earliest: @similar_to(piece).low)
   @pieces.put(id, piece)
 
@@ -105,7 +113,7 @@ pub State is saved_state.Stored {
   // This runs after every change, whichever route made it. If a rule is broken, nothing is saved.
   fn rules(before: State, after: State, edit tx: Tx) {
     // A new table won't compile until it's listed here.
-    State { air: _, calendar: _, shelves, pieces, kinds: _, recent: _ } = after
+    State { air: _, calendar: _, shelves, pieces, kinds, recent } = after
 
     // So neither time nor an estimate can put a piece on the list.
     confirmed = pieces.all_changes(before.pieces, (_, old_piece, new_piece) => {
@@ -133,6 +141,18 @@ pub State is saved_state.Stored {
 
     kept_holds_last = tx.keeps_rule("only its helper can change a shelf that's held", holds_last)
     proved require kept_holds_last
+
+    in_time = kinds.all_changes(before.kinds, (key, old_range, new_range) => {
+      earliest = (new_range else kind.first_guess_for(key)).low
+      earliest <= (old_range else kind.first_guess_for(key)).low
+        or (recent.get(key) else Recent()).pieces.all(ready => earliest <= ready.soonest)
+    })
+
+    kept_in_time = tx.keeps_rule(
+      "the earliest never moves past when a recent piece may have been ready",
+      in_time,
+    )
+    proved require kept_in_time
 
     own_pieces = pieces.all_new_values(before.pieces, piece => piece.owner, id => id == tx.user_id)
     tx.guard_rule("a piece belongs to the member who registered it", own_pieces)

@@ -64,3 +64,23 @@ test "the quotas allow just what they say" {
     for i in 0..1_000 + extra { state.pieces.put("{i}", new_piece("bo", "{i}")) }
   })
 }
+
+// Returns whether the rules let a report move the earliest for bowls from its first guess of 9,000
+// to `low`, when the two that were found ready may have been so from `soonest` and from 20,000.
+fn may_move_earliest(low: estimate.Pace, soonest: estimate.Pace) -> Bool {
+  is_allowed("hal", state => {
+    var found = Recent()
+    found.add(ReadyPiece { id: "fast", soonest })
+    found.add(ReadyPiece { id: "slow", soonest: 20_000 })
+    key = new_piece("ann", "a1").kind()
+    state.recent.put(key, found)
+    state.kinds.put(key, Range { low, high: 30_000 })
+  })
+}
+
+test "the earliest never moves past when a recent piece may have been ready" {
+  expect may_move_earliest(10_000, soonest: 10_000)
+  expect not may_move_earliest(10_001, soonest: 10_000)
+  expect may_move_earliest(9_000, soonest: 6_000)
+  expect not may_move_earliest(9_001, soonest: 6_000)
+}
