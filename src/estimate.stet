@@ -91,15 +91,19 @@ fn Range.allows_for_variety(self) -> Bool { 4 * @high >= 5 * @low }
 
 // Returns the range for a kind of piece, after a report on one of them. One pot says little about
 // the rest, so an end moves only halfway to what the report shows. A report that contradicts the
-// whole range stretches it a step toward the report.
-pub fn Range.taught_by(self, report: Range) -> Range {
+// whole range stretches it a step toward the report. The low end, which is the earliest that such
+// pieces are expected to be ready, doesn't move past `limit`.
+pub fn Range.taught_by(self, report: Range, limit: Int) -> Range {
+  claim result.low <= max(@low, limit)
   claim if @overlaps(report) {
     result.is_within(self) and @intersection(report).is_within(result)
   }
 
-  // It narrows whenever the report rules something out, until only the allowance is left.
-  claim if @overlaps(report) and not @is_within(report) {
-    result != self or not @halfway_to(report).allows_for_variety()
+  // It narrows whenever the report rules something out, until only the allowance is left. So slow
+  // pieces do make the earliest later, as far as the limit lets them.
+  claim if @overlaps(report) and @halfway_to(report).allows_for_variety() {
+    (report.high >= @high or result.high < @high)
+      and 2 * result.low >= min(@low + report.low, 2 * limit)
   }
 
   claim if report.low > @high { result.low == @low and result.high > @high }
@@ -116,7 +120,8 @@ pub fn Range.taught_by(self, report: Range) -> Range {
   if report.high < @low { return Range { low: @low - @low.ceil_div(5), high: @high } }
 
   narrower = @halfway_to(report)
-  if narrower.allows_for_variety() { narrower } else { self }
+  if not narrower.allows_for_variety() { return self }
+  Range { low: min(narrower.low, max(@low, limit)), high: narrower.high }
 }
 
 fn Range.halfway_to(self, report: Range) -> Range {
@@ -127,14 +132,14 @@ fn Range.halfway_to(self, report: Range) -> Range {
 }
 
 // A report that agrees with a piece's estimate leaves just the paces that both allow.
-pub proof fn report_narrows_estimate(own: Range, similar: Range, report: Range) {
+pub proof fn report_narrows_estimate(own: Range, similar: Range, report: Range, limit: Int) {
   require own.overlaps(similar), for_piece(own, similar).overlaps(report)
-  claim for_piece(own.with_report(report), similar.taught_by(report))
+  claim for_piece(own.with_report(report), similar.taught_by(report, limit))
     == for_piece(own, similar).intersection(report)
 }
 
 // Nor does it widen the estimate of a similar piece that has no reports of its own.
-pub proof fn report_narrows_similar(similar: Range, report: Range) {
+pub proof fn report_narrows_similar(similar: Range, report: Range, limit: Int) {
   require similar.overlaps(report)
-  claim for_piece(unknown, similar.taught_by(report)).is_within(for_piece(unknown, similar))
+  claim for_piece(unknown, similar.taught_by(report, limit)).is_within(for_piece(unknown, similar))
 }

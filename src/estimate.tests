@@ -18,10 +18,18 @@ test "a piece's own reports outweigh those on similar pieces" {
 
 test "a report moves the range of similar pieces halfway, or stretches it a step" {
   similar = range(100, 300)
-  expect similar.taught_by(evidence(:too_wet, 199)) == range(150, 300)
-  expect similar.taught_by(evidence(:just_right, 160)) == range(100, 230)
-  expect similar.taught_by(evidence(:too_wet, 9_999)) == range(100, 375)
-  expect similar.taught_by(evidence(:too_dry, 0)) == range(80, 300)
+  expect similar.taught_by(evidence(:too_wet, 199), slowest_pace) == range(150, 300)
+  expect similar.taught_by(evidence(:just_right, 160), slowest_pace) == range(100, 230)
+  expect similar.taught_by(evidence(:too_wet, 9_999), slowest_pace) == range(100, 375)
+  expect similar.taught_by(evidence(:too_dry, 0), slowest_pace) == range(80, 300)
+}
+
+test "a limit holds the low end back, but neither lowers it nor holds the high end" {
+  similar = range(100, 300)
+  expect similar.taught_by(evidence(:too_wet, 199), limit: 120) == range(120, 300)
+  expect similar.taught_by(evidence(:too_wet, 199), limit: 50) == similar
+  expect similar.taught_by(evidence(:just_right, 280), limit: 50) == range(100, 290)
+  expect similar.taught_by(evidence(:too_wet, 9_999), limit: 50) == range(100, 375)
 }
 
 test "true reports never rule out the true pace" (pace: Pace, looks: List<Pace>) {

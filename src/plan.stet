@@ -69,11 +69,18 @@ fn drying_before_look(own: Range, similar: Range, overnight: Size) -> Int {
 }
 
 // A too-wet report never brings the look forward, whether or not similar pieces learn from it.
-pub proof fn too_wet_postpones(own: Range, similar: Range, dried: Int, overnight: Size) {
+pub proof fn too_wet_postpones(
+  own: Range,
+  similar: Range,
+  dried: Int,
+  overnight: Size,
+  limit: Int,
+) {
   spec report = estimate.evidence(:too_wet, dried)
   spec before = drying_before_look(own, similar, overnight)
+  spec taught = similar.taught_by(report, limit)
   claim drying_before_look(own.with_report(report), similar, overnight) >= before
-  claim drying_before_look(own.with_report(report), similar.taught_by(report), overnight) >= before
+  claim drying_before_look(own.with_report(report), taught, overnight) >= before
 }
 
 // How a piece is expected to dry. `unwrapped` is how it goes on once its cover has come off.

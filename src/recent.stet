@@ -28,3 +28,10 @@ pub fn Recent.add(edit self, piece: ReadyPiece) {
 pub fn Recent.revise(edit self, piece: ReadyPiece) {
   if @pieces.find_where(other => other.id == piece.id) is some(at) { @pieces[at] = piece }
 }
+
+// Returns the soonest that any of them may have been ready, or the slowest pace if there are none.
+pub fn Recent.soonest(self) -> Pace {
+  claim every piece in @pieces { result <= piece.soonest }
+
+  @pieces.min_by(piece => piece.soonest)?.soonest else estimate.slowest_pace
+}

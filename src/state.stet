@@ -83,13 +83,15 @@ pub fn State.add_report(edit self, id: Str, edit piece: Piece, report: Report, i
   @recent.put(piece.kind(), recent)
 
   // Only helpers are trusted with the estimates for other people's pieces.
-  if is_helper { @learn_from(piece, evidence) }
+  if is_helper {
+    @learn_from(piece, evidence, limit: min(recent.soonest(), piece.earliest_before * 3 / 2))
+  }
 }
 
-fn State.learn_from(edit self, piece: Piece, evidence: Range) {
-  claim @similar_to(piece) == (old self).similar_to(piece).taught_by(evidence)
+fn State.learn_from(edit self, piece: Piece, evidence: Range, limit: Int) {
+  claim @similar_to(piece) == (old self).similar_to(piece).taught_by(evidence, limit)
 
-  @kinds.put(piece.kind(), @similar_to(piece).taught_by(evidence))
+  @kinds.put(piece.kind(), @similar_to(piece).taught_by(evidence, limit))
 }
 
 pub fn State.outlook(self, now: Moment) -> Outlook {
