@@ -1,4 +1,5 @@
 // What the running server learns from one bowl for the next, when some bowls are slow.
+import tasks
 import time
 import server/scenarios { Reply, checkpoint, kill, move_clock, start }
 import ./scenes { add_piece, bowl, claim_a1, log_in, send_report, with_studio, Studio }
@@ -92,6 +93,33 @@ test "reports on one bowl, however many, make the earliest at most half as late 
     claim_a1(hal)
     for _ in 0..10 { expect send_report(hal, path, "too_wet").status() == 200 }
     expect earliest(ann.post("/pieces", bowl())) == 22h + 30m
+  })
+}
+
+test "the limit on one bowl outlasts a restart, and reports that arrive at once" {
+  with_studio((Studio { hal, .. }) => {
+    path = add_piece(hal, bowl(more: `,"hours_old":200`))
+    for _ in 0..8 { expect send_report(hal, path, "too_wet").status() == 200 }
+    kill()
+    start([])
+    statuses = simulate(only: [], () => {
+      tasks.map_index(3, _ => send_report(hal, path, "too_wet").status())
+    })
+
+    expect statuses == [200, 200, 200]
+    expect earliest(hal.post("/pieces", bowl())) == 22h + 30m
+  })
+}
+
+test "a bowl that a helper found ready holds the earliest back, and one that its owner did doesn't" {
+  (is_by_helper, expected) = each((true, 16h), (false, 22h + 30m))
+  with_studio((Studio { ann, hal, .. }) => {
+    claim_a1(hal)
+    ready = add_piece(ann, bowl(more: `,"hours_old":32`))
+    _ = send_report(if is_by_helper { hal } else { ann }, ready, "just_right")
+    slow = add_piece(ann, bowl(more: `,"hours_old":200`))
+    for _ in 0..10 { _ = send_report(hal, slow, "too_wet") }
+    expect earliest(ann.post("/pieces", bowl())) == expected
   })
 }
 

@@ -104,3 +104,26 @@ test "reports teach as much as the two limits allow, and no more" (usual: Hours,
     expect (after.low, after.high) == (min(low, max(before.low, model_limit(log))), high)
   }
 }
+
+type OrdinaryHours = Int where 15 <= it <= 48
+type Gap = Int where 1 <= it <= 20
+
+// This is the harm that the limits are for, so it follows the plan and doesn't look at them.
+test "no pot is lost to slower ones, while an ordinary one comes at least once in 20" (
+  ordinary: OrdinaryHours,
+  gap: Gap,
+  seed: u32,
+) {
+  var state = State(), rng = random.new(seed)
+  for number in 0..200 {
+    hours = if number % gap == 0 { ordinary } else { ordinary + rng.below(400) }
+    var pot = Pot(:stoneware, hours * 1h), now = Moment.epoch()
+    while pot.piece.stage is :wet {
+      now = state.plan(pot.piece, state.outlook(now)).jobs[0].due + 1s
+      report = Report { finding: pot.finding(now - Moment.epoch()), by: "hal", at: now }
+      state.add_report("{number}", edit pot.piece, report, is_helper: true)
+    }
+
+    expect pot.piece.stage is :ready_to_trim
+  }
+}
