@@ -99,6 +99,9 @@ try:
     own = member.timed("GET", "/pieces?limit=1000")["items"]
     assert len(own) == PER_MEMBER
 
+    # A helper finds more pieces of each kind ready than are remembered.
+    for each in own:
+        meg.call("POST", f"/pieces/{each['id']}/reports", {"finding": "just_right"})
     meg.timed("POST", f"/pieces/{own[0]['id']}/reports", {"finding": "too_wet"})
     for each in own:
         member.call("POST", f"/pieces/{each['id']}/trimmed")
