@@ -1,28 +1,36 @@
 # Notes
 
 ## Open questions
-- **Who may confirm that a piece is fully dry?** The spec says "a person". Here that is its owner, or the helper who holds its shelf. A studio that only trusts helpers with the kiln would drop the first.
-- **Who belongs to the studio?** The spec doesn't say. Anyone may sign up, but can do nothing until a manager makes them a member. One server is one studio.
-- **Where does the weather come from?** A helper enters it, and it's expected to last until the next entry. There's no forecast.
-- **What becomes of a piece that's too dry to trim?** It waits for its owner, since firing it untrimmed can't be undone.
+None.
 
 ## Rules that must always hold
 1. My piece joins the firing list only after a person confirms that it's fully dry.
 2. A too-wet report postpones the job, and never counts as a failure.
 3. If my piece is predicted to pass its trimming window while the studio is closed, it gets a wrapping job or I get a warning.
-4. A report narrows the estimate for that piece and similar ones. An estimate only widens when reports disagree with it.
+4. A report narrows the estimate for that piece and similar ones, within the limits on the earliest below. An estimate only widens when reports disagree with it.
 5. Two helpers never hold the same shelf at once.
 6. Other members can't see or change my pieces, and helpers only trim or wrap them if I asked for that.
+7. Slow pieces never move the earliest past when a recent similar piece may have been ready.
+8. A studio whose clay really is slow still learns to look later.
+
+## Limits on the earliest
+The *earliest* is the least drying after which similar pieces are expected to be ready. It allows for thickness, wrapping and weather. Both limits apply to trimming and to firing separately. If the earliest is already past one, it stays where it is.
+- No report moves it past the soonest that any recent piece may have been ready. The recent pieces are the last 20 similar ones that a helper found just right, too dry or fully dry. Each counts once, from the last time it was found so, even if it's since been fired or deleted.
+- That soonest goes by all of the piece's own reports for the step, including its owner's and later ones. A piece that was just right at its first look, after 20 hours, may have been ready from 10. One that was too dry or fully dry at its first look may have been ready at once, so the earliest moves no later while it's recent.
+- One piece's reports never move it past one and a half times what it was before the first of them, whoever made that.
+- Data that was saved without these limits starts with no recent pieces. A piece in it that already has reports can't make the earliest later until its next step.
 
 ## Other rules
+- One server is one studio. Anyone may sign up, but can do nothing until a manager makes them a member.
+- A helper enters the weather, and it's expected to last until the next entry. There's no forecast.
 - Pieces are similar if they have the same clay and the same band of thickness: up to 4 mm, up to 10 mm, or more. Drying time is taken to grow in proportion to thickness.
 - Before any reports, a 6 mm pot is expected to be ready to trim after 15 to 48 hours, and to fire after 3 to 9 days. The two are learned separately.
 - The trimming window ends when a piece has dried twice as much as it needed to enter it.
 - Loose wrapping dries at 40% of the usual speed and tight at 10%. Humid weather dries at 60% and dry at 150%.
-- A helper's report moves the range for similar pieces halfway to what it shows, unless that would leave less than 25% between its ends. An owner who isn't a helper only changes the estimate for their own piece.
+- A helper's report moves the range for similar pieces halfway to what it shows, unless that would leave less than 25% between its ends. The limits above hold back only its early end. A report by an owner who isn't a helper only changes the estimate for their own piece.
 - A piece's own reports outweigh those on similar pieces, and its newest outweighs any that it contradicts.
-- A failure is a piece's becoming too dry to trim. Later reports can bring it back, as after dampening. Marking it trimmed lets it go on as it is.
-- Only a trimmed piece can be confirmed fully dry, and "just right" and "too dry" are refused for one. "Too wet" takes a piece off the firing list.
+- A failure is a piece's becoming too dry to trim. It then waits for its owner. Later reports can bring it back, as after dampening. Marking it trimmed lets it go on as it is.
+- Only a trimmed piece can be confirmed fully dry, by its owner or the helper who holds its shelf. "Just right" and "too dry" are refused for a trimmed piece. "Too wet" takes a piece off the firing list.
 - Every piece is looked at, whatever help its owner asked for. A look is brought forward if the window might otherwise close overnight, and one that falls on a closed day waits for the reopening.
 - A closure is a run of whole days in the studio's time zone. It also threatens a piece that may pass its window before noon on the day of reopening. Closures are seen a year ahead, and a piece's job or warning is for the first that threatens it.
 - A wrapping job is due on the last open day. If even tight wrapping may not be enough, there's a warning as well.
