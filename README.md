@@ -64,7 +64,7 @@ A piece's `stage` goes from `wet` to `ready_to_trim` (or `too_dry_to_trim`), `tr
 | If a piece's forecast of getting too dry overlaps a closure, it has a wrapping job that can still be done before then, or a warning about a closure. | The forecast's times, and turning the calendar into closures. |
 | While a piece's reports agree with each other and with similar pieces, each cuts its range down to what they all allow, and doesn't widen the range for similar pieces. One that contradicts that range stretches it by about a quarter at most. | Which pieces are similar, and that the route passes each report on. |
 | No route moves the earliest that similar pieces are expected to be ready past the soonest that's recorded for any recent one. | Keeping that record: which 20 pieces are recent, and when each may have been ready. |
-| One piece's reports never move that earliest past one and a half times what it was before the first of them. | That this starts afresh for firing. |
+| One piece's reports never move that earliest past one and a half times what it was before the first of them. | That this figure stays with the piece between reports, and is taken afresh for firing. |
 | A report that agrees with the range for similar pieces moves its earliest at least halfway to what it shows, or as far as the limit that it's given, unless halfway would leave too narrow a range. | That the limit is no tighter than those two, and so that a studio with slow clay learns to look later. |
 | While a helper holds a shelf, nobody else's request changes that. | That holds are granted, and end on time. |
 | The check for one piece refuses other members, and refuses trimming or wrapping that its owner didn't ask for. No such job is listed. | That every route uses that check, and that lists keep members apart. |
