@@ -23,6 +23,10 @@ pub data Calendar is Json {
 // A run of closed days, from local midnight to local midnight. `eve` is the start of the last open
 // day before it.
 pub data Closure { first_day: Date, reopens_on: Date, eve: Moment, starts: Moment, ends: Moment }
+  where eve < starts < ends
+
+// They're in order, and the studio is open on each one's eve. The proofs about plans rest on this.
+pub type Closures = List<Closure> where every i in 1..it.size { it[i - 1].ends <= it[i].eve }
 
 // A closure that's further off than this comes into view in good time.
 const days_ahead = 366
@@ -47,6 +51,13 @@ fn Calendar.closed_days(self, today: Int) -> List<ClosedDays> {
     not @is_closed(run.first - 1) and not @is_closed(run.reopens)
   }
 
+  // None takes in an open day, and they're in order.
+  claim every run in result {
+    run.first < run.reopens and every day in run.first..run.reopens { @is_closed(day) }
+  }
+
+  claim every i in 1..result.size { result[i - 1].reopens < result[i].first }
+
   var runs = List<ClosedDays>(), open_day = today
   while @is_closed(open_day) { open_day -= 1 }
   while open_day < today + days_ahead {
@@ -60,7 +71,7 @@ fn Calendar.closed_days(self, today: Int) -> List<ClosedDays> {
 }
 
 // Returns the closures of the coming year in order, starting with any that's under way.
-pub fn Calendar.closures(self, now: Moment) -> List<Closure> {
+pub fn Calendar.closures(self, now: Moment) -> Closures {
   zone = tzdata.load(@time_zone) else panic("a ZoneName is in the database")
   @closed_days(zone.to_local(now).date.day_number()).map(run => {
     (first_day, reopens_on) = (Date.from_day_number(run.first), Date.from_day_number(run.reopens))

@@ -45,3 +45,36 @@ test "a time is in a closure just if its date is closed" (
   expect closures.any(closure => closure.starts <= then < closure.ends) == is_closed
   expect closures.map(closure => closure.starts).is_sorted()
 }
+
+// Between them, these two calendars have a closure start or end at every midnight.
+test "in every time zone, closures follow the local date for a year of clock changes" {
+  now = at("2027-03-01T09:00:00Z")
+  parity = each(0, 1)
+  closed_weekdays: ClosedWeekdays = if parity == 0 {
+    [:monday, :wednesday, :friday]
+  } else {
+    [:tuesday, :thursday, :sunday]
+  }
+
+  for time_zone in tzdata.names() {
+    zone = tzdata.load(time_zone) else panic("it's listed")
+    closures = Calendar { time_zone, closed_weekdays }.closures(now)
+    expect closures.size >= 3 * 52
+    for closure in closures {
+      last_open_day = closure.first_day.day_number() - 1
+      days = [closure.eve, closure.starts, closure.ends].map(midnight => {
+        [midnight - 1us, midnight].map(moment => zone.to_local(moment).date.day_number())
+      })
+
+      expect days.map(pair => pair[1])
+        == [last_open_day, last_open_day + 1, closure.reopens_on.day_number()]
+      expect days.all(pair => pair[0] == pair[1] - 1) and now < closure.ends
+    }
+  }
+}
+
+test "a closure is seen from a year before it begins" {
+  next_year = calendar(`{"holidays":[{"first":"2028-03-01","last":"2028-03-09"}]}`)
+  closures = next_year.closures(at("2027-03-02T00:00:00Z"))
+  expect closures.map(it => "{it.first_day} {it.reopens_on}") == ["2028-03-01 2028-03-10"]
+}

@@ -2,14 +2,14 @@
 // so it always reflects the latest reports, weather and calendar.
 import json { Json }
 import time { Date }
-import ./calendar { Closure }
+import ./calendar { Closure, Closures }
 import ./drying { Air, Drying }
 import ./estimate { Range, window_factor }
 import ./kind { Millimeters, Step }
 import ./piece { Piece }
 
 // What lies ahead for the whole studio.
-pub data Outlook { now: Moment, air: Air, closures: List<Closure> }
+pub data Outlook { now: Moment, air: Air, closures: Closures }
 
 pub data Span { earliest: Moment, latest: Moment }
 
