@@ -48,10 +48,28 @@ const night = 16h
 // A closure ends at midnight, but nobody can be counted on to reach a piece before noon.
 const reopening_morning = 12h
 
+spec fn Outlook.is_open_at(self, when: Moment) -> Bool {
+  every closure in @closures { when < closure.starts or closure.ends <= when }
+}
+
+// Each closure is over by the eve of every later one, and not just of the next.
+proof fn closures_are_apart(closures: [Closure]) {
+  require every i in 1..closures.size { closures[i - 1].ends <= closures[i].eve }
+  claim every later in 0..closures.size {
+    every earlier in 0..later { closures[earlier].ends <= closures[later].eve }
+  }
+
+  if closures.size > 0 { closures_are_apart(closures[..closures.size - 1]) }
+}
+
 // Returns the first time from `wanted` on that isn't in the past, and at which the studio is open.
 fn Outlook.next_open(self, wanted: Moment) -> Moment {
-  claim result >= wanted and result >= @now
+  claim result >= wanted and result >= @now and @is_open_at(result)
+  claim every sooner: Moment {
+    if max(wanted, @now) <= sooner < result { not @is_open_at(sooner) }
+  }
 
+  proof closures_are_apart(@closures)
   from = max(wanted, @now)
   @closures.first_where(closure => closure.starts <= from < closure.ends)?.ends else from
 }
@@ -137,7 +155,7 @@ fn threatens(closure: Closure, too_dry: Span, now: Moment) -> Bool {
 // that was put on for a closure stays, so that no job undoes it on the same day.
 fn covered_for(piece: Piece, paces: Range, outlook: Outlook) -> Closure? {
   if not piece.is_covered() { return none }
-  closure = try outlook.closures.first()
+  closure = try outlook.closures.first_where(closure => outlook.now < closure.ends)
   if closure.starts <= outlook.now { return closure }
   if outlook.now < closure.eve or piece.stage.step is not :trimming { return none }
 
@@ -195,6 +213,9 @@ pub fn plan_for(piece: Piece, similar: Range, outlook: Outlook) -> Plan {
     }
   }
 
+  // Nobody is sent to the shelves in the past, or while the studio is closed.
+  claim every job in result.jobs { outlook.now <= job.due and outlook.is_open_at(job.due) }
+
   // No piece that's drying is forgotten.
   claim if piece.stage is :wet | :ready_to_trim | :trimmed {
     any job in result.jobs { job.task is :look | :trim }
@@ -218,6 +239,7 @@ pub fn plan_for(piece: Piece, similar: Range, outlook: Outlook) -> Plan {
     if job.task is :wrap { piece.details.help.wrapping }
   }
 
+  proof closures_are_apart(outlook.closures)
   if piece.stage is :ready_to_fire | :fired { return Plan {} }
   if piece.stage is :too_dry_to_trim {
     return Plan { warnings: [Warning { reason: :too_dry_to_trim }] }
