@@ -167,8 +167,7 @@ fn covered_for(piece: Piece, paces: Range, outlook: Outlook) -> Closure? {
 // Adds a wrapping job, a warning or both, for the first closure that threatens the piece.
 fn Plan.protect(edit self, piece: Piece, course: Course, paces: Range, outlook: Outlook) {
   too_dry = course.too_dry(paces)
-  threats = outlook.closures.filter(closure => threatens(closure, too_dry, outlook.now))
-  closure = threats.min_by(threat => threat.starts) else return
+  closure = outlook.closures.first_where(it => threatens(it, too_dry, outlook.now)) else return
   dates = ClosureDates { first_day: closure.first_day, reopens_on: closure.reopens_on }
   if course.drying_at(max(closure.starts, outlook.now)).wrapping is :tight {
     return @warnings.push(Warning { reason: :wrapping_may_not_hold, closure: dates })
@@ -192,29 +191,83 @@ fn Plan.protect(edit self, piece: Piece, course: Course, paces: Range, outlook: 
   }
 }
 
-// There's a wrapping job that can still be done before the closure, or a warning about a closure.
-spec fn has_precaution(plan: Plan, closure: Closure, now: Moment) -> Bool {
-  (any job in plan.jobs {
-    job.task is :wrap and job.deadline is some(deadline) and now < deadline <= closure.starts
-  }) or any warning in plan.warnings { warning.closure is not none }
+// The piece may pass its window in the closure, or before noon on the day that it reopens. From the
+// eve on, that includes a piece that's overdue.
+spec fn is_at_risk(too_dry: Span, closure: Closure, now: Moment) -> Bool {
+  now < closure.ends
+    and too_dry.earliest < closure.ends + 12h
+    and (too_dry.latest >= closure.starts or now >= closure.eve)
+}
+
+// It falls due on the last open day before this closure, and can still be done by its deadline.
+spec fn Job.wraps_for(self, closure: Closure, now: Moment) -> Bool {
+  @task is :wrap
+    and @due == max(closure.eve, now)
+    and @due < closure.starts
+    and @deadline == closure.starts
+}
+
+spec fn Warning.is_about(self, closure: Closure) -> Bool {
+  @reason is :wrap_it_yourself | :wrapping_may_not_hold | :studio_already_closed
+    and @closure is some(dates)
+    and dates.first_day == closure.first_day
+    and dates.reopens_on == closure.reopens_on
+}
+
+spec fn Plan.has_precaution(self, closure: Closure, now: Moment) -> Bool {
+  (any job in @jobs { job.wraps_for(closure, now) })
+    or any warning in @warnings { warning.is_about(closure) }
+}
+
+// Returns the first closure that puts the piece at risk, going by the plan's forecast.
+spec fn Plan.first_risk(self, outlook: Outlook) -> Closure? {
+  too_dry = try @forecast?.too_dry
+  outlook.closures.first_where(closure => is_at_risk(too_dry, closure, outlook.now))
 }
 
 pub fn plan_for(piece: Piece, similar: Range, outlook: Outlook) -> Plan {
+  spec now = outlook.now
+
   // Every piece that may yet be trimmed has a forecast of when it will be too dry. If any part of
-  // that is in a closure, the piece gets a wrapping job or a warning.
+  // that is in a closure, then that closure or an earlier one is the piece's first risk.
   claim if piece.stage is :wet | :ready_to_trim { result.forecast?.too_dry is not none }
   claim if result.forecast?.too_dry is some(too_dry) {
     every closure in outlook.closures {
-      if outlook.now < closure.ends
+      if now < closure.ends
           and too_dry.earliest < closure.ends
           and closure.starts <= too_dry.latest {
-        has_precaution(result, closure, outlook.now)
+        result.first_risk(outlook) is some(first) and first.starts <= closure.starts
       }
     }
   }
 
+  // The piece gets a wrapping job or a warning for that very closure.
+  claim if result.first_risk(outlook) is some(closure) { result.has_precaution(closure, now) }
+
+  // A warning doesn't stand in for a job that a helper could do.
+  claim if result.first_risk(outlook) is some(closure)
+      and now < closure.starts
+      and piece.details.help.wrapping
+      and piece.drying.wrapping is not :tight
+      and not piece.is_covered() {
+    any job in result.jobs { job.wraps_for(closure, now) }
+  }
+
+  // It gets no other wrapping job, and no warning about another closure.
+  claim every job in result.jobs {
+    if job.task is :wrap {
+      result.first_risk(outlook) is some(closure) and job.wraps_for(closure, now)
+    }
+  }
+
+  claim every warning in result.warnings {
+    if warning.closure is not none {
+      result.first_risk(outlook) is some(closure) and warning.is_about(closure)
+    }
+  }
+
   // Nobody is sent to the shelves in the past, or while the studio is closed.
-  claim every job in result.jobs { outlook.now <= job.due and outlook.is_open_at(job.due) }
+  claim every job in result.jobs { now <= job.due and outlook.is_open_at(job.due) }
 
   // No piece that's drying is forgotten.
   claim if piece.stage is :wet | :ready_to_trim | :trimmed {
