@@ -34,7 +34,8 @@ The *earliest* is the least drying after which similar pieces are expected to be
 - Every piece is looked at, whatever help its owner asked for. A look is brought forward if the window might otherwise close overnight, and one that falls on a closed day waits for the reopening.
 - A closure is a run of whole days in the studio's time zone. It also threatens a piece that may pass its window before noon on the day of reopening. Closures are seen a year ahead, and a piece's job or warning is for the first that threatens it.
 - A wrapping job is due on the last open day. If even tight wrapping may not be enough, there's a warning as well.
-- `/wrapped` records a temporary tight cover, which helpers get a job to remove once no closure needs it. An owner who hasn't asked for wrapping help changes the piece's `wrapping` instead, and helpers leave that alone.
+- `/wrapped` records a temporary tight cover, which helpers get a job to remove once no closure needs it. That goes for a piece that's too dry or on the firing list too, and firing a piece ends its cover. An owner who hasn't asked for wrapping help changes the piece's `wrapping` instead, and helpers leave that alone.
+- A closure needs a cover while it's under way. On its last open day, it needs the cover of an untrimmed piece that was covered that day, or that it would otherwise threaten. An unwrapping job looks one closure ahead. So if there's just one open day before the next, the job shows for that day, and is put off when the day comes if the cover is still needed.
 - Warnings are only shown when asked for. Nothing is mailed or pushed.
 - A job that's overdue shows the present as its due time. A forecast time that has passed is never earlier than the last change of wrapping or weather.
 - Claiming shelves gets all of them or none, and renews those already held. The holds of a helper who is demoted or leaves just run out.

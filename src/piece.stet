@@ -82,12 +82,17 @@ pub fn Piece.revise(edit self, details: Details, air: Air, now: Moment) {
   @details = details
 }
 
-// Whether it's under a temporary wrapping, in place of the one that its owner chose.
-pub fn Piece.is_covered(self) -> Bool { @drying.wrapping != @details.wrapping }
+// Whether it's under a temporary wrapping, in place of the one that its owner chose. None goes into
+// the kiln, even if nobody recorded taking it off.
+pub fn Piece.is_covered(self) -> Bool {
+  @stage is not :fired and @drying.wrapping != @details.wrapping
+}
 
 // Helpers take a cover off whenever no closure needs it. So an owner who hasn't asked them to put
 // it back can't add one, and changes the piece's own wrapping instead.
 pub fn Piece.cover(edit self, air: Air, now: Moment) {
+  claim if succeeds { @is_covered() and @drying.wrapping is :tight }
+
   if not @details.help.wrapping {
     fail error.conflict("change the piece's wrapping instead", code: "help_not_wanted")
   }
@@ -101,6 +106,9 @@ pub fn Piece.cover(edit self, air: Air, now: Moment) {
 }
 
 pub fn Piece.uncover(edit self, air: Air, now: Moment) {
+  // An unwrapping job can always be done, and that ends it.
+  claim succeeds == (old self).is_covered() and not @is_covered()
+
   if not @is_covered() {
     fail error.conflict("it has no temporary wrapping", code: "not_wrapped")
   }

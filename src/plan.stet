@@ -225,6 +225,22 @@ spec fn Plan.first_risk(self, outlook: Outlook) -> Closure? {
   outlook.closures.first_where(closure => is_at_risk(too_dry, closure, outlook.now))
 }
 
+// The least drying after which the piece may be too dry to trim.
+spec fn least_to_spoil(piece: Piece, similar: Range) -> Duration {
+  Duration.from_seconds(2 * estimate.for_piece(piece.own_range, similar).low * piece.thickness_mm)
+}
+
+// The closure is under way, or it starts tonight and the piece isn't trimmed yet. In that case the
+// cover went on today, or without it the piece may pass its window by noon on the day of reopening.
+spec fn needs_cover(closure: Closure, piece: Piece, similar: Range, outlook: Outlook) -> Bool {
+  uncovered = piece.drying.rewrapped(piece.details.wrapping, outlook.air, outlook.now)
+  too_dry = uncovered.reaches(least_to_spoil(piece, similar), outlook.air)
+  closure.starts <= outlook.now < closure.ends
+    or (closure.eve <= outlook.now < closure.starts
+      and piece.stage is :wet | :ready_to_trim | :too_dry_to_trim
+      and (piece.drying.since >= closure.eve or too_dry < closure.ends + 12h))
+}
+
 pub fn plan_for(piece: Piece, similar: Range, outlook: Outlook) -> Plan {
   spec now = outlook.now
 
@@ -241,7 +257,14 @@ pub fn plan_for(piece: Piece, similar: Range, outlook: Outlook) -> Plan {
     }
   }
 
-  // The piece gets a wrapping job or a warning for that very closure.
+  // Without a cover, that forecast starts when the piece reaches the least that may spoil it.
+  claim if result.forecast?.too_dry is some(too_dry) {
+    piece.stage is :wet | :ready_to_trim
+      and (piece.is_covered()
+        or too_dry.earliest == piece.drying.reaches(least_to_spoil(piece, similar), outlook.air))
+  }
+
+  // The piece gets a wrapping job or a warning for its first risk.
   claim if result.first_risk(outlook) is some(closure) { result.has_precaution(closure, now) }
 
   // A warning doesn't stand in for a job that a helper could do.
@@ -269,6 +292,25 @@ pub fn plan_for(piece: Piece, similar: Range, outlook: Outlook) -> Plan {
   // Nobody is sent to the shelves in the past, or while the studio is closed.
   claim every job in result.jobs { now <= job.due and outlook.is_open_at(job.due) }
 
+  // A piece has a job to unwrap it just if it's under a temporary cover, whatever its stage.
+  claim piece.is_covered() == any job in result.jobs { job.task is :unwrap }
+
+  // That job waits for the end of a closure that needs the cover. It's due at once unless one is
+  // under way or starts tonight.
+  claim every job in result.jobs {
+    if job.task is :unwrap {
+      every closure in outlook.closures {
+        if needs_cover(closure, piece, similar, outlook) { job.due == closure.ends }
+      }
+    }
+  }
+
+  claim every job in result.jobs {
+    if job.task is :unwrap and job.due != now {
+      any closure in outlook.closures { closure.eve <= now and job.due == closure.ends }
+    }
+  }
+
   // No piece that's drying is forgotten.
   claim if piece.stage is :wet | :ready_to_trim | :trimmed {
     any job in result.jobs { job.task is :look | :trim }
@@ -293,13 +335,16 @@ pub fn plan_for(piece: Piece, similar: Range, outlook: Outlook) -> Plan {
   }
 
   proof closures_are_apart(outlook.closures)
-  if piece.stage is :ready_to_fire | :fired { return Plan {} }
-  if piece.stage is :too_dry_to_trim {
-    return Plan { warnings: [Warning { reason: :too_dry_to_trim }] }
-  }
-
   paces = estimate.for_piece(piece.own_range, similar)
   closure = covered_for(piece, paces, outlook)
+  unwrap = Job { task: :unwrap, due: closure?.ends else outlook.now, deadline: none }
+  if piece.stage is :too_dry_to_trim | :ready_to_fire | :fired {
+    var plan = Plan {}
+    if piece.is_covered() { plan.jobs.push(unwrap) }
+    if piece.stage is :too_dry_to_trim { plan.warnings.push(Warning { reason: :too_dry_to_trim }) }
+    return plan
+  }
+
   unwrapped_at = if closure is some(next) { next.ends + reopening_morning } else { outlook.now }
   course = Course(piece, outlook.air, unwrapped_at)
 
@@ -322,10 +367,27 @@ pub fn plan_for(piece: Piece, similar: Range, outlook: Outlook) -> Plan {
     plan.warnings.push(Warning { reason: :yours_to_trim })
   }
 
-  if piece.is_covered() {
-    plan.jobs.push(Job { task: :unwrap, due: closure?.ends else outlook.now, deadline: none })
-  }
-
+  if piece.is_covered() { plan.jobs.push(unwrap) }
   if step is :trimming { plan.protect(piece, course, paces, outlook) }
   plan
+}
+
+// This is the harm that a wrong unwrapping job would do, so it doesn't ask what needs a cover. A
+// helper who unwraps a piece when asked isn't then asked to wrap it again that day, and hasn't put
+// it at risk in a closure that starts tonight.
+pub fn unwrapping_is_safe(take piece: Piece, similar: Range, outlook: Outlook) -> ProofOnly<Bool> {
+  claim succeeds and result
+
+  asked = plan_for(piece, similar, outlook).jobs
+  if not asked.any(job => job.task is :unwrap and job.due <= outlook.now) {
+    return proof_only(true)
+  }
+
+  piece.uncover(outlook.air, outlook.now)
+  after = plan_for(piece, similar, outlook)
+  proof_only(
+    (every job in after.jobs {
+      if job.task is :wrap { job.due > outlook.now }
+    }) and (after.first_risk(outlook) is not some(closure) or closure.eve > outlook.now)
+  )
 }

@@ -160,3 +160,12 @@ test "a cover stays on between two closures if the second threatens the piece to
   piece.mark_trimmed()
   expect plan_at(saturday + 57h, piece, open_on_monday).jobs[1].due == saturday + 57h
 }
+
+test "a piece that's too dry keeps its cover for a closure, so that its owner can still save it" {
+  var piece = bowl(monday)
+  piece.cover(Air {}, saturday - 24h)
+  piece.find(:too_dry, saturday + 9h)
+  plan = plan_at(saturday + 9h, piece, sundays_and_mondays)
+  expect plan.jobs == [Job { task: :unwrap, due: saturday + 3 * 24h, deadline: none }]
+  expect plan.warnings == [Warning { reason: :too_dry_to_trim }]
+}

@@ -84,3 +84,19 @@ test "a piece is wrapped before a new closure, and unwrapped after it" {
     expect hal.post("{helped}/unwrapped", "").json_at("is_covered") == "false"
   })
 }
+
+test "a covered piece keeps its unwrapping job once it's too dry or on the firing list" {
+  with_studio((Studio { ann, hal, .. }) => {
+    (spoiled, finished) = (add_piece(ann, bowl()), add_piece(ann, bowl()))
+    claim_a1(hal)
+    for path in [spoiled, finished] { expect hal.post("{path}/wrapped", "").status() == 200 }
+    expect send_report(hal, spoiled, "too_dry").text_at("warnings.0.reason") == "too_dry_to_trim"
+    _ = hal.post("{finished}/trimmed", "")
+    expect send_report(hal, finished, "fully_dry").text_at("stage") == "ready_to_fire"
+    expect jobs(hal.get("/round"), "jobs.items") == [("unwrap", spoiled), ("unwrap", finished)]
+
+    expect hal.post("{spoiled}/unwrapped", "").int_at("jobs.size") == 0
+    fired = hal.post("{finished}/fired", "")
+    expect fired.json_at("is_covered") == "false" and fired.int_at("jobs.size") == 0
+  })
+}
