@@ -32,10 +32,11 @@ The *earliest* is the least drying after which similar pieces are expected to be
 - A failure is a piece's becoming too dry to trim. It then waits for its owner. Later reports can bring it back, as after dampening. Marking it trimmed lets it go on as it is.
 - Only a trimmed piece can be confirmed fully dry, by its owner or the helper who holds its shelf. "Just right" and "too dry" are refused for a trimmed piece. "Too wet" takes a piece off the firing list.
 - Every piece is looked at, whatever help its owner asked for. A look is brought forward if the window might otherwise close overnight, and one that falls on a closed day waits for the reopening.
-- A closure is a run of whole days in the studio's time zone. It also threatens a piece that may pass its window before noon on the day of reopening. Closures are seen a year ahead, and a piece's job or warning is for the first that threatens it.
-- A wrapping job is due on the last open day. If even tight wrapping may not be enough, there's a warning as well.
+- A closure is a run of whole days in the studio's time zone. It also threatens a piece that may pass its window before noon on the day of reopening, and from its last open day on, one that's overdue. Closures are seen a year ahead, and a piece's job or warning is for the first that threatens it.
+- A wrapping job is due on the last open day. If even tight wrapping may not be enough, there's a warning as well. That warning waits for that day if the window may end sooner.
 - `/wrapped` records a temporary tight cover, which helpers get a job to remove once no closure needs it. That goes for a piece that's too dry or on the firing list too, and firing a piece ends its cover. An owner who hasn't asked for wrapping help changes the piece's `wrapping` instead, and helpers leave that alone.
 - A closure needs a cover while it's under way. On its last open day, it needs the cover of an untrimmed piece that was covered that day, or that it would otherwise threaten. An unwrapping job looks one closure ahead. So if there's just one open day before the next, the job shows for that day, and is put off when the day comes if the cover is still needed.
+- A forecast expects a cover to come off now, or at noon on the day of reopening if a closure needs it. It doesn't count on a wrapping job that hasn't been done.
 - Warnings are only shown when asked for. Nothing is mailed or pushed.
 - A job that's overdue shows the present as its due time. A forecast time that has passed is never earlier than the last change of wrapping or weather.
 - Claiming shelves gets all of them or none, and renews those already held. The holds of a helper who is demoted or leaves just run out.
