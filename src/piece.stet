@@ -101,7 +101,10 @@ pub fn Piece.cover(edit self, air: Air, now: Moment) {
     fail error.conflict("it's already trimmed", code: "wrong_stage")
   }
 
-  if @drying.wrapping is :tight { fail error.conflict("it's already wrapped", code: "wrapped") }
+  if @is_covered() or @details.wrapping is :tight {
+    fail error.conflict("it's already wrapped", code: "wrapped")
+  }
+
   @drying = @drying.rewrapped(:tight, air, now)
 }
 

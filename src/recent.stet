@@ -17,16 +17,16 @@ pub fn Recent.new() -> Recent { Recent {} }
 
 // A piece that's found ready again still counts once.
 pub fn Recent.add(edit self, piece: ReadyPiece) {
-  claim @pieces.last() == piece
+  claim @pieces == (old @pieces).filter(other => other.id != piece.id).last_items(19) + [piece]
 
   @pieces.retain(other => other.id != piece.id)
-  if @pieces.size >= remembered { _ = @pieces.remove(0) }
+  if @pieces.size >= remembered { @pieces.remove_range(0, @pieces.size - remembered + 1) }
   @pieces.push(piece)
 }
 
 // Follows a later report on a piece, if it's one of these.
 pub fn Recent.revise(edit self, piece: ReadyPiece) {
-  if @pieces.find_where(other => other.id == piece.id) is some(at) { @pieces[at] = piece }
+  @pieces = @pieces.map(other => if other.id == piece.id { piece } else { other })
 }
 
 // Returns the soonest that any of them may have been ready, or the slowest pace if there are none.

@@ -1,6 +1,7 @@
 // The stored data, and the rules that every change to it follows.
 import server/saved_state { Tx }
 import server/store
+import ./access
 import ./calendar { Calendar }
 import ./drying { Air }
 import ./estimate { Range }
@@ -109,6 +110,22 @@ pub fn State.remove_member(edit self, edit tx: Tx, _member_id: Str) {
   for id in @pieces.all_with_key(it => it.owner, tx.user_id).keys() { @pieces.remove(id) }
 }
 
+// Whether the piece's last report is the caller's, from this change.
+fn is_just_reported(piece: Piece, tx: Tx) -> Bool {
+  piece.last_report is some(report) and report.by == tx.user_id and report.at == tx.now
+}
+
+// Whether the recent pieces are as they should be after the caller's report on this one. This
+// judges what recent.stet does, so it calls none of that.
+fn follows_report(before: Recent, after: Recent, id: Str, piece: Piece, tx: Tx) -> Bool {
+  ready = ReadyPiece { id, soonest: piece.own_range.low }
+  if access.writer_for(tx).is_helper() and piece.last_report?.finding != :too_wet {
+    after.pieces == before.pieces.filter(other => other.id != id).last_items(19) + [ready]
+  } else {
+    after.pieces == before.pieces.map(other => if other.id == id { ready } else { other })
+  }
+}
+
 pub State is saved_state.Stored {
   keeps_members = true
 
@@ -155,6 +172,34 @@ pub State is saved_state.Stored {
       in_time,
     )
     proved require kept_in_time
+
+    // The rule above trusts the recent pieces. So a change can't forget them, whether it makes the
+    // earliest later itself or leaves that to the next one.
+    only_by_report = recent.all_changes(before.recent, (key, old_recent, new_recent) => {
+      (was, now) = (old_recent else Recent(), new_recent else Recent())
+      now.pieces == was.pieces or now.pieces.any(ready => {
+        pieces.get(ready.id) is some(piece)
+          and piece.kind() == key
+          and is_just_reported(piece, tx)
+          and follows_report(was, now, ready.id, piece, tx)
+      })
+    })
+
+    kept_only_by_report =
+      tx.keeps_rule("the recent pieces change only as a report says", only_by_report)
+    proved require kept_only_by_report
+
+    // Nor can it leave a report out of them.
+    remembered = pieces.all_changes(before.pieces, (id, old_piece, new_piece) => {
+      piece = new_piece else return true
+      piece.last_report == old_piece?.last_report
+        or is_just_reported(piece, tx)
+          and follows_report(before.recent_like(piece), after.recent_like(piece), id, piece, tx)
+    })
+
+    kept_remembered =
+      tx.keeps_rule("each report is the caller's, and counts for the recent pieces", remembered)
+    proved require kept_remembered
 
     own_pieces = pieces.all_new_values(before.pieces, piece => piece.owner, id => id == tx.user_id)
     tx.guard_rule("a piece belongs to the member who registered it", own_pieces)

@@ -1,33 +1,52 @@
 // These tests break each rule in `State.rules` on purpose. The routes never do, so nothing else
 // would notice if a rule were weakened or removed.
+import ./access { Role }
 import ./drying { Drying }
 import ./piece { Details, Help }
 
 const now = Moment.from_seconds(1_800_000_000)
 
-fn new_piece(owner: Str, shelf: piece.ShelfName) -> Piece {
+fn new_piece(owner: Str, shelf: piece.ShelfName, age: Duration = 0s) -> Piece {
   details = Details { name: "bowl", shelf, wrapping: :open, help: Help {} }
-  Piece(owner, details, :stoneware, 6, Drying.start(:open, 0s, Air {}, now))
+  Piece(owner, details, :stoneware, 6, Drying.start(:open, age, Air {}, now))
 }
 
-// Returns whether the rules let `user_id` make this edit, in a studio that has Ann's bowl.
-// Hal holds the shelf a1, and his hold on b2 has just run out.
-fn is_allowed(user_id: Str, make_edit: fn(edit State)) -> Bool {
-  var before = State {}
-  before.pieces.put("bowl", new_piece("ann", "a1"))
-  before.shelves.put("a1", Shelf { hold: Hold { helper: "hal", until: now + 1s } })
-  before.shelves.put("b2", Shelf { hold: Hold { helper: "hal", until: now } })
-  var after = copy before, tx = saved_state.fake_tx(user_id, now)
+// A studio that has Ann's bowl. Hal holds the shelf a1, and his hold on b2 has just run out.
+fn small_studio() -> State {
+  var state = State {}
+  state.pieces.put("bowl", new_piece("ann", "a1"))
+  state.shelves.put("a1", Shelf { hold: Hold { helper: "hal", until: now + 1s } })
+  state.shelves.put("b2", Shelf { hold: Hold { helper: "hal", until: now } })
+  state
+}
+
+table role_of(user_id: Str) -> Role {
+  "meg"          => :manager
+  "hal" or "ida" => :helper
+  else           => :member
+}
+
+// Returns the first rule that `user_id` breaks by this edit.
+fn broken_rule(before: State, user_id: Str, make_edit: fn(edit State)) -> Text? {
+  var after = copy before, tx = saved_state.fake_tx(user_id, now, role_of(user_id).rank)
   make_edit(edit after)
   saved_state.run_rules(before, after, edit tx)
-  tx.broken_rule is none
+  (tx.broken_rule?.text()).map(line => copy Str(line))
+}
+
+fn is_allowed(user_id: Str, make_edit: fn(edit State)) -> Bool {
+  broken_rule(small_studio(), user_id, make_edit) is none
 }
 
 fn put_confirmed(edit state: State, by: Str, at: Moment) {
   var bowl = new_piece("ann", "a1")
   bowl.mark_trimmed()
-  _ = bowl.record(Report { finding: :fully_dry, by, at }, Air {}, bowl.stage.step.first_low)
-  state.pieces.put("bowl", bowl)
+  state.add_report(
+    "bowl",
+    edit bowl,
+    Report { finding: :fully_dry, by, at },
+    role_of(by) is :helper,
+  )
 }
 
 test "a piece joins the firing list only in the change in which a person confirms it" {
@@ -65,16 +84,41 @@ test "the quotas allow just what they say" {
   })
 }
 
-// Returns whether the rules let a report move the earliest for bowls from its first guess of 9,000
-// to `low`, when the two that were found ready may have been so from `soonest` and from 20,000.
+const bowls = kind.kind_key(:trimming, :stoneware, 6)
+
+fn recent_of(pieces: [ReadyPiece]) -> Recent {
+  var found = Recent()
+  for ready in pieces { found.add(ready) }
+  found
+}
+
+// Returns a studio with this many recent bowls. The oldest may have been ready from `soonest`, and
+// the rest from 20,000. Ann's bowl has dried by 24,000, and the earliest is its first guess, 9,000.
+fn studio_with_recent(count: Int, soonest: estimate.Pace) -> State {
+  var state = small_studio()
+  state.recent.put(bowls, recent_of(List.filled_by(count, i => {
+    ReadyPiece { id: "{i}", soonest: if i == 0 { soonest } else { 20_000 } }
+  })))
+
+  state.pieces.put("bowl", new_piece("ann", "a1", age: 40h))
+  state
+}
+
+fn State.report_bowl(edit self, by: Str, finding: estimate.Finding) {
+  var bowl = @pieces.get("bowl") else panic("Ann has one")
+  @add_report("bowl", edit bowl, Report { finding, by, at: now }, role_of(by) is not :member)
+}
+
+fn State.set_earliest(edit self, low: estimate.Pace) {
+  @kinds.put(bowls, Range { low, high: 28_800 })
+}
+
+fn State.recent_bowls(self) -> List<ReadyPiece> { (@recent.get(bowls) else Recent()).pieces }
+
 fn may_move_earliest(low: estimate.Pace, soonest: estimate.Pace) -> Bool {
-  is_allowed("hal", state => {
-    var found = Recent()
-    found.add(ReadyPiece { id: "fast", soonest })
-    found.add(ReadyPiece { id: "slow", soonest: 20_000 })
-    key = new_piece("ann", "a1").kind()
-    state.recent.put(key, found)
-    state.kinds.put(key, Range { low, high: 30_000 })
+  none == broken_rule(studio_with_recent(2, soonest), "hal", state => {
+    state.report_bowl("hal", :too_wet)
+    state.set_earliest(low)
   })
 }
 
@@ -83,4 +127,54 @@ test "the earliest never moves past when a recent piece may have been ready" {
   expect not may_move_earliest(10_001, soonest: 10_000)
   expect may_move_earliest(9_000, soonest: 6_000)
   expect not may_move_earliest(9_001, soonest: 6_000)
+}
+
+type Forgetting = remove_row | empty_row | drop_oldest | raise_oldest | reorder
+
+test "a change can't forget recent pieces, whether or not it also makes the earliest later" {
+  (how, is_later) = (each(Forgetting.all), each(false, true))
+  finding = each(none, some(estimate.Finding.too_wet), some(estimate.Finding.just_right))
+  broken = broken_rule(studio_with_recent(19, soonest: 9_000), "hal", state => {
+    if finding is some(found) { state.report_bowl("hal", found) }
+    pieces = state.recent_bowls()
+    match how {
+      :remove_row => state.recent.remove(bowls)
+      :empty_row => state.recent.put(bowls, Recent())
+      :drop_oldest => state.recent.put(bowls, recent_of(pieces[1..]))
+      :raise_oldest =>
+        state.recent.put(bowls, recent_of([ReadyPiece { id: "0", soonest: 20_000 }] + pieces[1..]))
+      :reorder => state.recent.put(bowls, recent_of(pieces + [pieces[0]]))
+    }
+
+    if is_later and how is not :reorder { state.set_earliest(10_000) }
+  })
+
+  expect broken == "the recent pieces change only as a report says"
+}
+
+test "a helper's finding pushes out the oldest of 20, and the earliest may then move at once" {
+  (count, earliest) = each((19, 9_000), (20, 10_501))
+  expect none == broken_rule(studio_with_recent(count, soonest: 9_000), "hal", state => {
+    state.report_bowl("hal", :just_right)
+    expect state.kinds.get(bowls)?.low == earliest
+  })
+}
+
+test "a helper's finding has to be remembered, and an owner's can't be" {
+  before = studio_with_recent(2, soonest: 9_000)
+  left_out = broken_rule(before, "hal", state => {
+    state.report_bowl("hal", :just_right)
+    state.recent.put(bowls, recent_of(before.recent_bowls()))
+  })
+
+  expect left_out == "each report is the caller's, and counts for the recent pieces"
+  put_in = broken_rule(before, "ann", state => {
+    state.report_bowl("ann", :just_right)
+    state.recent.put(
+      bowls,
+      recent_of(state.recent_bowls() + [ReadyPiece { id: "bowl", soonest: 12_001 }]),
+    )
+  })
+
+  expect put_in == "the recent pieces change only as a report says"
 }
