@@ -176,12 +176,12 @@ pub State is saved_state.Stored {
     // The rule above trusts the recent pieces. So a change can't forget them, whether it makes the
     // earliest later itself or leaves that to the next one.
     only_by_report = recent.all_changes(before.recent, (key, old_recent, new_recent) => {
-      (was, now) = (old_recent else Recent(), new_recent else Recent())
-      now.pieces == was.pieces or now.pieces.any(ready => {
+      (was, found) = (old_recent else Recent(), new_recent else Recent())
+      found.pieces == was.pieces or found.pieces.any(ready => {
         pieces.get(ready.id) is some(piece)
           and piece.kind() == key
           and is_just_reported(piece, tx)
-          and follows_report(was, now, ready.id, piece, tx)
+          and follows_report(was, found, ready.id, piece, tx)
       })
     })
 
@@ -200,6 +200,34 @@ pub State is saved_state.Stored {
     kept_remembered =
       tx.keeps_rule("each report is the caller's, and counts for the recent pieces", remembered)
     proved require kept_remembered
+
+    // A piece's reports are measured from the earliest before the first of them, for each step.
+    limited = pieces.all_changes(before.pieces, (_, old_piece, new_piece) => {
+      piece = new_piece else return true
+      (was, earliest) = (before.similar_to(piece).low, after.similar_to(piece).low)
+      keeps_start = if old_piece is some(earlier)
+          and earlier.has_reports()
+          and earlier.stage.step == piece.stage.step {
+        piece.has_reports() and piece.earliest_before == earlier.earliest_before
+      } else {
+        not piece.has_reports() or piece.earliest_before == was
+      }
+
+      keeps_start
+        and (piece.last_report == old_piece?.last_report
+          or earliest <= was
+          or 2 * earliest <= 3 * piece.earliest_before)
+    })
+
+    kept_limited =
+      tx.keeps_rule("one piece's reports make the earliest at most half as late again", limited)
+    proved require kept_limited
+
+    by_helper =
+      access.writer_for(tx).is_helper() or kinds.all_changes(before.kinds, (_, _, _) => false)
+    kept_by_helper =
+      tx.keeps_rule("only a helper changes the estimates for similar pieces", by_helper)
+    proved require kept_by_helper
 
     own_pieces = pieces.all_new_values(before.pieces, piece => piece.owner, id => id == tx.user_id)
     tx.guard_rule("a piece belongs to the member who registered it", own_pieces)

@@ -178,3 +178,40 @@ test "a helper's finding has to be remembered, and an owner's can't be" {
 
   expect put_in == "the recent pieces change only as a report says"
 }
+
+const half_again = "one piece's reports make the earliest at most half as late again"
+
+test "a piece's reports are limited by the earliest before the first of them" {
+  var before = studio_with_recent(0, soonest: 1)
+  before.report_bowl("ann", :too_wet)
+  before.set_earliest(13_000)
+  var bowl = before.pieces.get("bowl") else panic("Ann has one")
+  _ = bowl.record(Report { finding: :too_wet, by: "ann", at: now - 1h }, Air {}, 13_000)
+  before.pieces.put("bowl", bowl)
+
+  (low, expected) = each((13_500, none), (13_501, some(half_again)))
+  expect expected == broken_rule(before, "hal", state => {
+    state.report_bowl("hal", :too_wet)
+    state.set_earliest(low)
+  })
+
+  // Nor can a change forget the bowl's reports, and so start again from the later figure.
+  expect half_again == broken_rule(before, "ann", state => {
+    var fresh = new_piece("ann", "a1", age: 40h)
+    state.add_report("bowl", edit fresh, Report { finding: :too_wet, by: "ann", at: now }, false)
+  })
+}
+
+test "a piece's first report records the true earliest" {
+  (earliest, expected) = each((9_000, none), (9_001, some(half_again)))
+  expect expected == broken_rule(small_studio(), "ann", state => {
+    var bowl = new_piece("ann", "a1")
+    _ = bowl.record(Report { finding: :too_wet, by: "ann", at: now }, Air {}, earliest)
+    state.pieces.put("bowl", bowl)
+  })
+}
+
+test "only a helper changes the estimates for similar pieces" {
+  expect is_allowed("hal", state => state.set_earliest(8_000))
+  expect not is_allowed("ann", state => state.set_earliest(8_000))
+}
