@@ -66,6 +66,11 @@ fn Viewer.refusal(self, action: Action, piece: Piece, state: State) -> error.Err
 // Another member's piece gets 404, as if it didn't exist.
 pub fn piece_for(action: Action, state: State, viewer: Viewer, id: Str) -> Piece {
   claim if succeeds { state.pieces.row(id) == result }
+  claim if state.pieces.row(id)?.owner == viewer.id { succeeds }
+  claim if state.pieces.row(id)?.owner != viewer.id and viewer.rank < Role.helper.rank {
+    fails error.Error(refusal) and refusal == error.not_found()
+  }
+
   claim if succeeds and result.owner != viewer.id {
     viewer.rank >= Role.helper.rank
       and action is not :revise
@@ -78,4 +83,24 @@ pub fn piece_for(action: Action, state: State, viewer: Viewer, id: Str) -> Piece
   if not viewer.is_helper() { fail error.not_found() }
   if viewer.refusal(action, piece, state) is some(refusal) { fail refusal }
   piece
+}
+
+// Whether the caller may make this change to someone else's piece. `State.rules` asks this of every
+// change, to catch a route that skips `piece_for` or names the wrong action, so it doesn't call
+// that.
+pub fn respects_owner(piece: Piece, changed: Piece?, before: State, tx: Tx) -> Bool {
+  after = changed else return tx.role >= Role.manager.rank
+  is_trimmed = after.stage.step != piece.stage.step
+  is_rewrapped = after.drying != piece.drying
+  is_reported = after.last_report != piece.last_report
+  holds_shelf = before.shelves.get(piece.details.shelf)?.hold is some(hold)
+    and hold.helper == tx.user_id
+    and tx.now < hold.until
+
+  tx.role >= Role.helper.rank
+    and after.owner == piece.owner
+    and after.details == piece.details
+    and (not is_trimmed or piece.details.help.trimming)
+    and (not (is_rewrapped and after.is_covered()) or piece.details.help.wrapping)
+    and (not (is_trimmed or is_rewrapped or is_reported) or holds_shelf)
 }

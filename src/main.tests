@@ -111,3 +111,22 @@ test "no other member or stranger can tell that Ann has a piece" with scenarios 
     )
   })
 }
+
+test "nor can they tell from her warnings, her covers or what she has reported" with scenarios {
+  two_worlds.run(with_server, worlds => {
+    meg = log_in("meg")
+    _ = meg.post("/shelves", `{"name":"a1"}`)
+    _ = meg.patch("/calendar", `{"closed_weekdays":["tuesday"]}`)
+    (ann, bo) = (admit(meg, "ann", "member"), admit(meg, "bo", "member"))
+    _ = add_piece(bo, bowl(help: "\{}"))
+    secret = worlds.secretly(owner: ann, outsiders: [bo, anonymous()], () => {
+      path = add_piece(ann, bowl(help: `{"wrapping":true}`, more: `,"hours_old":40`))
+      expect ann.post("{path}/wrapped", "").status() == 200
+      reported = send_report(ann, path, "just_right")
+      expect reported.text_at("warnings.0.reason") == "yours_to_trim"
+      reported
+    })
+
+    expect bo.post("/pieces/{secret.text_at("id")}/unwrapped", "").status() == 404
+  })
+}

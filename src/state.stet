@@ -153,6 +153,24 @@ pub State is saved_state.Stored {
       )
     tx.guard_rule("only someone who is signed in adds to the firing list", by_person)
 
+    only_too_dry = pieces.all_changes(before.pieces, (_, old_piece, new_piece) => {
+      piece = new_piece else return true
+      piece.failures <= (old_piece?.failures else 0)
+        or is_just_reported(piece, tx) and piece.last_report?.finding == :too_dry
+    })
+
+    kept_only_too_dry = tx.keeps_rule("only a too-dry report counts as a failure", only_too_dry)
+    proved require kept_only_too_dry
+
+    as_asked = pieces.all_changes(before.pieces, (_, old_piece, new_piece) => {
+      piece = old_piece else return true
+      piece.owner == tx.user_id or access.respects_owner(piece, new_piece, before, tx)
+    })
+
+    kept_as_asked =
+      tx.keeps_rule("only helpers change another's piece, and only as its owner asked", as_asked)
+    proved require kept_as_asked
+
     holds_last = shelves.all_old_rows(before.shelves, shelf => {
       hold = shelf.hold else return true
       hold.until <= tx.now or hold.helper == tx.user_id

@@ -38,22 +38,24 @@ fn is_allowed(user_id: Str, make_edit: fn(edit State)) -> Bool {
   broken_rule(small_studio(), user_id, make_edit) is none
 }
 
-fn put_confirmed(edit state: State, by: Str, at: Moment) {
-  var bowl = new_piece("ann", "a1")
+// Returns the rule that `user_id` breaks by saving this confirmation of Ann's trimmed bowl.
+fn confirming(user_id: Str, by: Str, at: Moment) -> Text? {
+  var before = small_studio(), bowl = new_piece("ann", "a1")
   bowl.mark_trimmed()
-  state.add_report(
-    "bowl",
-    edit bowl,
-    Report { finding: :fully_dry, by, at },
-    role_of(by) is :helper,
-  )
+  before.pieces.put("bowl", bowl)
+  broken_rule(before, user_id, state => {
+    var confirmed = copy bowl
+    report = Report { finding: :fully_dry, by, at }
+    state.add_report("bowl", edit confirmed, report, role_of(user_id) is :helper)
+  })
 }
 
 test "a piece joins the firing list only in the change in which a person confirms it" {
-  expect is_allowed("hal", state => put_confirmed(edit state, "hal", now))
-  expect not is_allowed("hal", state => put_confirmed(edit state, "ida", now))
-  expect not is_allowed("hal", state => put_confirmed(edit state, "hal", now - 1h))
-  expect not is_allowed("", state => put_confirmed(edit state, "", now))
+  unconfirmed = "a person confirms each piece on the firing list"
+  expect confirming("hal", by: "hal", at: now) is none
+  expect confirming("hal", by: "ida", at: now) == unconfirmed
+  expect confirming("hal", by: "hal", at: now - 1h) == unconfirmed
+  expect confirming("", by: "", at: now) == "only someone who is signed in adds to the firing list"
 }
 
 test "only its helper can change a shelf that's held" {
@@ -115,18 +117,20 @@ fn State.set_earliest(edit self, low: estimate.Pace) {
 
 fn State.recent_bowls(self) -> List<ReadyPiece> { (@recent.get(bowls) else Recent()).pieces }
 
-fn may_move_earliest(low: estimate.Pace, soonest: estimate.Pace) -> Bool {
-  none == broken_rule(studio_with_recent(2, soonest), "hal", state => {
+// Returns the rule that's broken if a helper's too-wet report moves the earliest to `low`.
+fn moving_earliest(low: estimate.Pace, soonest: estimate.Pace) -> Text? {
+  broken_rule(studio_with_recent(2, soonest), "hal", state => {
     state.report_bowl("hal", :too_wet)
     state.set_earliest(low)
   })
 }
 
 test "the earliest never moves past when a recent piece may have been ready" {
-  expect may_move_earliest(10_000, soonest: 10_000)
-  expect not may_move_earliest(10_001, soonest: 10_000)
-  expect may_move_earliest(9_000, soonest: 6_000)
-  expect not may_move_earliest(9_001, soonest: 6_000)
+  too_late = "the earliest never moves past when a recent piece may have been ready"
+  expect moving_earliest(10_000, soonest: 10_000) is none
+  expect moving_earliest(10_001, soonest: 10_000) == too_late
+  expect moving_earliest(9_000, soonest: 6_000) is none
+  expect moving_earliest(9_001, soonest: 6_000) == too_late
 }
 
 type Forgetting = remove_row | empty_row | drop_oldest | raise_oldest | reorder
@@ -214,4 +218,56 @@ test "a piece's first report records the true earliest" {
 test "only a helper changes the estimates for similar pieces" {
   expect is_allowed("hal", state => state.set_earliest(8_000))
   expect not is_allowed("ann", state => state.set_earliest(8_000))
+}
+
+test "only a too-dry report counts as a failure" {
+  expect is_allowed("hal", state => state.report_bowl("hal", :too_dry))
+  expect "only a too-dry report counts as a failure"
+    == broken_rule(small_studio(), "hal", state => {
+      state.report_bowl("hal", :too_dry)
+      state.report_bowl("hal", :too_wet)
+    })
+}
+
+type Touch = report | trim | cover | rename | take_over | remove
+
+// Returns the people who may do this to Ann's bowl. Bo is a member, who may have been a helper.
+fn who_may(touch: Touch, help: Help, holder: Str = "hal") -> Text {
+  var before = small_studio(), bowl = new_piece("ann", "a1")
+  bowl.revise(Details { ..bowl.details, help }, Air {}, now)
+  before.pieces.put("bowl", bowl)
+  before.shelves.put("a1", Shelf { hold: Hold { helper: holder, until: now + 1s } })
+  people = ["ann", "bo", "hal", "ida", "meg"].filter(person => {
+    none == broken_rule(before, person, state => {
+      var changed = copy bowl
+      match touch {
+        :report => return state.report_bowl(person, :too_wet)
+        :remove => return state.pieces.remove("bowl")
+        :trim => changed.mark_trimmed()
+        :cover => {
+          changed.revise(Details { ..bowl.details, help: Help { wrapping: true } }, Air {}, now)
+          changed.cover(Air {}, now)
+          changed.revise(bowl.details, Air {}, now)
+        }
+        :rename => changed.revise(Details { ..bowl.details, name: "mine" }, Air {}, now)
+        :take_over => changed = Piece(person, bowl.details, :stoneware, 6, bowl.drying)
+      }
+
+      state.pieces.put("bowl", changed)
+    })
+  })
+
+  people.join(" ")
+}
+
+test who_may {
+  :report, Help {}                => "ann hal"
+  :report, Help {}, "bo"          => "ann"
+  :trim, Help { trimming: true }  => "ann hal"
+  :trim, Help { wrapping: true }  => "ann"
+  :cover, Help { wrapping: true } => "ann hal"
+  :cover, Help { trimming: true } => "ann"
+  :rename, Help {}                => "ann"
+  :take_over, Help {}             => "ann"
+  :remove, Help {}                => "ann meg"
 }
