@@ -12,6 +12,8 @@ None.
 6. Other members can't see or change my pieces, and helpers only trim or wrap them if I asked for that.
 7. Slow pieces never move the earliest past when a recent similar piece may have been ready.
 8. A studio whose clay really is slow still learns to look later.
+9. No job falls due on a closed day of the coming year, and a wrapping job falls due before its closure.
+10. A piece under a temporary cover has a job to unwrap it, which isn't due while a closure needs the cover.
 
 ## Limits on the earliest
 The *earliest* is the least drying after which similar pieces are expected to be ready. It allows for thickness, wrapping and weather. Both limits apply to trimming and to firing separately. If the earliest is already past one, it stays where it is.

@@ -57,16 +57,25 @@ A piece's `stage` goes from `wet` to `ready_to_trim` (or `too_dry_to_trim`), `tr
 
 ## What's proved, and what isn't
 
+Each row says where its proof stops. A rule about what *no route* does is also checked as each change is saved. The proofs take the store's own code on trust.
+
 | Proved | Only tested |
 |-|-|
-| No route makes a piece ready to fire, except by recording the caller's "fully dry" for it. | That the list shows just those pieces. That the caller is signed in is checked on every change. |
-| A too-wet report on an unfired piece counts as a postponement, never as a failure. The piece keeps a look, at least an hour after the report. | Turning an amount of drying into the time of that look. |
-| If a piece's forecast of getting too dry overlaps a closure, it has a wrapping job that can still be done before then, or a warning about a closure. | The forecast's times, and turning the calendar into closures. |
-| While a piece's reports agree with each other and with similar pieces, each cuts its range down to what they all allow, and doesn't widen the range for similar pieces. One that contradicts that range stretches it by about a quarter at most. | Which pieces are similar, and that the route passes each report on. |
-| No route moves the earliest that similar pieces are expected to be ready past the soonest that's recorded for any recent one. | Keeping that record: which 20 pieces are recent, and when each may have been ready. |
-| One piece's reports never move that earliest past one and a half times what it was before the first of them. | That this figure stays with the piece between reports, and is taken afresh for firing. |
+| No route makes a piece ready to fire, except by recording the caller's "fully dry" for it. | That the list shows just those pieces. |
+| A too-wet report on an unfired piece counts as a postponement, and no route counts a failure except with the caller's too-dry report. The piece keeps a look, at least an hour after the report. | Turning an amount of drying into the time of that look. |
+| If a piece's forecast of getting too dry overlaps a closure, it has a wrapping job or a warning for the first closure that threatens it, which is that one or an earlier one. A warning gives that closure's dates. A job is due on its eve, before it starts. There's none of either for any other closure. | The forecast's times. Which reason a warning gives, and the extra warning when wrapping may not be enough. |
+| That's a job, and not just a warning, if the owner asked for wrapping help, the closure hasn't started, and the piece isn't covered or wrapped tight. | That a covered piece gets a job for a later closure. |
+| No job falls due in the past, or in a closure. The closures' days include every closed day of the coming year, and no open one. | Which days the calendar closes, and turning days into times in its zone. A look that's over a year off may show a closed day until that comes into view. |
+| A covered piece has an unwrapping job at every stage, and no other piece does. While a closure needs the cover, the job is due at that closure's end. It's due at once if none is under way or starts tonight. | That it's also due at once on an eve when the cover isn't needed. |
+| Unwrapping a piece when its job is due leaves it with no wrapping job that's due, and under no threat from a closure that starts tonight. | The forecast that this goes by. |
+| While a piece's reports agree with each other and with similar pieces, each cuts its range down to what they all allow, and doesn't widen the range for similar pieces. One that contradicts that range stretches it by about a quarter at most. No route lets anyone but a helper change it. | Which pieces are similar, and that a helper's report is passed on to their range. |
+| No route moves the earliest that similar pieces are expected to be ready past the soonest that's recorded for any recent one. That record changes only with the caller's report on a piece, and follows each new one. A helper's finding makes the piece the newest of at most 20, and any other report only updates its own entry. | Working out how much a piece had dried when it was reported, which gives that soonest. |
+| One piece's reports never move that earliest past one and a half times what it was before the first of them. No route loses that figure during a step, and it's taken afresh for firing. | Which pieces are similar. |
 | A report that agrees with the range for similar pieces moves its earliest at least halfway to what it shows, or as far as the limit that it's given, unless halfway would leave too narrow a range. | That the limit is no tighter than those two, and so that a studio with slow clay learns to look later. |
 | While a helper holds a shelf, nobody else's request changes that. | That holds are granted, and end on time. |
-| The check for one piece refuses other members, and refuses trimming or wrapping that its owner didn't ask for. No such job is listed. | That every route uses that check, and that lists keep members apart. |
+| No route lets a member change someone else's piece. A helper can't change its details or its owner, and only a manager can remove it. To report on it, trim it, cover it or uncover it takes a hold on its shelf. Trimming and covering also take its owner's wish, and no job asks for them without that. | That helpers are allowed the rest. |
+| The check for one piece always admits its owner, and gives another member the same refusal as if there were no such piece. | That every route that shows a piece uses that check, and that lists keep members apart. |
 
-Tests also cover crashes and disk faults, requests that race, half a simulated year of pots, terms with slow pots among ordinary ones, and the built server with 40,000 pieces. The drying figures in NOTES.md are rules of thumb, and haven't been measured on real clay.
+These are checked as the server runs, and aren't proved: that whoever confirms a piece is signed in, that a piece is registered in its caller's name, the quotas, and that the closures' times are in order with an open eve before each. The proofs about jobs rest on that last check.
+
+The tests compare a piece's whole forecast, jobs and warnings with an hour-by-hour model, as the weather, wrapping, covers and calendar change. They also cover a year of closures in every time zone, crashes and disk faults, requests that race, half a simulated year of pots, terms with slow pots among ordinary ones, and the built server with 40,000 pieces. The drying figures in NOTES.md are rules of thumb, and haven't been measured on real clay.
