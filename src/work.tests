@@ -42,6 +42,18 @@ test "a helper needs the shelf to report, and the owner's wish to trim" {
   })
 }
 
+test "a piece that's too dry waits for its owner, even if she asked for it to be trimmed" {
+  with_studio((Studio { ann, hal, .. }) => {
+    path = add_piece(ann, bowl())
+    claim_a1(hal)
+    expect send_report(hal, path, "too_dry").status() == 200
+    refused = hal.post("{path}/trimmed", "")
+    expect refused.status() == 403 and refused.text_at("error") == "waits_for_owner"
+    expect ann.get("/warnings").text_at("items.0.warnings.0.reason") == "too_dry_to_trim"
+    expect ann.post("{path}/trimmed", "").text_at("stage") == "trimmed"
+  })
+}
+
 test "reports that arrive at once are all counted" {
   with_studio((Studio { ann, hal, .. }) => {
     path = add_piece(ann, bowl())
