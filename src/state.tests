@@ -271,3 +271,19 @@ test who_may {
   :take_over, Help {}             => "ann"
   :remove, Help {}                => "ann meg"
 }
+
+test "only its owner can send a too-dry piece on, until it's found fit to trim again" {
+  var before = small_studio(), bowl = new_piece("ann", "a1")
+  bowl.revise(Details { ..bowl.details, help: Help { trimming: true } }, Air {}, now)
+  before.pieces.put("bowl", bowl)
+  before.report_bowl("hal", :too_dry)
+  is_dampened = each(false, true)
+  if is_dampened { before.report_bowl("ann", :just_right) }
+
+  person = each("ann", "hal")
+  broken = broken_rule(before, person, state => {
+    _ = state.pieces.update("bowl", piece => piece.mark_trimmed())
+  })
+
+  expect (broken is none) == (person == "ann" or is_dampened)
+}
