@@ -14,6 +14,7 @@ None.
 8. A studio whose clay really is slow still learns to look later.
 9. No job falls due on a closed day of the coming year, and a wrapping job falls due before its closure.
 10. A piece under a temporary cover has a job to unwrap it, which isn't due while a closure needs the cover.
+11. If my piece is too dry to trim, only I can send it on to be fired as it is.
 
 ## Limits on the earliest
 The *earliest* is the least drying after which similar pieces are expected to be ready. It allows for thickness, wrapping and weather. Both limits apply to trimming and to firing separately. If the earliest is already past one, it stays where it is.
@@ -31,7 +32,7 @@ The *earliest* is the least drying after which similar pieces are expected to be
 - Loose wrapping dries at 40% of the usual speed and tight at 10%. Humid weather dries at 60% and dry at 150%.
 - A helper's report moves the range for similar pieces halfway to what it shows, unless that would leave less than 25% between its ends. The limits above hold back only its early end. A report by an owner who isn't a helper only changes the estimate for their own piece.
 - A piece's own reports outweigh those on similar pieces, and its newest outweighs any that it contradicts.
-- A failure is a piece's becoming too dry to trim. It then waits for its owner. Later reports can bring it back, as after dampening. Marking it trimmed lets it go on as it is.
+- A failure is a piece's becoming too dry to trim. It then waits for its owner. Later reports can bring it back, as after dampening. Its owner lets it go on as it is by marking it trimmed. A helper can mark a piece trimmed at the other two stages, even if nobody has reported it just right.
 - Only a trimmed piece can be confirmed fully dry, by its owner or the helper who holds its shelf. "Just right" and "too dry" are refused for a trimmed piece. "Too wet" takes a piece off the firing list.
 - Every piece is looked at, whatever help its owner asked for. A look is brought forward if the window might otherwise close overnight, and one that falls on a closed day waits for the reopening.
 - A closure is a run of whole days in the studio's time zone. It also threatens a piece that may pass its window before noon on the day of reopening, and from its last open day on, one that's overdue. Closures are seen a year ahead, and a piece's job or warning is for the first that threatens it.

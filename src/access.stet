@@ -55,6 +55,8 @@ fn Viewer.refusal(self, action: Action, piece: Piece, state: State) -> error.Err
     :remove if @rank >= Role.manager.rank => none
     :revise | :remove => error.forbidden("only its owner may do that", code: "not_owner")
     :trim if not piece.details.help.trimming => help_not_wanted()
+    :trim if piece.stage is :too_dry_to_trim =>
+      error.forbidden("it's too dry to trim, so its owner decides", code: "waits_for_owner")
     :wrap if not piece.details.help.wrapping => help_not_wanted()
     :report | :trim | :wrap | :unwrap => {
       if @holds_shelf_of(piece, state) { return none }
@@ -75,6 +77,7 @@ pub fn piece_for(action: Action, state: State, viewer: Viewer, id: Str) -> Piece
     viewer.rank >= Role.helper.rank
       and action is not :revise
       and (action is not :trim or result.details.help.trimming)
+      and (action is not :trim or result.stage is not :too_dry_to_trim)
       and (action is not :wrap or result.details.help.wrapping)
   }
 
