@@ -40,3 +40,15 @@ test "two managers who demote each other at once leave one manager" {
     expect managers.count(person => person.get("/me").text_at("role") == "manager") == 1
   })
 }
+
+test "the only manager can't delete her account, until another has taken over" {
+  with_server(() => {
+    meg = log_in("meg")
+    refused = meg.delete("/me")
+    expect refused.status() == 409 and refused.text_at("error") == "own_role"
+
+    expect give_role(admit(meg, "max", "manager"), meg, "member").status() == 200
+    expect meg.delete("/me").status() == 204
+    expect meg.get("/me").status() == 401
+  })
+}
