@@ -1,5 +1,5 @@
 import tasks
-import server/scenarios
+import server/scenarios { TestClient }
 import ./scenes { admit, log_in, give_role, sign_up, with_server }
 
 with scenarios
@@ -51,4 +51,34 @@ test "the only manager can't delete her account, until another has taken over" {
     expect meg.delete("/me").status() == 204
     expect meg.get("/me").status() == 401
   })
+}
+
+type Departure = leave | step_down | demote_other
+
+test "however two managers give up the role, in turn or at once, the studio keeps one" {
+  (departures, is_at_once) = ([each(Departure.all), each(Departure.all)], each(false, true))
+  with_server(() => {
+    meg = log_in("meg")
+    managers = [meg, admit(meg, "max", "manager")]
+    roles = managers.map(person => "/people/{person.get("/me").text_at("id")}/role")
+    if is_at_once {
+      _ = simulate(
+        only: [],
+        () => tasks.map_index(2, i => depart(departures[i], i, managers, roles)),
+      )
+    } else {
+      for i in 0..2 { _ = depart(departures[i], i, managers, roles) }
+    }
+
+    expect managers.any(person => person.get("/people").status() == 200)
+  })
+}
+
+// Returns the status. `roles` has the path of each manager's role.
+fn depart(how: Departure, who: Int, managers: [TestClient], roles: [Text]) -> Int {
+  match how {
+    :leave => managers[who].delete("/me").status()
+    :step_down => managers[who].put(roles[who], `{"role":"member"}`).status()
+    :demote_other => managers[who].put(roles[1 - who], `{"role":"member"}`).status()
+  }
 }
