@@ -15,6 +15,7 @@ None.
 9. No job falls due on a closed day of the coming year, and a wrapping job falls due before its closure.
 10. A piece under a temporary cover has a job to unwrap it, which isn't due while a closure needs the cover.
 11. If my piece is too dry to trim, only I can send it on to be fired as it is.
+12. The studio always has a manager.
 
 ## Limits on the earliest
 The *earliest* is the least drying after which similar pieces are expected to be ready. It allows for thickness, wrapping and weather. Both limits apply to trimming and to firing separately. If the earliest is already past one, it stays where it is.
@@ -43,6 +44,6 @@ The *earliest* is the least drying after which similar pieces are expected to be
 - Warnings are only shown when asked for. Nothing is mailed or pushed.
 - A job that's overdue shows the present as its due time. A forecast time that has passed is never earlier than the last change of wrapping or weather.
 - Claiming shelves gets all of them or none, and renews those already held. The holds of a helper who is demoted or leaves just run out.
-- A manager can't change their own role. There's no way to change or reset a password.
+- A manager can't change their own role, or delete their account until another manager has demoted them. There's no way to change or reset a password.
 - A shelf can be removed only while it's empty and in no round.
 - The quotas are 200 shelves, 200 unfired pieces on a shelf, 1,000 pieces for a member, and 100 holidays of up to 366 days. At least one weekday stays open. A piece is 1 to 100 mm thick, and at most 366 days old when it's registered.

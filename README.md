@@ -33,7 +33,7 @@ The roles are `applicant`, `member`, `helper` and `manager`, and each may do wha
 | Route | Who | What |
 |-|-|-|
 | `POST /join`, `POST /login` | anyone | Takes `name` and `password`, and gives a bearer `token`. A newcomer is an applicant |
-| `GET /me`, `DELETE /me`, `POST /logout` | signed in | Deleting takes the `password`, and removes your pieces too |
+| `GET /me`, `DELETE /me`, `POST /logout` | signed in | Deleting takes the `password`, and removes your pieces too. A manager has to be demoted first |
 | `GET /people`, `PUT /people/:id/role` | manager | Takes `role` |
 | `GET /shelves`, `/weather`, `/calendar` | member | |
 | `POST /shelves`, `DELETE /shelves/:name` | manager | Takes `name` |

@@ -38,6 +38,13 @@ pub fn writer_for(tx: Tx) -> Viewer { Viewer { id: tx.user_id, rank: tx.role, no
 
 pub fn Viewer.is_helper(self) -> Bool { @rank >= Role.helper.rank }
 
+// Another manager has to demote a manager first, so the studio is never left without one.
+pub fn check_may_leave(viewer: Viewer) {
+  if viewer.rank >= Role.manager.rank {
+    fail error.conflict("ask another manager to change your role first", code: "own_role")
+  }
+}
+
 fn Viewer.holds_shelf_of(self, piece: Piece, state: State) -> Bool {
   state.shelves.get(piece.details.shelf) is some(shelf) and shelf.is_held_by(@id, @now)
 }

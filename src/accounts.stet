@@ -3,6 +3,7 @@ import server/account
 import server/http { Anyone, NoLimit, Request, Response, SignedIn }
 import server/members
 import server/verbs { Verbs }
+import ./access
 import ./state { database, State }
 
 pub fn add_routes(edit router: http.Router<Text>) {
@@ -34,5 +35,10 @@ fn log_out(caller: SignedIn<Text>, request: Request) -> Response {
 // Ten minutes after logging in, a member has to send their password to do this.
 fn leave(caller: SignedIn<Text>, request: Request) -> Response {
   password = account.password_if_sent(request)
-  members.delete_account(request, caller, password, database, password_grace: 600s)
+  members.confirm_caller(request, caller, password, database, grace: 600s)
+  database.write(request, caller, (_, tx) => {
+    access.check_may_leave(access.writer_for(tx))
+    members.remove_account(edit tx, tx.user_id, members.as_self(), database)
+    http.empty(204)
+  })
 }
