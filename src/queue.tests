@@ -100,3 +100,17 @@ test "a covered piece keeps its unwrapping job once it's too dry or on the firin
     expect fired.json_at("is_covered") == "false" and fired.int_at("jobs.size") == 0
   })
 }
+
+test "a late round on Monday doesn't ask for Tuesday's wrapping, which it would then undo" {
+  with_studio((Studio { meg, ann, hal }) => {
+    _ = meg.patch("/calendar", `{"closed_weekdays":["wednesday"]}`)
+    move_clock(13h + 30m)
+    path = add_piece(ann, bowl())
+    claim_a1(hal)
+    expect jobs(hal.get("/round"), "jobs.items") == []
+    expect jobs(hal.get("/jobs"), "items") == [("wrap", path), ("look", path)]
+
+    move_clock(100m)
+    expect jobs(hal.get("/round"), "jobs.items") == [("wrap", path)]
+  })
+}
