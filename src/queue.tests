@@ -1,4 +1,4 @@
-import server/scenarios { move_clock, Reply }
+import server/scenarios { move_clock, Reply, TestClient }
 import ./scenes { add_piece, admit, bowl, claim_a1, send_report, with_studio, Studio }
 
 with scenarios
@@ -112,5 +112,34 @@ test "a late round on Monday doesn't ask for Tuesday's wrapping, which it would 
 
     move_clock(100m)
     expect jobs(hal.get("/round"), "jobs.items") == [("wrap", path)]
+  })
+}
+
+// Returns the round's jobs to wrap and to unwrap.
+fn cover_jobs(helper: TestClient) -> List<(Text, Text)> {
+  jobs(helper.get("/round"), "jobs.items").filter(((task, _)) => task is "wrap" | "unwrap")
+}
+
+// Wednesday is closed in each calendar, and the second has just one open day between two closures.
+test "at any hour, a round's wrapping and unwrapping can be finished, and put no piece at risk" {
+  closed = each(`["wednesday"]`, `["wednesday","friday"]`, `["wednesday","thursday","friday"]`)
+  with_studio((Studio { meg, ann, hal }) => {
+    _ = meg.patch("/calendar", `{"closed_weekdays":` + closed + "}")
+    var done = Set<Text>()
+    move_clock(30m)
+    for hour in 0..6 * 24 {
+      if hour % 12 == 0 and hour < 36 { _ = add_piece(ann, bowl()) }
+      claim_a1(hal)
+      for (task, path) in cover_jobs(hal) {
+        changed = hal.post(if task == "wrap" { "{path}/wrapped" } else { "{path}/unwrapped" }, "")
+        expect changed.status() == 200 and not changed.contains("studio_already_closed")
+        done.add(task)
+      }
+
+      expect cover_jobs(hal) == []
+      move_clock(1h)
+    }
+
+    expect done == Set.of(["wrap", "unwrap"])
   })
 }
