@@ -44,7 +44,7 @@ The roles are `applicant`, `member`, `helper` and `manager`, and each may do wha
 | `GET /pieces/:id` | owner, helper | With its `stage`, `forecast`, `jobs`, `warnings`, `postponements` and `failures` |
 | `PATCH /pieces/:id` | owner | `name`, `shelf`, `wrapping`, `help` |
 | `DELETE /pieces/:id` | owner, manager | |
-| `POST /round`, `GET /round`, `DELETE /round` | helper | Claims `shelves` for two hours, lists the jobs due on them by then, and frees them |
+| `POST /round`, `GET /round`, `DELETE /round` | helper | Claims `shelves` for two hours, lists the jobs due on them by then, and frees them. Wrapping and unwrapping are listed only once they're due |
 | `GET /jobs` | helper | The soonest jobs in the studio, or on one `?shelf=` |
 | `POST /pieces/:id/reports` | owner, holder | `finding` is `too_wet`, `just_right`, `too_dry` or `fully_dry` |
 | `POST /pieces/:id/trimmed`, `/wrapped`, `/unwrapped` | owner, holder | Records that work |

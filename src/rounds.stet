@@ -6,7 +6,7 @@ import server/verbs { Verbs }
 import ./access { Helper }
 import ./paging { PageSize }
 import ./piece { ShelfName }
-import ./queue { JobList }
+import ./queue { JobList, JobView }
 import ./state { database, Hold, Shelf, State }
 
 pub fn add_routes(edit router: http.Router<Text>) {
@@ -53,13 +53,21 @@ fn claim_shelves(helper: Helper, request: Request, wanted: Wanted) -> Response {
 data RoundView is Json { shelves: List<HeldShelf>, jobs: JobList }
 data JobLimit is http.Query { limit: PageSize = 100 }
 
-// A round's jobs are those that fall due while their shelf is held.
+// A round looks ahead to the end of its hold, but not for covers. One that goes on or comes off
+// early only makes a job to undo that.
+fn is_in_round(job: JobView, shelf: HeldShelf, now: Moment) -> Bool {
+  match job.task {
+    :look | :trim => job.due < shelf.until
+    :wrap | :unwrap => job.due <= now
+  }
+}
+
 fn show(helper: Helper, request: Request, wanted: JobLimit) -> RoundView {
   (people, now) = (database.members(), Clock.now())
   database.read(request, state => {
     (shelves, outlook) = (held_shelves(state, helper.caller.id, now), state.outlook(now))
     jobs = shelves.flat_map(shelf => {
-      queue.jobs_on(shelf.name, state, outlook, people).filter(job => job.due < shelf.until)
+      queue.jobs_on(shelf.name, state, outlook, people).filter(job => is_in_round(job, shelf, now))
     })
 
     RoundView { shelves, jobs: queue.most_urgent(jobs, wanted.limit) }
