@@ -78,3 +78,21 @@ test "a closure is seen from a year before it begins" {
   closures = next_year.closures(at("2027-03-02T00:00:00Z"))
   expect closures.map(it => "{it.first_day} {it.reopens_on}") == ["2028-03-01 2028-03-10"]
 }
+
+// Returns a calendar that's closed from this day until some time after 2027.
+fn closed_since(first_day: Int, time_zone: ZoneName) -> Calendar {
+  days = time.date(at("2028-01-01T00:00:00Z")).day_number() - first_day
+  holidays = List.filled_by(days.ceil_div(366), year => Holiday {
+    first: Date.from_day_number(first_day + year * 366),
+    last: Date.from_day_number(first_day + year * 366 + 365),
+  })
+
+  Calendar { time_zone, holidays }
+}
+
+test "a closure may begin after a date that its zone skipped, as Samoa did 2011-12-30" {
+  samoa = closed_since(time.date(at("2011-12-31T00:00:00Z")).day_number(), "Pacific/Apia")
+  closure = samoa.closures(at("2027-03-01T09:00:00Z"))[0]
+  expect closure.eve == at("2011-12-29T00:00:00-10:00")
+  expect closure.starts == at("2011-12-31T00:00:00+14:00")
+}
