@@ -96,3 +96,27 @@ test "a closure may begin after a date that its zone skipped, as Samoa did 2011-
   expect closure.eve == at("2011-12-29T00:00:00-10:00")
   expect closure.starts == at("2011-12-31T00:00:00+14:00")
 }
+
+// A hundred holidays can reach back to 1930.
+test "a closure has an eve, whichever big jump of the clocks it began beside" {
+  now = at("2027-03-01T09:00:00Z")
+  var jumps = 0
+  for time_zone in tzdata.names() {
+    zone = tzdata.load(time_zone) else panic("it's listed")
+    var change = at("1930-01-01T00:00:00Z")
+    while zone.next_change(change) is some(next) and next < now {
+      change = next
+      jump = zone.offset_at(change).seconds - zone.offset_at(change - 1us).seconds
+      if jump.abs() < 3 * 3_600 { continue }
+      jumps += 1
+      day = zone.to_local(change).date.day_number()
+      for first_day in day - 1..=day + 1 {
+        closure = closed_since(first_day, time_zone).closures(now)[0]
+        expect zone.to_local(closure.eve).date == zone.to_local(closure.starts - 1us).date
+        expect zone.to_local(closure.eve - 1us).date < zone.to_local(closure.eve).date
+      }
+    }
+  }
+
+  expect jumps > 0
+}
