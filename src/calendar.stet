@@ -75,11 +75,15 @@ pub fn Calendar.closures(self, now: Moment) -> Closures {
   zone = tzdata.load(@time_zone) else panic("a ZoneName is in the database")
   @closed_days(zone.to_local(now).date.day_number()).map(run => {
     (first_day, reopens_on) = (Date.from_day_number(run.first), Date.from_day_number(run.reopens))
+    starts = zone.start_of_day(first_day)
+
+    // This isn't always the date before, since a zone may skip one.
+    last_open_day = zone.to_local(starts - 1us).date
     Closure {
       first_day,
       reopens_on,
-      eve: zone.start_of_day(Date.from_day_number(run.first - 1)),
-      starts: zone.start_of_day(first_day),
+      eve: zone.start_of_day(last_open_day),
+      starts,
       ends: zone.start_of_day(reopens_on),
     }
   })
