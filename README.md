@@ -73,7 +73,7 @@ Each row says where its proof stops. A rule about what *no route* does is also c
 | One piece's reports never move that earliest past one and a half times what it was before the first of them. No route loses that figure during a step, and it's taken afresh for firing. | Which pieces are similar. |
 | A report that agrees with the range for similar pieces moves its earliest at least halfway to what it shows, or as far as the limit that it's given, unless halfway would leave too narrow a range. | That the limit is no tighter than those two, and so that a studio with slow clay learns to look later. |
 | While a helper holds a shelf, nobody else's request changes that. | That holds are granted, and end on time. |
-| No route lets a member change someone else's piece. A helper can't change its details or its owner, and only a manager can remove it. To report on it, trim it, cover it or uncover it takes a hold on its shelf. Trimming and covering also take its owner's wish, and no job asks for them without that. Only its owner can mark it trimmed while it's too dry. | That helpers are allowed the rest. |
+| No route lets a member change someone else's piece. A helper can't change its owner, name, shelf, clay, thickness, own wrapping or the help that it wants, and only a manager can remove it. To report on it, trim it, cover it or uncover it takes a hold on its shelf. Trimming and covering also take its owner's wish, and no job asks for them without that. Only its owner can mark it trimmed while it's too dry. | That helpers are allowed the rest. |
 | The check for one piece always admits its owner, and gives another member the same refusal as if there were no such piece. | That every route that shows a piece uses that check, and that lists keep members apart. |
 
 These are checked as the server runs, and aren't proved: that whoever confirms a piece is signed in, that a piece is registered in its caller's name, the quotas, and that the closures' times are in order with an open eve before each. The proofs about jobs rest on that last check.

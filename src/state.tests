@@ -229,7 +229,7 @@ test "only a too-dry report counts as a failure" {
     })
 }
 
-type Touch = report | trim | cover | rename | take_over | remove
+type Touch = report | trim | cover | rename | change_clay | thicken | take_over | remove
 
 // Returns the people who may do this to Ann's bowl. Bo is a member, who may have been a helper.
 fn who_may(touch: Touch, help: Help, holder: Str = "hal") -> Text {
@@ -250,6 +250,8 @@ fn who_may(touch: Touch, help: Help, holder: Str = "hal") -> Text {
           changed.revise(bowl.details, Air {}, now)
         }
         :rename => changed.revise(Details { ..bowl.details, name: "mine" }, Air {}, now)
+        :change_clay => changed = Piece("ann", bowl.details, :porcelain, 6, bowl.drying)
+        :thicken => changed = Piece("ann", bowl.details, :stoneware, 7, bowl.drying)
         :take_over => changed = Piece(person, bowl.details, :stoneware, 6, bowl.drying)
       }
 
@@ -268,6 +270,8 @@ test who_may {
   :cover, Help { wrapping: true } => "ann hal"
   :cover, Help { trimming: true } => "ann"
   :rename, Help {}                => "ann"
+  :change_clay, Help {}           => "ann"
+  :thicken, Help {}               => "ann"
   :take_over, Help {}             => "ann"
   :remove, Help {}                => "ann meg"
 }
