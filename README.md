@@ -61,7 +61,7 @@ Each row says where its proof stops. A rule about what *no route* does is also c
 
 | Proved | Only tested |
 |-|-|
-| No route makes a piece ready to fire, except by recording the caller's "fully dry" for it. | That the list shows just those pieces. |
+| No route makes a piece ready to fire, except by recording the caller's "fully dry" for it. Only the route for reports records one, and only with the finding that was sent. | That the list shows just those pieces. |
 | A too-wet report on an unfired piece counts as a postponement, and no route counts a failure except with the caller's too-dry report. The piece keeps a look, at least an hour after the report. | Turning an amount of drying into the time of that look. |
 | If a piece's forecast of getting too dry overlaps a closure, it has a wrapping job or a warning for the first closure that threatens it, which is that one or an earlier one. A warning gives that closure's dates. A job is due on its eve, before it starts. There's none of either for any other closure. | The forecast's times. Which reason a warning gives, and the extra warning when wrapping may not be enough. |
 | That's a job, and not just a warning, if the owner asked for wrapping help, the closure hasn't started, and the piece isn't covered or wrapped tight. | That a covered piece gets a job for a later closure. |

@@ -13,6 +13,7 @@ import ./access
 import ./accounts
 import ./firing
 import ./people
+import ./piece { Piece }
 import ./pieces
 import ./queue
 import ./rounds
@@ -20,6 +21,9 @@ import ./shelves
 import ./state { database }
 import ./studio
 import ./work
+
+// No other route makes up a report, such as the "fully dry" that puts a piece on the firing list.
+claim before Piece.record(_, _, _, _) inside work.report { true }
 
 fn add_routes(edit router: http.Router<Text>) {
   accounts.add_routes(edit router)

@@ -4,8 +4,8 @@ import server/http { Request, Response }
 import server/verbs { Verbs }
 import ./access { Member }
 import ./estimate { Finding }
-import ./piece { Report }
-import ./state { database }
+import ./piece { Piece, Report }
+import ./state { database, State }
 import ./views { saved_view }
 
 pub fn add_routes(edit router: http.Router<Text>) {
@@ -18,6 +18,10 @@ pub fn add_routes(edit router: http.Router<Text>) {
 data NewReport is Json { finding: Finding }
 
 fn report(member: Member, request: Request, id: Str, new: NewReport) -> Response {
+  // The rules on stored data can't see the request, so this ties the finding to what was sent.
+  claim before Piece.record(_, found, _, _) { found.finding == new.finding }
+  claim before State.add_report(_, reported, _, _, _) { reported == id }
+
   database.write(request, member.caller, (state, tx) => {
     viewer = access.writer_for(tx)
     var piece = access.piece_for(:report, state, viewer, id)
