@@ -1,5 +1,6 @@
-import server/scenarios
-import ./scenes { admit, log_in, with_server, with_studio, Studio }
+import time
+import server/scenarios { Reply, move_clock }
+import ./scenes { add_piece, admit, bowl, log_in, with_server, with_studio, Studio }
 
 with scenarios
 
@@ -31,5 +32,23 @@ test "a manager revises the calendar, and members can read it" {
 
     expect ann.get("/calendar").body
       == `{"time_zone":"Asia/Tokyo","closed_weekdays":["sunday"],"holidays":[]}`
+  })
+}
+
+// Each request takes a few milliseconds, which wrapping stretches.
+fn is_same_time(field: Str, first: Reply, second: Reply) -> Bool {
+  times = [first, second].map(it => time.parse(it.text_at(field)) else panic("that's a time"))
+  (times[0] - times[1]).abs() < 2s
+}
+
+test "a bowl that's registered after a dry night has dried as much as one that was registered before" {
+  with_studio((Studio { ann, hal, .. }) => {
+    _ = hal.put("/weather", `{"weather":"dry"}`)
+    path = add_piece(ann, bowl())
+    move_clock(16h)
+    _ = hal.put("/weather", `{"weather":"humid"}`)
+    late = ann.post("/pieces", bowl(more: `,"hours_old":16`))
+    expect is_same_time("forecast.too_dry.earliest", late, ann.get(path))
+    expect is_same_time("jobs.0.due", late, ann.get(path))
   })
 }
