@@ -1,5 +1,6 @@
+import random
 import time
-import server/scenarios { Reply, move_clock }
+import server/scenarios { Reply, checkpoint, move_clock }
 import ./scenes { add_piece, admit, bowl, log_in, with_server, with_studio, Studio }
 
 with scenarios
@@ -51,4 +52,34 @@ test "a bowl that's registered after a dry night has dried as much as one that w
     expect is_same_time("forecast.too_dry.earliest", late, ann.get(path))
     expect is_same_time("jobs.0.due", late, ann.get(path))
   })
+}
+
+// These pots are thick enough that their forecasts stay in the future.
+test "whatever the weather did, registering a piece late doesn't change its forecast" (seed: u32) {
+  var rng = random.new(seed)
+  wrapping = ["open", "loose", "tight"][rng.below(3)]
+  with_studio((Studio { ann, hal, .. }) => {
+    var made = List<(Text, Int)>(), hour = 0
+    began = checkpoint().at
+    for _ in 0..12 {
+      match rng.below(6) {
+        0..=2 =>
+          _ = hal.put("/weather", json.object().put("weather", Weather.all[rng.below(3)]).finish())
+        3 => made.push((add_piece(ann, thick_pot(wrapping, hours_old: 0)), hour))
+        else => {}
+      }
+
+      hour += rng.below(3) * rng.below(10)
+      move_clock(max(Duration.from_ms(began - checkpoint().at) + hour * 1h, 0s))
+    }
+
+    for (path, made_at) in made {
+      late = ann.post("/pieces", thick_pot(wrapping, hours_old: hour - made_at))
+      expect is_same_time("forecast.too_dry.earliest", late, ann.get(path))
+    }
+  })
+}
+
+fn thick_pot(wrapping: Str, hours_old: Int) -> Text {
+  bowl(more: ",\"wrapping\":\"{wrapping}\",\"hours_old\":{hours_old}").replace("mm\":6", "mm\":100")
 }
