@@ -26,7 +26,8 @@ The *earliest* is the least drying after which similar pieces are expected to be
 
 ## Other rules
 - One server is one studio. Anyone may sign up, but can do nothing until a manager makes them a member.
-- A helper enters the weather, and it's expected to last until the next entry. There's no forecast.
+- A helper enters the weather, and it's expected to last until the next entry. There's no forecast. Before the first entry it's normal.
+- A piece that's registered with an age is taken to have been in the studio's weather since it was made, and wrapped as it is now. The last 10,000 changes of weather are kept, and the oldest that's known stands for any time before it.
 - Pieces are similar if they have the same clay and the same band of thickness: up to 4 mm, up to 10 mm, or more. Drying time is taken to grow in proportion to thickness.
 - Before any reports, a 6 mm pot is expected to be ready to trim after 15 to 48 hours, and to fire after 3 to 9 days. The two are learned separately.
 - The trimming window ends when a piece has dried twice as much as it needed to enter it.

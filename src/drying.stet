@@ -20,7 +20,7 @@ pub Weather is Json
 pub Wrapping is Json
 
 // The studio's air, with a meter of all the drying that it has done. Pieces keep a reading of the
-// meter, so a change in the weather edits none of them, and needs no history.
+// meter, so a change in the weather edits none of them.
 pub data Air { weather: Weather = :normal, since: Moment = Moment.epoch(), meter: Duration = 0s }
 
 fn Air.meter_at(self, when: Moment) -> Duration {
@@ -39,7 +39,7 @@ pub fn Air.dries(self, wrapping: Wrapping, time: Duration) -> Duration {
 // A piece's drying, as it stood when its wrapping last changed.
 pub data Drying { wrapping: Wrapping, since: Moment, meter: Duration, amount: Duration }
 
-// Starts to track a piece that was made `age` ago, and is taken to have been kept as it is now.
+// Starts to track a piece that has spent `age` in this wrapping and this air's weather.
 pub fn Drying.start(wrapping: Wrapping, age: Duration, air: Air, now: Moment) -> Drying {
   Drying { wrapping, since: now, meter: air.meter_at(now), amount: air.dries(wrapping, age) }
 }

@@ -442,6 +442,7 @@ test "the server shows the model's plan throughout a piece's life" with scenario
     body = bowl(more: `,"wrapping":"loose","hours_old":10`).replace(":6", ":7")
     move_clock(at(10) - Moment.from_ms(checkpoint().at))
     path = add_piece(studio.ann, body)
+    dried = 9 * hourly(:normal, :loose) + hourly(:humid, :loose)  // It turned humid at 09:00.
     var model = Model {
       thickness: 7,
       wrapping: :loose,
@@ -449,8 +450,8 @@ test "the server shows the model's plan throughout a piece's life" with scenario
       hour: 10,
       weather: :humid,
       changed_at: 10,
-      dried: 10 * 864,
-      dried_at_change: 10 * 864,
+      dried,
+      dried_at_change: dried,
     }
 
     for event in fortnight {

@@ -4,7 +4,7 @@ import json { Json }
 import server/http { Created, Reply, Request, Response }
 import server/verbs { Verbs }
 import ./access { Member }
-import ./drying { Drying, Wrapping }
+import ./drying { Wrapping }
 import ./kind { Clay, Millimeters }
 import ./paging { Page, Paging }
 import ./piece { Details, Help, Piece, PieceName, ShelfName }
@@ -39,7 +39,7 @@ fn register(member: Member, request: Request, new: NewPiece) -> Response {
   database.write(request, member.caller, (state, tx) => {
     check_shelf(state, new.shelf)
     details = Details { name: new.name, shelf: new.shelf, wrapping: new.wrapping, help: new.help }
-    drying = Drying.start(new.wrapping, new.hours_old * 1h, state.air, tx.now)
+    drying = state.drying_for(new.wrapping, new.hours_old * 1h, tx.now)
     piece = Piece(tx.user_id, details, new.clay, new.thickness_mm, drying)
     id = tx.new_id()
     state.pieces.insert(id, piece)

@@ -3,7 +3,7 @@ import server/saved_state { Tx }
 import server/store
 import ./access
 import ./calendar { Calendar }
-import ./drying { Air }
+import ./drying { Air, Drying, Weather, Wrapping }
 import ./estimate { Range }
 import ./kind
 import ./piece { Piece, Report }
@@ -40,7 +40,8 @@ pub PieceIndexes is store.Indexes<Text, Piece> {
 }
 
 pub type State {
-  pub air: Air = Air {},
+  pub readonly air: Air = Air {},
+  past_air: store.Table<Moment, Air> = store.Table(),  // by when the weather changed from it
   pub calendar: Calendar = Calendar {},
   pub shelves: store.Table<Text, Shelf> = store.Table(),
   pub pieces: store.Table<Text, Piece, store.InMemory, PieceIndexes> = store.Table(),
@@ -53,6 +54,34 @@ pub State is store.Tables
 pub fn State.new() -> State { State {} }
 
 pub const database = saved_state.Database<State>.new()
+
+// That's over 20 a day for as long as a piece may be old when it's registered.
+const remembered_weather_changes = 10_000
+
+pub fn State.set_weather(edit self, weather: Weather, now: Moment) {
+  air = @air.with_weather(weather, now)
+
+  // Of several changes at one moment, only the first ends weather that lasted.
+  if weather != @air.weather and not @past_air.has(air.since) {
+    if @past_air.size() >= remembered_weather_changes {
+      for oldest in @past_air.all().limit(1).keys() { @past_air.remove(oldest) }
+    }
+
+    @past_air.insert(air.since, @air)
+  }
+
+  @air = air
+}
+
+// Starts to track a piece that was made `age` ago, and has been through the weather since then.
+pub fn State.drying_for(self, wrapping: Wrapping, age: Duration, now: Moment) -> Drying {
+  made = now - age
+  [(ended, air)] = @past_air.all().after(made).limit(1).to_list()
+    else return Drying.start(wrapping, age, @air, now)
+
+  // Once the weather that it was made in has ended, the meter accounts for the rest.
+  Drying.start(wrapping, ended - made, air, ended).rewrapped(wrapping, @air, now)
+}
 
 // Returns the range of paces for pieces like this one.
 pub fn State.similar_to(self, piece: Piece) -> Range {
@@ -106,7 +135,7 @@ pub fn State.plan(self, piece: Piece, outlook: Outlook) -> Plan {
 // Deletes what a removed member leaves behind. The library calls it as that member.
 pub fn State.remove_member(edit self, edit tx: Tx, _member_id: Str) {
   // A new table won't compile until it's listed here.
-  State { air: _, calendar: _, shelves: _, pieces: _, kinds: _, recent: _ } = self
+  State { air: _, past_air: _, calendar: _, shelves: _, pieces: _, kinds: _, recent: _ } = self
   for id in @pieces.all_with_key(it => it.owner, tx.user_id).keys() { @pieces.remove(id) }
 }
 
@@ -132,7 +161,7 @@ pub State is saved_state.Stored {
   // This runs after every change, whichever route made it. If a rule is broken, nothing is saved.
   fn rules(before: State, after: State, edit tx: Tx) {
     // A new table won't compile until it's listed here.
-    State { air: _, calendar: _, shelves, pieces, kinds, recent } = after
+    State { air: _, past_air: _, calendar: _, shelves, pieces, kinds, recent } = after
 
     // So neither time nor an estimate can put a piece on the list.
     confirmed = pieces.all_changes(before.pieces, (_, old_piece, new_piece) => {

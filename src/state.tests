@@ -1,7 +1,6 @@
 // These tests break each rule in `State.rules` on purpose. The routes never do, so nothing else
 // would notice if a rule were weakened or removed.
 import ./access { Role }
-import ./drying { Drying }
 import ./piece { Details, Help }
 
 const now = Moment.from_seconds(1_800_000_000)
@@ -290,4 +289,24 @@ test "only its owner can send a too-dry piece on, until it's found fit to trim a
   })
 
   expect (broken is none) == (person == "ann" or is_dampened)
+}
+
+test "changes of weather at one moment, or entries of the same weather, lose no drying" {
+  var state = State()
+  for weather in [Weather.humid, :dry] { state.set_weather(weather, now) }
+  state.set_weather(:dry, now + 2h)
+  state.set_weather(:humid, now + 4h)
+  expect state.drying_for(:open, 19h, now + 9h).amount == 10h + 6h + 3h
+  expect state.drying_for(:tight, 8h, now + 9h).amount == (270m + 3h) / 10
+  expect state.past_air.size() == 2
+}
+
+test "the last 10,000 changes of weather are kept, and the oldest stands for those before it" {
+  var state = State()
+  for i in 0..=10_000 {
+    state.set_weather(if i % 2 == 0 { :dry } else { :humid }, now + i * 1m)
+  }
+
+  expect state.past_air.size() == 10_000
+  expect state.drying_for(:open, 10_010m, now + 10_000m).amount == 15m + 7_500m + 3_000m
 }

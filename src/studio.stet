@@ -20,7 +20,7 @@ fn show_weather(_: Member) -> WeatherNow { WeatherNow { weather: database.state(
 
 fn set_weather(helper: Helper, request: Request, new: WeatherNow) -> Response {
   database.write(request, helper.caller, (state, tx) => {
-    state.air = state.air.with_weather(new.weather, tx.now)
+    state.set_weather(new.weather, tx.now)
     http.json_of(200, new)
   })
 }

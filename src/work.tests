@@ -96,6 +96,8 @@ test "wrapping and weather stretch the forecast" {
     expect uncertainty(ann.patch(path, `{"wrapping":"tight"}`)) == 330
     expect hal.put("/weather", `{"weather":"dry"}`).status() == 200
     expect uncertainty(ann.get(path)) == 220
+    expect uncertainty(ann.post("/pieces", bowl(more: `,"hours_old":20`))) == 18
+    move_clock(20h)
     expect uncertainty(ann.post("/pieces", bowl(more: `,"hours_old":20`))) == 12
   })
 }
