@@ -1,7 +1,13 @@
 # Notes
 
 ## Open questions
-None.
+The spec doesn't settle these. Each says what the program does today.
+- **Is a year's notice of a closure enough?** Rule 3 only sees that far. A 100 mm pot that's wrapped tight may be forecast to get too dry during a holiday 375 days off, and gets its warning 366 days before it. A look that far off may also show a closed day. The alternative is to work out closures as far as each piece's forecast reaches.
+- **Should an unwrapping job look past one open day?** If Tuesday and Thursday are closed, a bowl that's covered on Monday shows two jobs for Wednesday, to unwrap it and to wrap it. On Wednesday they're put off, and the cover stays on. A round never lists them early. The alternative is to show the later day from the start.
+- **Should a manager be able to free a shelf?** If its helper goes home, leaves or is demoted, no other helper can work on it for up to two hours, even just before a closure. The alternative is to let a manager end anyone's hold.
+- **Should a manager be able to remove an account, or reset its password?** Today nobody can. One address can add about 600 applicants an hour, who all stay in the list of people. A member who forgets their password has to sign up again, without their pieces.
+- **Should a dampened piece teach similar ones?** The service isn't told of dampening, so it takes the piece for a slow one. If a bowl is too dry at 45 hours, and a helper then finds it too wet and just right, a new studio's earliest goes from 15 hours to nearly 19. The alternative is to learn nothing more from a piece once it has been too dry.
+- **Should a warning be sent?** It's only shown to someone who asks, so an owner who doesn't look can lose a piece that had one.
 
 ## Rules that must always hold
 1. My piece joins the firing list only after a person confirms that it's fully dry.
@@ -37,9 +43,9 @@ The *earliest* is the least drying after which similar pieces are expected to be
 - A failure is a piece's becoming too dry to trim. It then waits for its owner. Later reports can bring it back, as after dampening. Its owner lets it go on as it is by marking it trimmed. A helper can mark a piece trimmed at the other two stages, even if nobody has reported it just right.
 - Only a trimmed piece can be confirmed fully dry, by its owner or the helper who holds its shelf. "Just right" and "too dry" are refused for a trimmed piece. "Too wet" takes a piece off the firing list.
 - Every piece is looked at, whatever help its owner asked for. A look is brought forward if the window might otherwise close overnight, and one that falls on a closed day waits for the reopening.
-- A closure is a run of whole days in the studio's time zone. It also threatens a piece that may pass its window before noon on the day of reopening, and from its last open day on, one that's overdue. Closures are seen a year ahead, and a piece's job or warning is for the first that threatens it.
+- A closure is a run of whole days in the studio's time zone. It also threatens a piece that may pass its window before noon on the day of reopening, and from its last open day on, one that's overdue. Noon here is 12 hours after midnight, even on a day when the clocks change. Closures are seen a year ahead, and a piece's job or warning is for the first that threatens it.
 - A wrapping job is due on the last open day. If even tight wrapping may not be enough, there's a warning as well. That warning waits for that day if the window may end sooner.
-- `/wrapped` records a temporary tight cover, which helpers get a job to remove once no closure needs it. That goes for a piece that's too dry or on the firing list too, and firing a piece ends its cover. An owner who hasn't asked for wrapping help changes the piece's `wrapping` instead, and helpers leave that alone.
+- `/wrapped` records a temporary tight cover, which helpers get a job to remove once no closure needs it. That goes for a piece that's too dry or on the firing list too, and a cover also ends when the piece is fired or its owner changes its `wrapping`. An owner who hasn't asked for wrapping help changes the piece's `wrapping` instead, and helpers leave that alone.
 - A closure needs a cover while it's under way. On its last open day, it needs the cover of an untrimmed piece that was covered that day, or that it would otherwise threaten. An unwrapping job looks one closure ahead. So if there's just one open day before the next, the job shows for that day, and is put off when the day comes if the cover is still needed.
 - A forecast expects a cover to come off now, or at noon on the day of reopening if a closure needs it. It doesn't count on a wrapping job that hasn't been done.
 - Warnings are only shown when asked for. Nothing is mailed or pushed.
@@ -47,4 +53,4 @@ The *earliest* is the least drying after which similar pieces are expected to be
 - Claiming shelves gets all of them or none, and renews those already held. The holds of a helper who is demoted or leaves just run out.
 - A manager can't change their own role, or delete their account until another manager has demoted them. There's no way to change or reset a password.
 - A shelf can be removed only while it's empty and in no round.
-- The quotas are 200 shelves, 200 unfired pieces on a shelf, 1,000 pieces for a member, and 100 holidays of up to 366 days. At least one weekday stays open. A piece is 1 to 100 mm thick, and at most 366 days old when it's registered.
+- The quotas are 200 shelves, 200 unfired pieces on a shelf, 1,000 pieces for a member, and 100 holidays of up to 366 days. At least one weekday stays open. A piece has a name of up to 200 bytes, is 1 to 100 mm thick, and is at most 366 days old when it's registered.

@@ -7,7 +7,7 @@ A pottery studio's queue, as an HTTP service. Members register pieces and the he
     stet build
     MANAGER_NAME=meg MANAGER_PASSWORD='a long password' tmp/main
 
-That adds the first manager and serves http://127.0.0.1:8080, with its data in data/. `HOST`, `PORT` and `DATA` change those. In another shell, with curl and jq:
+That adds the first manager and serves http://127.0.0.1:8080, with its data in data/. `HOST`, `PORT` and `DATA` change those. If every manager is locked out, start it with a new `MANAGER_NAME` to add another. In another shell, with curl and jq:
 
     url=127.0.0.1:8080
     token=$(curl -s $url/login --json '{"name":"meg","password":"a long password"}' | jq -r .token)
@@ -57,13 +57,13 @@ A piece's `stage` goes from `wet` to `ready_to_trim` (or `too_dry_to_trim`), `tr
 
 ## What's proved, and what isn't
 
-Each row says where its proof stops. A rule about what *no route* does is also checked as each change is saved. The proofs take the store's own code on trust.
+Each row says where its proof stops. A rule about what *no route* does is also checked as each change is saved. The proofs take the store's own code on trust. Those about forecasts, jobs and warnings are about one piece's plan, and it's only tested that the routes show that plan, and that the lists and rounds leave nothing out.
 
 | Proved | Only tested |
 |-|-|
 | No route makes a piece ready to fire, except by recording the caller's "fully dry" for it. Only the route for reports records one, and only with the finding that was sent. | That the list shows just those pieces. |
 | A too-wet report on an unfired piece counts as a postponement, and no route counts a failure except with the caller's too-dry report. The piece keeps a look, at least an hour after the report. | Turning an amount of drying into the time of that look. |
-| If a piece's forecast of getting too dry overlaps a closure, it has a wrapping job or a warning for the first closure that threatens it, which is that one or an earlier one. A warning gives that closure's dates. A job is due on its eve, before it starts. There's none of either for any other closure. | The forecast's times. Which reason a warning gives, and the extra warning when wrapping may not be enough. |
+| If a piece's forecast of getting too dry overlaps a closure of the coming year, it has a wrapping job or a warning for the first closure that threatens it, which is that one or an earlier one. A warning gives that closure's dates. A job is due on its eve, before it starts. There's none of either for any other closure. | The forecast's times. Which reason a warning gives, and the extra warning when wrapping may not be enough. |
 | That's a job, and not just a warning, if the owner asked for wrapping help, the closure hasn't started, and the piece isn't covered or wrapped tight. | That a covered piece gets a job for a later closure. |
 | No job falls due in the past, or in a closure. The closures' days include every closed day of the coming year, and no open one. | Which days the calendar closes, and turning days into times in its zone. A look that's over a year off may show a closed day until that comes into view. |
 | A covered piece has an unwrapping job at every stage, and no other piece does. While a closure needs the cover, the job is due at that closure's end. It's due at once if none is under way or starts tonight. | That it's also due at once on an eve when the cover isn't needed. |
@@ -76,6 +76,6 @@ Each row says where its proof stops. A rule about what *no route* does is also c
 | No route lets a member change someone else's piece. A helper can't change its owner, name, shelf, clay, thickness, own wrapping or the help that it wants, and only a manager can remove it. To report on it, trim it, cover it or uncover it takes a hold on its shelf. Trimming and covering also take its owner's wish, and no job asks for them without that. Only its owner can mark it trimmed while it's too dry. | That helpers are allowed the rest. |
 | The check for one piece always admits its owner, and gives another member the same refusal as if there were no such piece. | That every route that shows a piece uses that check, and that lists keep members apart. |
 
-These are checked as the server runs, and aren't proved: that whoever confirms a piece is signed in, that a piece is registered in its caller's name, the quotas, and that the closures' times are in order with an open eve before each. The proofs about jobs rest on that last check.
+These are checked as the server runs, and aren't proved: that whoever confirms a piece is signed in, that a piece is registered in its caller's name, the quotas, and that the closures' times are in order with an open eve before each. The proofs about jobs rest on that last check. That the studio keeps a manager is only tested.
 
-The tests compare a piece's whole forecast, jobs and warnings with an hour-by-hour model, as the weather, wrapping, covers and calendar change. They also cover a year of closures in every time zone, crashes and disk faults, requests that race, half a simulated year of pots, terms with slow pots among ordinary ones, and the built server with 40,000 pieces. The drying figures in NOTES.md are rules of thumb, and haven't been measured on real clay.
+The tests compare a piece's whole forecast, jobs and warnings with an hour-by-hour model, as the weather, wrapping, covers and calendar change. They also cover a year of closures in every time zone, pieces that are registered late, rounds at every hour, crashes and disk faults, requests that race, half a simulated year of pots, terms with slow pots among ordinary ones, and the built server with 40,000 pieces. The drying figures in NOTES.md are rules of thumb, and haven't been measured on real clay.
