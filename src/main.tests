@@ -26,6 +26,7 @@ test "an old session needs the password to delete the account" with scenarios {
     ann = sign_up("ann")
     wait(day)
     expect ann.delete("/me").status() == 403
+    expect ann.call("DELETE", "/me", `{"password":"not her password"}`).status() == 403
     expect ann.call("DELETE", "/me", `{"password":"ann password"}`).status() == 204
   })
 }
