@@ -1,5 +1,6 @@
 // Compares the earliest for similar pieces with a model, over long runs of varied pots. The model
-// keeps every report, and works out the two limits from that log each time.
+// logs each report until its pot comes back from being too dry, and works out the two limits from
+// that log each time.
 import random
 import ./drying { Air, Drying }
 import ./estimate { Finding, Range }
@@ -62,6 +63,7 @@ type Hours = Int where 5 <= it <= 100
 
 test "reports teach as much as the two limits allow, and no more" (usual: Hours, seed: u32) {
   var state = State(), pots = List<Pot>(), log = List<Entry>(), rng = random.new(seed)
+  var come_back = Set<Int>()
   for turn in 0..600 {
     // The clay gets slower as time goes on, and one pot in ten is far slower than the rest.
     if turn % 8 == 0 {
@@ -72,6 +74,7 @@ test "reports teach as much as the two limits allow, and no more" (usual: Hours,
 
     number = pots.size - 1 - rng.below(min(pots.size, 3))
     edit pot = pots[number]
+    was_too_dry = pot.piece.stage is :too_dry_to_trim
     if pot.piece.stage is :ready_to_trim | :too_dry_to_trim and rng.below(3) > 0 {
       pot.piece.mark_trimmed()
       pot.age = max(pot.age, pot.needs * 3)
@@ -86,6 +89,13 @@ test "reports teach as much as the two limits allow, and no more" (usual: Hours,
     state.add_report("{number}", edit pot.piece, report, is_helper)
     if rng.below(4) == 0 { state.pieces.remove("{number}") }
 
+    after = state.similar_to(pot.piece)
+    if was_too_dry and pot.piece.stage is not :too_dry_to_trim { come_back.add(number) }
+    if come_back.has(number) {
+      expect after == before
+      continue
+    }
+
     log.push(Entry {
       pot: number,
       kind: (pot.piece.stage.step, pot.piece.clay),
@@ -94,7 +104,6 @@ test "reports teach as much as the two limits allow, and no more" (usual: Hours,
       earliest: before.low,
     })
 
-    after = state.similar_to(pot.piece)
     if not is_helper {
       expect after == before
       continue

@@ -61,6 +61,7 @@ pub type Piece {
   pub readonly failures: Int = 0,  // how often it has passed its trimming window
 }
   claim if @stage is :ready_to_fire | :fired { @last_report?.finding == :fully_dry }
+  claim @failures >= if @stage is :too_dry_to_trim { 1 } else { 0 }
 
 pub Piece is store.Row
 
@@ -123,6 +124,12 @@ pub fn Piece.kind(self) -> (Text, Text, Text) { kind.kind_key(@stage.step, @clay
 
 // Whether it has had a report since it began its current step.
 pub fn Piece.has_reports(self) -> Bool { @own_range != estimate.unknown }
+
+// Whether it has ever left the stage of being too dry to trim, even if it's there again. It has
+// probably been dampened, so its time on the shelf no longer says how fast its clay dries.
+pub fn Piece.has_come_back(self) -> Bool {
+  @failures > if @stage is :too_dry_to_trim { 1 } else { 0 }
+}
 
 // Records what someone found, and returns the paces that would explain it. `earliest` is that of
 // similar pieces, before this report.

@@ -99,6 +99,12 @@ pub fn State.add_report(edit self, id: Str, edit piece: Piece, report: Report, i
     piece.earliest_before == (old self).similar_to(piece).low
   }
 
+  // The rules below miss a report that's repeated at the same moment, and leaves the piece as it
+  // is.
+  claim if piece.has_come_back() {
+    identical(@kinds, old @kinds) and identical(@recent, old @recent)
+  }
+
   evidence = piece.record(report, @air, earliest: @similar_to(piece).low)
   @pieces.put(id, piece)
 
@@ -148,7 +154,9 @@ fn is_just_reported(piece: Piece, tx: Tx) -> Bool {
 // judges what recent.stet does, so it calls none of that.
 fn follows_report(before: Recent, after: Recent, id: Str, piece: Piece, tx: Tx) -> Bool {
   ready = ReadyPiece { id, soonest: piece.own_range.low }
-  if access.writer_for(tx).is_helper() and piece.last_report?.finding != :too_wet {
+  if piece.has_come_back() {
+    after.pieces == before.pieces
+  } else if access.writer_for(tx).is_helper() and piece.last_report?.finding != :too_wet {
     after.pieces == before.pieces.filter(other => other.id != id).last_items(19) + [ready]
   } else {
     after.pieces == before.pieces.map(other => if other.id == id { ready } else { other })
@@ -270,11 +278,37 @@ pub State is saved_state.Stored {
       tx.keeps_rule("one piece's reports make the earliest at most half as late again", limited)
     proved require kept_limited
 
-    by_helper =
-      access.writer_for(tx).is_helper() or kinds.all_changes(before.kinds, (_, _, _) => false)
+    same_ranges = kinds.all_changes(before.kinds, (_, _, _) => false)
+    by_helper = access.writer_for(tx).is_helper() or same_ranges
     kept_by_helper =
       tx.keeps_rule("only a helper changes the estimates for similar pieces", by_helper)
     proved require kept_by_helper
+
+    same_recent = recent.all_changes(before.recent, (_, _, _) => false)
+    teaches_nothing = pieces.all_changes(before.pieces, (_, _, new_piece) => {
+      piece = new_piece else return true
+      not piece.has_come_back() or same_ranges and same_recent
+    })
+
+    kept_teaches_nothing = tx.keeps_rule(
+      "a piece that has come back from being too dry teaches nothing",
+      teaches_nothing,
+    )
+    proved require kept_teaches_nothing
+
+    // The rule above trusts `has_come_back`, so this ties that to the stages.
+    back_for_good = pieces.all_changes(before.pieces, (_, old_piece, new_piece) => {
+      piece = new_piece else return true
+      earlier = old_piece else return not piece.has_come_back()
+      is_leaving = earlier.stage is :too_dry_to_trim and piece.stage is not :too_dry_to_trim
+      piece.has_come_back() == (earlier.has_come_back() or is_leaving)
+    })
+
+    kept_back_for_good = tx.keeps_rule(
+      "a piece has come back once it stops being too dry, and for good",
+      back_for_good,
+    )
+    proved require kept_back_for_good
 
     own_pieces = pieces.all_new_values(before.pieces, piece => piece.owner, id => id == tx.user_id)
     tx.guard_rule("a piece belongs to the member who registered it", own_pieces)

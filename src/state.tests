@@ -228,6 +228,31 @@ test "only a too-dry report counts as a failure" {
     })
 }
 
+test "a piece that has come back can change neither the range nor the recent pieces" {
+  var before = studio_with_recent(2, soonest: 9_000)
+  before.report_bowl("hal", :too_dry)
+  expect none == broken_rule(before, "hal", state => state.report_bowl("hal", :too_wet))
+  expect "a piece that has come back from being too dry teaches nothing"
+    == broken_rule(before, "hal", state => {
+      state.report_bowl("hal", :too_wet)
+      state.set_earliest(8_000)
+    })
+
+  expect "the recent pieces change only as a report says" == broken_rule(before, "hal", state => {
+    state.report_bowl("hal", :just_right)
+    revised = ReadyPiece { id: "bowl", soonest: 12_001 }
+    state.recent.put(bowls, recent_of(before.recent_bowls() + [revised]))
+  })
+}
+
+test "a change can't forget that a piece has come back" {
+  var before = small_studio(), fresh = new_piece("ann", "a1")
+  for finding in [estimate.Finding.too_dry, :too_wet] { before.report_bowl("ann", finding) }
+  _ = fresh.record(Report { finding: :too_wet, by: "ann", at: now }, Air {}, 9_000)
+  expect "a piece has come back once it stops being too dry, and for good"
+    == broken_rule(before, "ann", state => state.pieces.put("bowl", fresh))
+}
+
 type Touch = report | trim | cover | rename | change_clay | thicken | take_over | remove
 
 // Returns the people who may do this to Ann's bowl. Bo is a member, who may have been a helper.
