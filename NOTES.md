@@ -6,14 +6,13 @@ The spec doesn't settle these. Each says what the program does today.
 - **Should an unwrapping job look past one open day?** If Tuesday and Thursday are closed, a bowl that's covered on Monday shows two jobs for Wednesday, to unwrap it and to wrap it. On Wednesday they're put off, and the cover stays on. A round never lists them early. The alternative is to show the later day from the start.
 - **Should a manager be able to free a shelf?** If its helper goes home, leaves or is demoted, no other helper can work on it for up to two hours, even just before a closure. The alternative is to let a manager end anyone's hold.
 - **Should a manager be able to remove an account, or reset its password?** Today nobody can. One address can add about 600 applicants an hour, who all stay in the list of people. A member who forgets their password has to sign up again, without their pieces.
-- **Should a dampened piece teach similar ones?** The service isn't told of dampening, so it takes the piece for a slow one. If a bowl is too dry at 45 hours, and a helper then finds it too wet and just right, a new studio's earliest goes from 15 hours to nearly 19. The alternative is to learn nothing more from a piece once it has been too dry.
 - **Should a warning be sent?** It's only shown to someone who asks, so an owner who doesn't look can lose a piece that had one.
 
 ## Rules that must always hold
 1. My piece joins the firing list only after a person confirms that it's fully dry.
 2. A too-wet report postpones the job, and never counts as a failure.
 3. If my piece is predicted to pass its trimming window while the studio is closed, it gets a wrapping job or I get a warning.
-4. A report narrows the estimate for that piece and similar ones, within the limits on the earliest below. An estimate only widens when reports disagree with it.
+4. A report narrows the estimate for that piece and similar ones, within the limits on the earliest below, and except as rule 13 says. An estimate only widens when reports disagree with it.
 5. Two helpers never hold the same shelf at once.
 6. Other members can't see or change my pieces, and helpers only trim or wrap them if I asked for that.
 7. Slow pieces never move the earliest past when a recent similar piece may have been ready.
@@ -22,11 +21,12 @@ The spec doesn't settle these. Each says what the program does today.
 10. A piece under a temporary cover has a job to unwrap it, which isn't due while a closure needs the cover.
 11. If my piece is too dry to trim, only I can send it on to be fired as it is.
 12. The studio always has a manager.
+13. A pot that has come back from being too dry never changes what's expected of other pots.
 
 ## Limits on the earliest
 The *earliest* is the least drying after which similar pieces are expected to be ready. It allows for thickness, wrapping and weather. Both limits apply to trimming and to firing separately. If the earliest is already past one, it stays where it is.
 - No report moves it past the soonest that any recent piece may have been ready. The recent pieces are the last 20 similar ones that a helper found just right, too dry or fully dry. Each counts once, from the last time it was found so, even if it's since been fired or deleted.
-- That soonest goes by all of the piece's own reports for the step, including its owner's and later ones. A piece that was just right at its first look, after 20 hours, may have been ready from 10. One that was too dry or fully dry at its first look may have been ready at once, so the earliest moves no later while it's recent.
+- That soonest goes by all of the piece's own reports for the step, including its owner's and later ones, until it comes back from being too dry. A piece that was just right at its first look, after 20 hours, may have been ready from 10. One that was too dry or fully dry at its first look may have been ready at once, so the earliest moves no later while it's recent.
 - One piece's reports never move it past one and a half times what it was before the first of them, whoever made that.
 - Data that was saved without these limits starts with no recent pieces. A piece in it that already has reports can't make the earliest later until its next step.
 
@@ -39,6 +39,7 @@ The *earliest* is the least drying after which similar pieces are expected to be
 - The trimming window ends when a piece has dried twice as much as it needed to enter it.
 - Loose wrapping dries at 40% of the usual speed and tight at 10%. Humid weather dries at 60% and dry at 150%.
 - A helper's report moves the range for similar pieces halfway to what it shows, unless that would leave less than 25% between its ends. The limits above hold back only its early end. A report by an owner who isn't a helper only changes the estimate for their own piece.
+- A piece has *come back* once it has been too dry to trim and has left that stage, by a report or by being marked trimmed. From then on its reports change neither the range for similar pieces nor the recent pieces, for trimming or firing. That includes the report that brings it back, and any that finds it too dry again. It keeps the place and the soonest that it had among the recent pieces, and its reports still count for its own stage, forecast, jobs and counts. This goes for pieces that were saved before the rule too, though what they had taught stays.
 - A piece's own reports outweigh those on similar pieces, and its newest outweighs any that it contradicts.
 - A failure is a piece's becoming too dry to trim. It then waits for its owner. Later reports can bring it back, as after dampening. Its owner lets it go on as it is by marking it trimmed. A helper can mark a piece trimmed at the other two stages, even if nobody has reported it just right.
 - Only a trimmed piece can be confirmed fully dry, by its owner or the helper who holds its shelf. "Just right" and "too dry" are refused for a trimmed piece. "Too wet" takes a piece off the firing list.

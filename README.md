@@ -55,6 +55,8 @@ Long lists take `?limit=`, and those with a `next` take it as `?from=`. A write 
 
 A piece's `stage` goes from `wet` to `ready_to_trim` (or `too_dry_to_trim`), `trimmed`, `ready_to_fire` and `fired`. A job's `task` is `look`, `trim`, `wrap` or `unwrap`. A look at a trimmed piece asks whether it's `too_wet` or `fully_dry`. A warning's `reason` is `yours_to_trim` or `too_dry_to_trim`, or for a closure, `wrap_it_yourself`, `wrapping_may_not_hold` or `studio_already_closed`.
 
+A piece that has been too dry to trim and has left that stage, as after dampening, teaches similar pieces nothing more, for trimming or firing. A mistaken too-dry report has the same effect, and correcting it doesn't undo what that report taught.
+
 ## What's proved, and what isn't
 
 Each row says where its proof stops. A rule about what *no route* does is also checked as each change is saved. The proofs take the store's own code on trust. Those about forecasts, jobs and warnings are about one piece's plan, and it's only tested that the routes show that plan, and that the lists and rounds leave nothing out.
@@ -69,9 +71,10 @@ Each row says where its proof stops. A rule about what *no route* does is also c
 | A covered piece has an unwrapping job at every stage, and no other piece does. While a closure needs the cover, the job is due at that closure's end. It's due at once if none is under way or starts tonight. | That it's also due at once on an eve when the cover isn't needed. |
 | Unwrapping a piece when its job is due leaves it with no wrapping job that's due, and under no threat from a closure that starts tonight. | The forecast that this goes by. |
 | While a piece's reports agree with each other and with similar pieces, each cuts its range down to what they all allow, and doesn't widen the range for similar pieces. One that contradicts that range stretches it by about a quarter at most. No route lets anyone but a helper change it. | Which pieces are similar, and that a helper's report is passed on to their range. |
-| No route moves the earliest that similar pieces are expected to be ready past the soonest that's recorded for any recent one. That record changes only with the caller's report on a piece, and follows each new one. A helper's finding makes the piece the newest of at most 20, and any other report only updates its own entry. | Working out how much a piece had dried when it was reported, which gives that soonest. |
+| No route moves the earliest that similar pieces are expected to be ready past the soonest that's recorded for any recent one. That record changes only with the caller's report on a piece, and follows each new one until the piece comes back from being too dry. A helper's finding makes the piece the newest of at most 20, and any other report only updates its own entry. | Working out how much a piece had dried when it was reported, which gives that soonest. |
 | One piece's reports never move that earliest past one and a half times what it was before the first of them. No route loses that figure during a step, and it's taken afresh for firing. | Which pieces are similar. |
-| A report that agrees with the range for similar pieces moves its earliest at least halfway to what it shows, or as far as the limit that it's given, unless halfway would leave too narrow a range. | That the limit is no tighter than those two, and so that a studio with slow clay learns to look later. |
+| A report that's passed on to the range for similar pieces, and agrees with it, moves its earliest at least halfway to what it shows, or as far as the limit that it's given, unless halfway would leave too narrow a range. | That the limit is no tighter than those two, and so that a studio with slow clay learns to look later. |
+| Once a piece has left the too-dry stage, by any route, no report on it or edit of it changes the range or the recent pieces of any kind. No route undoes that, or marks any other piece as having come back. | That a new piece's forecast is then the same as if that one had been thrown away. |
 | While a helper holds a shelf, nobody else's request changes that. | That holds are granted, and end on time. |
 | No route lets a member change someone else's piece. A helper can't change its owner, name, shelf, clay, thickness, own wrapping or the help that it wants, and only a manager can remove it. To report on it, trim it, cover it or uncover it takes a hold on its shelf. Trimming and covering also take its owner's wish, and no job asks for them without that. Only its owner can mark it trimmed while it's too dry. | That helpers are allowed the rest. |
 | The check for one piece always admits its owner, and gives another member the same refusal as if there were no such piece. | That every route that shows a piece uses that check, and that lists keep members apart. |

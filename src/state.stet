@@ -90,7 +90,8 @@ pub fn State.similar_to(self, piece: Piece) -> Range {
 
 fn State.recent_like(self, piece: Piece) -> Recent { @recent.get(piece.kind()) else Recent() }
 
-// Saves the piece with a new report, and learns from that for similar pieces.
+// Saves the piece with a new report, and learns from that for similar pieces, unless it has come
+// back from being too dry.
 pub fn State.add_report(edit self, id: Str, edit piece: Piece, report: Report, is_helper: Bool) {
   // One piece's reports never move the earliest past one and a half times what it was before them.
   claim @similar_to(piece).low <= (old self).similar_to(piece).low
@@ -99,14 +100,14 @@ pub fn State.add_report(edit self, id: Str, edit piece: Piece, report: Report, i
     piece.earliest_before == (old self).similar_to(piece).low
   }
 
-  // The rules below miss a report that's repeated at the same moment, and leaves the piece as it
-  // is.
+  // This also covers a repeated report that leaves the piece as it is, which `rules` can't see.
   claim if piece.has_come_back() {
     identical(@kinds, old @kinds) and identical(@recent, old @recent)
   }
 
   evidence = piece.record(report, @air, earliest: @similar_to(piece).low)
   @pieces.put(id, piece)
+  if piece.has_come_back() { return }
 
   var recent = @recent_like(piece)
   ready = ReadyPiece { id, soonest: piece.own_range.low }
@@ -116,6 +117,7 @@ pub fn State.add_report(edit self, id: Str, edit piece: Piece, report: Report, i
     recent.revise(ready)
   }
 
+  prove recent.pieces == @recent_like(piece).pieces or recent.pieces.has(ready)
   @recent.put(piece.kind(), recent)
 
   // Only helpers are trusted with the estimates for other people's pieces.
@@ -154,9 +156,7 @@ fn is_just_reported(piece: Piece, tx: Tx) -> Bool {
 // judges what recent.stet does, so it calls none of that.
 fn follows_report(before: Recent, after: Recent, id: Str, piece: Piece, tx: Tx) -> Bool {
   ready = ReadyPiece { id, soonest: piece.own_range.low }
-  if piece.has_come_back() {
-    after.pieces == before.pieces
-  } else if access.writer_for(tx).is_helper() and piece.last_report?.finding != :too_wet {
+  if access.writer_for(tx).is_helper() and piece.last_report?.finding != :too_wet {
     after.pieces == before.pieces.filter(other => other.id != id).last_items(19) + [ready]
   } else {
     after.pieces == before.pieces.map(other => if other.id == id { ready } else { other })
@@ -244,12 +244,13 @@ pub State is saved_state.Stored {
       tx.keeps_rule("the recent pieces change only as a report says", only_by_report)
     proved require kept_only_by_report
 
-    // Nor can it leave a report out of them.
+    // Nor can it leave a report out of them, unless the piece has come back from being too dry.
     remembered = pieces.all_changes(before.pieces, (id, old_piece, new_piece) => {
       piece = new_piece else return true
       piece.last_report == old_piece?.last_report
         or is_just_reported(piece, tx)
-          and follows_report(before.recent_like(piece), after.recent_like(piece), id, piece, tx)
+          and (piece.has_come_back()
+            or follows_report(before.recent_like(piece), after.recent_like(piece), id, piece, tx))
     })
 
     kept_remembered =

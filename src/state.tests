@@ -231,18 +231,17 @@ test "only a too-dry report counts as a failure" {
 test "a piece that has come back can change neither the range nor the recent pieces" {
   var before = studio_with_recent(2, soonest: 9_000)
   before.report_bowl("hal", :too_dry)
-  expect none == broken_rule(before, "hal", state => state.report_bowl("hal", :too_wet))
-  expect "a piece that has come back from being too dry teaches nothing"
-    == broken_rule(before, "hal", state => {
-      state.report_bowl("hal", :too_wet)
-      state.set_earliest(8_000)
-    })
+  expect none == broken_rule(before, "hal", state => state.report_bowl("hal", :just_right))
 
-  expect "the recent pieces change only as a report says" == broken_rule(before, "hal", state => {
+  is_range = each(false, true)
+  broken = broken_rule(before, "hal", state => {
     state.report_bowl("hal", :just_right)
+    if is_range { return state.set_earliest(8_000) }
     revised = ReadyPiece { id: "bowl", soonest: 12_001 }
     state.recent.put(bowls, recent_of(before.recent_bowls() + [revised]))
   })
+
+  expect broken == "a piece that has come back from being too dry teaches nothing"
 }
 
 test "a change can't forget that a piece has come back" {
