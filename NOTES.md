@@ -1,19 +1,14 @@
 # Notes
 
 ## Open questions
-The spec doesn't settle these. Each says what the program does today.
-- **Is a year's notice of a closure enough?** Rule 3 only sees that far. A 100 mm pot that's wrapped tight may be forecast to get too dry during a holiday 375 days off, and gets its warning 366 days before it. A look that far off may also show a closed day. The alternative is to work out closures as far as each piece's forecast reaches.
-- **Should an unwrapping job look past one open day?** If Tuesday and Thursday are closed, a bowl that's covered on Monday shows two jobs for Wednesday, to unwrap it and to wrap it. On Wednesday they're put off, and the cover stays on. A round never lists them early. The alternative is to show the later day from the start.
-- **Should a manager be able to free a shelf?** If its helper goes home, leaves or is demoted, no other helper can work on it for up to two hours, even just before a closure. The alternative is to let a manager end anyone's hold.
-- **Should a manager be able to remove an account, or reset its password?** Today nobody can. One address can add about 600 applicants an hour, who all stay in the list of people. A member who forgets their password has to sign up again, without their pieces.
-- **Should a warning be sent?** It's only shown to someone who asks, so an owner who doesn't look can lose a piece that had one.
+None.
 
 ## Rules that must always hold
 1. My piece joins the firing list only after a person confirms that it's fully dry.
 2. A too-wet report postpones the job, and never counts as a failure.
 3. If my piece is predicted to pass its trimming window while the studio is closed, it gets a wrapping job or I get a warning.
 4. A report narrows the estimate for that piece and similar ones, within the limits on the earliest below, and except as rule 13 says. An estimate only widens when reports disagree with it.
-5. Two helpers never hold the same shelf at once.
+5. Two helpers never hold the same shelf at once, and only a manager can end someone else's hold early.
 6. Other members can't see or change my pieces, and helpers only trim or wrap them if I asked for that.
 7. Slow pieces never move the earliest past when a recent similar piece may have been ready.
 8. A studio whose clay really is slow still learns to look later.
@@ -22,6 +17,7 @@ The spec doesn't settle these. Each says what the program does today.
 11. If my piece is too dry to trim, only I can send it on to be fired as it is.
 12. The studio always has a manager.
 13. A pot that has come back from being too dry never changes what's expected of other pots.
+14. Only I or a manager can change my password or remove my account.
 
 ## Limits on the earliest
 The *earliest* is the least drying after which similar pieces are expected to be ready. It allows for thickness, wrapping and weather. Both limits apply to trimming and to firing separately. If the earliest is already past one, it stays where it is.
@@ -44,14 +40,17 @@ The *earliest* is the least drying after which similar pieces are expected to be
 - A failure is a piece's becoming too dry to trim. It then waits for its owner. Later reports can bring it back, as after dampening. Its owner lets it go on as it is by marking it trimmed. A helper can mark a piece trimmed at the other two stages, even if nobody has reported it just right.
 - Only a trimmed piece can be confirmed fully dry, by its owner or the helper who holds its shelf. "Just right" and "too dry" are refused for a trimmed piece. "Too wet" takes a piece off the firing list.
 - Every piece is looked at, whatever help its owner asked for. A look is brought forward if the window might otherwise close overnight, and one that falls on a closed day waits for the reopening.
-- A closure is a run of whole days in the studio's time zone. It also threatens a piece that may pass its window before noon on the day of reopening, and from its last open day on, one that's overdue. Noon here is 12 hours after midnight, even on a day when the clocks change. Closures are seen a year ahead, and a piece's job or warning is for the first that threatens it.
+- A closure is a run of whole days in the studio's time zone. It also threatens a piece that may pass its window before noon on the day of reopening, and from its last open day on, one that's overdue. Noon here is 12 hours after midnight, even on a day when the clocks change. Closures are seen a year ahead, even for a piece that dries for longer, and a piece's job or warning is for the first that threatens it.
 - A wrapping job is due on the last open day. If even tight wrapping may not be enough, there's a warning as well. That warning waits for that day if the window may end sooner.
 - `/wrapped` records a temporary tight cover, which helpers get a job to remove once no closure needs it. That goes for a piece that's too dry or on the firing list too, and a cover also ends when the piece is fired or its owner changes its `wrapping`. An owner who hasn't asked for wrapping help changes the piece's `wrapping` instead, and helpers leave that alone.
 - A closure needs a cover while it's under way. On its last open day, it needs the cover of an untrimmed piece that was covered that day, or that it would otherwise threaten. An unwrapping job looks one closure ahead. So if there's just one open day before the next, the job shows for that day, and is put off when the day comes if the cover is still needed.
 - A forecast expects a cover to come off now, or at noon on the day of reopening if a closure needs it. It doesn't count on a wrapping job that hasn't been done.
 - Warnings are only shown when asked for. Nothing is mailed or pushed.
 - A job that's overdue shows the present as its due time. A forecast time that has passed is never earlier than the last change of wrapping or weather.
-- Claiming shelves gets all of them or none, and renews those already held. The holds of a helper who is demoted or leaves just run out.
-- A manager can't change their own role, or delete their account until another manager has demoted them. There's no way to change or reset a password.
+- Claiming shelves gets all of them or none, and renews those already held. A manager who claims a held shelf is refused like anyone else.
+- A manager can free one shelf, whether or not it's held. Its helper keeps their other shelves, and may claim that one again. Someone who's demoted below helper, or whose account goes, loses all their holds at once. Nothing else ends another person's hold early.
+- A manager can't change their own role, or delete their account until another manager has demoted them.
+- A manager can set the password of anyone who isn't a manager, and anyone can change their own by giving the old one. Either ends all of that person's earlier sessions, and leaves their role, pieces and holds. A new password follows the rules for joining.
+- A manager can remove an applicant, just as if they'd deleted their own account. Anyone else has to be demoted first.
 - A shelf can be removed only while it's empty and in no round.
 - The quotas are 200 shelves, 200 unfired pieces on a shelf, 1,000 pieces for a member, and 100 holidays of up to 366 days. At least one weekday stays open. A piece has a name of up to 200 bytes, is 1 to 100 mm thick, and is at most 366 days old when it's registered.
