@@ -71,6 +71,7 @@ fn set_up_member(name: Str) -> Customer {
   _ = send_report(owner, finished, "just_right")
   _ = owner.post("{finished}/trimmed", "")
   _ = send_report(owner, finished, "fully_dry")
+  _ = meg.post("/round", `{"shelves":["b2"]}`)
 
   spare = log_in(name)
   Customer {

@@ -1,6 +1,6 @@
 import tasks
 import server/scenarios { move_clock }
-import ./scenes { add_piece, admit, bowl, claim_a1, with_studio, Studio }
+import ./scenes { add_piece, admit, bowl, claim_a1, send_report, with_studio, Studio }
 
 with scenarios
 
@@ -62,5 +62,46 @@ test "a shelf can be removed once it's empty and in no round" {
     expect hal.delete("/round").status() == 204
     expect meg.delete("/shelves/a1").status() == 204
     expect meg.delete("/shelves/a1").status() == 404
+  })
+}
+
+test "a manager frees one shelf, and its helper keeps the other" {
+  with_studio((Studio { meg, ann, hal }) => {
+    (ida, path) = (admit(meg, "ida", "helper"), add_piece(ann, bowl()))
+    expect hal.post("/round", `{"shelves":["a1","b2"]}`).status() == 200
+    for other in [ida, hal, ann] { expect other.delete("/shelves/a1/hold").status() == 403 }
+    refused = meg.post("/round", `{"shelves":["a1"]}`)
+    expect refused.status() == 409 and refused.text_at("error") == "shelf_held"
+
+    for _ in 0..2 { expect meg.delete("/shelves/a1/hold").status() == 204 }
+    expect meg.delete("/shelves/c3/hold").status() == 404
+    round = hal.get("/round")
+    expect round.int_at("shelves.size") == 1 and round.text_at("shelves.0.name") == "b2"
+    late = send_report(hal, path, "too_wet")
+    expect late.status() == 403 and late.text_at("error") == "shelf_not_held"
+
+    claim_a1(ida)
+    expect ida.post("{path}/wrapped", "").json_at("is_covered") == "true"
+    expect meg.delete("/shelves/a1/hold").status() == 204
+    claim_a1(hal)
+  })
+}
+
+test "of two helpers who claim a shelf as it's freed, at most one gets it" {
+  with_studio((Studio { meg, hal, .. }) => {
+    helpers = [admit(meg, "ida", "helper"), admit(meg, "jo", "helper")]
+    claim_a1(hal)
+    statuses = simulate(only: [], () => {
+      tasks.map_index(3, i => {
+        if i == 2 { return meg.delete("/shelves/a1/hold").status() }
+        helpers[i].post("/round", `{"shelves":["a1"]}`).status()
+      })
+    })
+
+    expect statuses.sorted() == [200, 204, 409] or statuses == [409, 409, 204]
+    expect hal.get("/round").int_at("shelves.size") == 0
+    for i, helper in helpers {
+      expect helper.get("/round").int_at("shelves.size") == if statuses[i] == 200 { 1 } else { 0 }
+    }
   })
 }

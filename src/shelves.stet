@@ -12,6 +12,7 @@ pub fn add_routes(edit router: http.Router<Text>) {
   router.write("POST /shelves", add)
   router.read("GET /shelves", list)
   router.write("DELETE /shelves/:name", remove)
+  router.write("DELETE /shelves/:name/hold", free)
 }
 
 data NewShelf is Json { name: ShelfName }
@@ -51,6 +52,14 @@ fn remove(manager: Manager, request: Request, name: Str) -> Response {
     }
 
     state.shelves.remove(name)
+    http.empty(204)
+  })
+}
+
+fn free(manager: Manager, request: Request, name: Str) -> Response {
+  database.write(request, manager.caller, (state, _) => {
+    if not state.shelves.has(name) { fail error.not_found() }
+    state.shelves.put(name, Shelf {})
     http.empty(204)
   })
 }

@@ -208,12 +208,15 @@ pub State is saved_state.Stored {
       tx.keeps_rule("only helpers change another's piece, and only as its owner asked", as_asked)
     proved require kept_as_asked
 
-    holds_last = shelves.all_old_rows(before.shelves, shelf => {
-      hold = shelf.hold else return true
-      hold.until <= tx.now or hold.helper == tx.user_id
+    holds_last = shelves.all_changes(before.shelves, (_, old_shelf, new_shelf) => {
+      hold = old_shelf?.hold else return true
+      hold.until <= tx.now
+        or hold.helper == tx.user_id
+        or tx.role >= access.Role.manager.rank and new_shelf == Shelf { hold: none }
     })
 
-    kept_holds_last = tx.keeps_rule("only its helper can change a shelf that's held", holds_last)
+    kept_holds_last =
+      tx.keeps_rule("a held shelf is only changed by its helper, or freed by a manager", holds_last)
     proved require kept_holds_last
 
     in_time = kinds.all_changes(before.kinds, (key, old_range, new_range) => {

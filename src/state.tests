@@ -57,10 +57,14 @@ test "a piece joins the firing list only in the change in which a person confirm
   expect confirming("", by: "", at: now) == "only someone who is signed in adds to the firing list"
 }
 
-test "only its helper can change a shelf that's held" {
+test "a held shelf is only changed by its helper, or freed by a manager" {
   taken = Shelf { hold: Hold { helper: "ida", until: now + 1h } }
-  expect not is_allowed("ida", state => state.shelves.put("a1", taken))
-  expect not is_allowed("ida", state => state.shelves.remove("a1"))
+  for other in ["ida", "meg"] {
+    expect not is_allowed(other, state => state.shelves.put("a1", taken))
+    expect not is_allowed(other, state => state.shelves.remove("a1"))
+    expect is_allowed(other, state => state.shelves.put("a1", Shelf {})) == (other == "meg")
+  }
+
   expect is_allowed("ida", state => state.shelves.put("b2", taken))
   expect is_allowed("hal", state => state.shelves.put("a1", Shelf {}))
 }
