@@ -33,8 +33,8 @@ The roles are `applicant`, `member`, `helper` and `manager`, and each may do wha
 | Route | Who | What |
 |-|-|-|
 | `POST /join`, `POST /login` | anyone | Takes `name` and `password`, and gives a bearer `token`. A newcomer is an applicant |
-| `GET /me`, `DELETE /me`, `POST /logout` | signed in | Deleting takes the `password`, and removes your pieces too. A manager has to be demoted first |
-| `GET /people`, `PUT /people/:id/role` | manager | Takes `role` |
+| `GET /me`, `DELETE /me`, `POST /logout` | signed in | Deleting takes the `password`, and removes your pieces and holds too. A manager has to be demoted first |
+| `GET /people`, `PUT /people/:id/role` | manager | Takes `role`. Someone who's demoted below helper loses their holds |
 | `GET /shelves`, `/weather`, `/calendar` | member | |
 | `POST /shelves`, `DELETE /shelves/:name` | manager | Takes `name` |
 | `DELETE /shelves/:name/hold` | manager | Frees that shelf, whoever holds it |
@@ -76,7 +76,7 @@ Each row says where its proof stops. A rule about what *no route* does is also c
 | One piece's reports never move that earliest past one and a half times what it was before the first of them. No route loses that figure during a step, and it's taken afresh for firing. | Which pieces are similar. |
 | A report that's passed on to the range for similar pieces, and agrees with it, moves its earliest at least halfway to what it shows, or as far as the limit that it's given, unless halfway would leave too narrow a range. | That the limit is no tighter than those two, and so that a studio with slow clay learns to look later. |
 | Once a piece has left the too-dry stage, by any route, no report on it or edit of it changes the range or the recent pieces of any kind. No route undoes that, or marks any other piece as having come back. | That a new piece's forecast is then the same as if that one had been thrown away. |
-| While a helper holds a shelf, nobody else's request changes that, except that a manager's may leave the shelf free. | That holds are granted, and end on time. |
+| While a helper holds a shelf, nobody else's request changes that, except that a manager's may leave the shelf free. | That holds are granted, and end on time, or at once if their helper is demoted or leaves. That a manager ends no other hold than the one asked for. |
 | No route lets a member change someone else's piece. A helper can't change its owner, name, shelf, clay, thickness, own wrapping or the help that it wants, and only a manager can remove it. To report on it, trim it, cover it or uncover it takes a hold on its shelf. Trimming and covering also take its owner's wish, and no job asks for them without that. Only its owner can mark it trimmed while it's too dry. | That helpers are allowed the rest. |
 | The check for one piece always admits its owner, and gives another member the same refusal as if there were no such piece. | That every route that shows a piece uses that check, and that lists keep members apart. |
 

@@ -36,8 +36,9 @@ fn log_out(caller: SignedIn<Text>, request: Request) -> Response {
 fn leave(caller: SignedIn<Text>, request: Request) -> Response {
   password = account.password_if_sent(request)
   members.confirm_caller(request, caller, password, database, grace: 600s)
-  database.write(request, caller, (_, tx) => {
+  database.write(request, caller, (state, tx) => {
     access.check_may_leave(access.writer_for(tx))
+    state.end_holds(tx.user_id)
     members.remove_account(edit tx, tx.user_id, members.as_self(), database)
     http.empty(204)
   })

@@ -32,11 +32,12 @@ fn list(_: Manager, paging: Paging) -> Page<PersonView> {
 data NewRole is Json { role: Role }
 
 fn set_role(manager: Manager, request: Request, id: Str, new: NewRole) -> Response {
-  database.write(request, manager.caller, (_, tx) => {
+  database.write(request, manager.caller, (state, tx) => {
     // This keeps the last manager from stepping down by mistake.
     if id == tx.user_id { fail error.conflict("ask another manager", code: "own_role") }
 
     members.set_role(edit tx, id, new.role.rank, members.allowed_by_app(), database)
+    if new.role.rank < Role.helper.rank { state.end_holds(id) }
     tx.withhold_stored_responses(id)
     http.json_of(200, view(error.found(tx.members.get(id))))
   })

@@ -76,12 +76,7 @@ fn show(helper: Helper, request: Request, wanted: JobLimit) -> RoundView {
 
 fn finish(helper: Helper, request: Request) -> Response {
   database.write(request, helper.caller, (state, tx) => {
-    for name in state.shelves.all().keys() {
-      if state.shelves.get(name) is some(shelf) and shelf.is_held_by(tx.user_id, tx.now) {
-        state.shelves.put(name, Shelf {})
-      }
-    }
-
+    state.end_holds(tx.user_id)
     http.empty(204)
   })
 }

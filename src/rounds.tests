@@ -1,6 +1,6 @@
 import tasks
-import server/scenarios { move_clock }
-import ./scenes { add_piece, admit, bowl, claim_a1, send_report, with_studio, Studio }
+import server/scenarios { TestClient, move_clock }
+import ./scenes { add_piece, admit, bowl, claim_a1, give_role, send_report, with_studio, Studio }
 
 with scenarios
 
@@ -103,5 +103,57 @@ test "of two helpers who claim a shelf as it's freed, at most one gets it" {
     for i, helper in helpers {
       expect helper.get("/round").int_at("shelves.size") == if statuses[i] == 200 { 1 } else { 0 }
     }
+  })
+}
+
+test "a helper who's demoted or leaves loses their holds at once, and nobody else's" {
+  with_studio((Studio { meg, hal, .. }) => {
+    ida = admit(meg, "ida", "helper")
+    for name in ["c3", "d4"] { _ = meg.post("/shelves", "\{\"name\":\"{name}\"}") }
+    expect hal.post("/round", `{"shelves":["a1","c3"]}`).status() == 200
+    expect ida.post("/round", `{"shelves":["b2","d4"]}`).status() == 200
+    for role in ["manager", "helper"] { expect give_role(meg, hal, role).status() == 200 }
+    expect holders(meg) == "hal ida hal ida"
+
+    expect give_role(meg, hal, each("member", "applicant")).status() == 200
+    expect holders(meg) == "- ida - ida"
+    expect ida.delete("/me").status() == 204
+    expect holders(meg) == "- - - -"
+    expect meg.post("/round", `{"shelves":["a1","b2"]}`).int_at("shelves.size") == 2
+  })
+}
+
+// Returns the name of each shelf's holder, or "-" if it's free.
+fn holders(member: TestClient) -> Text {
+  shelves = member.get("/shelves")
+  names = List.filled_by(shelves.int_at("items.size"), i => {
+    if shelves.json_at("items.{i}.held_until") != "null" {
+      return shelves.text_at("items.{i}.held_by")
+    }
+
+    expect shelves.json_at("items.{i}.held_by") == "null"
+    "-"
+  })
+
+  names.join(" ")
+}
+
+test "a helper who claims a shelf as they're demoted or leave doesn't keep it" {
+  is_leaving = each(false, true)
+  with_studio((Studio { meg, hal, .. }) => {
+    role = "/people/{hal.get("/me").text_at("id")}/role"
+    statuses = simulate(only: [], () => {
+      tasks.map_index(2, i => {
+        if i == 0 { return hal.post("/round", `{"shelves":["a1"]}`).status() }
+        if is_leaving {
+          hal.delete("/me").status()
+        } else {
+          meg.put(role, `{"role":"member"}`).status()
+        }
+      })
+    })
+
+    expect statuses[1] == if is_leaving { 204 } else { 200 }
+    expect holders(meg) == "- -"
   })
 }

@@ -83,6 +83,13 @@ pub fn State.drying_for(self, wrapping: Wrapping, age: Duration, now: Moment) ->
   Drying.start(wrapping, ended - made, air, ended).rewrapped(wrapping, @air, now)
 }
 
+// Frees all of this helper's shelves.
+pub fn State.end_holds(edit self, helper: Str) {
+  for name in @shelves.all().keys() {
+    if @shelves.get(name)?.hold?.helper == helper { @shelves.put(name, Shelf {}) }
+  }
+}
+
 // Returns the range of paces for pieces like this one.
 pub fn State.similar_to(self, piece: Piece) -> Range {
   @kinds.get(piece.kind()) else piece.stage.step.first_guess()
