@@ -35,6 +35,7 @@ The roles are `applicant`, `member`, `helper` and `manager`, and each may do wha
 | `POST /join`, `POST /login` | anyone | Takes `name` and `password`, and gives a bearer `token`. A newcomer is an applicant |
 | `GET /me`, `DELETE /me`, `POST /logout` | signed in | Deleting takes the `password`, and removes your pieces and holds too. A manager has to be demoted first |
 | `GET /people`, `PUT /people/:id/role` | manager | Takes `role`. Someone who's demoted below helper loses their holds |
+| `DELETE /people/:id` | manager | Removes an applicant, as if they'd left. Anyone else gets 409 `not_applicant` |
 | `GET /shelves`, `/weather`, `/calendar` | member | |
 | `POST /shelves`, `DELETE /shelves/:name` | manager | Takes `name` |
 | `DELETE /shelves/:name/hold` | manager | Frees that shelf, whoever holds it |

@@ -3,6 +3,7 @@
 import error
 import json { Json }
 import server/http
+import server/members
 import server/saved_state { Tx }
 import server/verbs
 import ./piece { Piece }
@@ -42,6 +43,13 @@ pub fn Viewer.is_helper(self) -> Bool { @rank >= Role.helper.rank }
 pub fn check_may_leave(viewer: Viewer) {
   if viewer.rank >= Role.manager.rank {
     fail error.conflict("ask another manager to change your role first", code: "own_role")
+  }
+}
+
+// A manager has to demote someone before removing them.
+pub fn check_may_remove(person: members.Member) {
+  if person.role != Role.applicant.rank {
+    fail error.conflict("make them an applicant first", code: "not_applicant")
   }
 }
 

@@ -2,6 +2,7 @@
 import server/account
 import server/http { Anyone, NoLimit, Request, Response, SignedIn }
 import server/members
+import server/saved_state { Tx }
 import server/verbs { Verbs }
 import ./access
 import ./state { database, State }
@@ -38,8 +39,13 @@ fn leave(caller: SignedIn<Text>, request: Request) -> Response {
   members.confirm_caller(request, caller, password, database, grace: 600s)
   database.write(request, caller, (state, tx) => {
     access.check_may_leave(access.writer_for(tx))
-    state.end_holds(tx.user_id)
-    members.remove_account(edit tx, tx.user_id, members.as_self(), database)
+    remove(edit state, edit tx, copy tx.user_id, members.as_self())
     http.empty(204)
   })
+}
+
+// Removes an account and ends its holds. `State.remove_member` deletes its pieces soon afterward.
+pub fn remove(edit state: State, edit tx: Tx, id: Str, permission: members.Permission) {
+  state.end_holds(id)
+  members.remove_account(edit tx, id, permission, database)
 }

@@ -5,6 +5,7 @@ import server/http { Request, Response, SignedIn }
 import server/members
 import server/verbs { Verbs }
 import ./access { Manager, Role }
+import ./accounts
 import ./paging { Page, Paging }
 import ./state { database }
 
@@ -12,6 +13,7 @@ pub fn add_routes(edit router: http.Router<Text>) {
   router.read("GET /me", show_self)
   router.read("GET /people", list)
   router.write("PUT /people/:id/role", set_role)
+  router.write("DELETE /people/:id", remove)
 }
 
 data PersonView is Json { id: Text, name: Text, role: Role }
@@ -40,5 +42,13 @@ fn set_role(manager: Manager, request: Request, id: Str, new: NewRole) -> Respon
     if new.role.rank < Role.helper.rank { state.end_holds(id) }
     tx.withhold_stored_responses(id)
     http.json_of(200, view(error.found(tx.members.get(id))))
+  })
+}
+
+fn remove(manager: Manager, request: Request, id: Str) -> Response {
+  database.write(request, manager.caller, (state, tx) => {
+    access.check_may_remove(error.found(tx.members.get(id)))
+    accounts.remove(edit state, edit tx, id, members.allowed_by_app())
+    http.empty(204)
   })
 }

@@ -1,6 +1,8 @@
 import tasks
-import server/scenarios { TestClient }
-import ./scenes { admit, log_in, give_role, sign_up, with_server }
+import server/scenarios { TestClient, becomes_true }
+import ./scenes {
+  add_piece, admit, bowl, log_in, give_role, path_of, sign_up, with_server, with_studio, Studio,
+}
 
 with scenarios
 
@@ -81,4 +83,53 @@ fn depart(how: Departure, who: Int, managers: [TestClient], roles: [Text]) -> In
     :step_down => managers[who].put(roles[who], `{"role":"member"}`).status()
     :demote_other => managers[who].put(roles[1 - who], `{"role":"member"}`).status()
   }
+}
+
+test "a manager removes an applicant, and nobody else can" {
+  with_studio((Studio { meg, ann, hal }) => {
+    (eve, bo) = (sign_up("eve"), sign_up("bo"))
+    path = path_of(eve)
+    expect meg.delete(path).status() == 204
+    expect not meg.get("/people").contains(`"eve"`)
+    expect eve.get("/me").status() == 401
+    expect meg.delete(path).status() == 404
+
+    for other in [hal, ann, bo] { expect other.delete(path_of(bo)).status() == 403 }
+    expect hal.delete(path).status() == 403
+    for person in [ann, hal, meg] {
+      refused = meg.delete(path_of(person))
+      expect refused.status() == 409 and refused.text_at("error") == "not_applicant"
+    }
+
+    expect meg.get("/people").int_at("items.size") == 4
+  })
+}
+
+test "a member who's demoted and removed loses her bowl, as if she had left" {
+  is_removed = each(false, true)
+  with_studio((Studio { meg, ann, hal }) => {
+    (hers, his) = (add_piece(ann, bowl()), add_piece(hal, bowl()))
+    expect give_role(meg, ann, "applicant").status() == 200
+    reply = if is_removed { meg.delete(path_of(ann)) } else { ann.delete("/me") }
+    expect reply.status() == 204
+    expect becomes_true(10s, () => meg.get(hers).status() == 404)
+    expect meg.get(his).status() == 200
+    expect sign_up("ann").get("/me").text_at("role") == "applicant"
+  })
+}
+
+test "an applicant who's admitted and removed at once gets just one of those" {
+  with_server(() => {
+    (meg, eve) = (log_in("meg"), sign_up("eve"))
+    path = path_of(eve)
+    statuses = simulate(only: [], () => {
+      tasks.map_index(2, i => {
+        if i == 0 { return meg.delete(path).status() }
+        meg.put("{path}/role", `{"role":"member"}`).status()
+      })
+    })
+
+    outcome = (statuses[0], statuses[1], eve.get("/me").status())
+    expect outcome is (204, 404, 401) | (409, 200, 200)
+  })
 }

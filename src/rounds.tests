@@ -1,6 +1,8 @@
 import tasks
 import server/scenarios { TestClient, move_clock }
-import ./scenes { add_piece, admit, bowl, claim_a1, give_role, send_report, with_studio, Studio }
+import ./scenes {
+  add_piece, admit, bowl, claim_a1, give_role, path_of, send_report, with_studio, Studio,
+}
 
 with scenarios
 
@@ -141,7 +143,7 @@ fn holders(member: TestClient) -> Text {
 test "a helper who claims a shelf as they're demoted or leave doesn't keep it" {
   is_leaving = each(false, true)
   with_studio((Studio { meg, hal, .. }) => {
-    role = "/people/{hal.get("/me").text_at("id")}/role"
+    role = "{path_of(hal)}/role"
     statuses = simulate(only: [], () => {
       tasks.map_index(2, i => {
         if i == 0 { return hal.post("/round", `{"shelves":["a1"]}`).status() }

@@ -17,8 +17,10 @@ pub fn log_in(name: Str) -> TestClient {
     .with_login(anonymous().post("/login", "name={name}&password={name}+password", :form))
 }
 
+pub fn path_of(person: TestClient) -> Text { "/people/{person.get("/me").text_at("id")}" }
+
 pub fn give_role(by: TestClient, person: TestClient, role: Str) -> Reply {
-  by.put("/people/{person.get("/me").text_at("id")}/role", "\{\"role\":\"{role}\"}")
+  by.put("{path_of(person)}/role", "\{\"role\":\"{role}\"}")
 }
 
 // Signs someone up, and has the manager give them a role.
