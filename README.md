@@ -34,6 +34,7 @@ The roles are `applicant`, `member`, `helper` and `manager`, and each may do wha
 |-|-|-|
 | `POST /join`, `POST /login` | anyone | Takes `name` and `password`, and gives a bearer `token`. A newcomer is an applicant |
 | `GET /me`, `DELETE /me`, `POST /logout` | signed in | Deleting takes the `password`, and removes your pieces and holds too. A manager has to be demoted first |
+| `PUT /me/password` | signed in | Takes `password` and `new_password`. Gives a new `token`, and ends your earlier sessions |
 | `GET /people`, `PUT /people/:id/role` | manager | Takes `role`. Someone who's demoted below helper loses their holds |
 | `DELETE /people/:id` | manager | Removes an applicant, as if they'd left. Anyone else gets 409 `not_applicant` |
 | `GET /shelves`, `/weather`, `/calendar` | member | |

@@ -1,4 +1,7 @@
-// Signing up, logging in and leaving.
+// Signing up, logging in, changing a password and leaving.
+import error
+import json { Json }
+import unicode
 import server/account
 import server/http { Anyone, NoLimit, Request, Response, SignedIn }
 import server/members
@@ -15,6 +18,7 @@ pub fn add_routes(edit router: http.Router<Text>) {
     group.write("POST /join", join)
     group.write("POST /login", log_in)
     group.write("DELETE /me", leave)
+    group.write("PUT /me/password", change_password)
   })
 
   members.on_removed(edit router, database, State.remove_member)
@@ -31,6 +35,24 @@ fn log_in(_: Anyone<NoLimit>, request: Request) -> Response {
 
 fn log_out(caller: SignedIn<Text>, request: Request) -> Response {
   members.log_out(request, caller, database)
+}
+
+// server/members applies its other rules to every new password, but this one only at sign-up.
+pub fn check_not_name(password: Str, person: members.Member) {
+  if unicode.name_key(password) == unicode.name_key(person.name) {
+    fail error.bad_request("the password can't be the account's name", code: "bad_password")
+  }
+}
+
+// The new one is a Text, since a Password can't be compared with a name.
+data PasswordChange is Json { password: account.Password, new_password: Text }
+
+fn change_password(caller: SignedIn<Text>, request: Request, change: PasswordChange) -> Response {
+  wanted = account.Password(change.new_password)
+  members.new_password(request, caller, change.password, wanted, database, (_, person) => {
+    check_not_name(change.new_password, person)
+    person.to_response()
+  })
 }
 
 // Ten minutes after logging in, a member has to send their password to do this.

@@ -2,10 +2,11 @@
 import tasks
 import server/access_test { Customer }
 import server/request_search
-import server/scenarios { Reply, TestClient, anonymous, day, kill, start, wait }
+import server/scenarios { Reply, TestClient, anonymous, as_user, day, kill, start, wait }
 import server/two_worlds
 import ./scenes {
-  add_piece, admit, bowl, claim_a1, log_in, send_report, sign_up, with_server, with_studio, Studio,
+  add_piece, admit, bowl, change_password, claim_a1, log_in, send_report, sign_up, with_server,
+  with_studio, Studio,
 }
 
 test "a manager adds a shelf, which survives a crash" with scenarios {
@@ -58,11 +59,17 @@ fn with_busy_studio(scene: fn()) {
   })
 }
 
+// The searches below can't guess a password, so this shows them a request that works.
+fn with_password_changed(person: TestClient) -> TestClient {
+  password = "{person.name} password"
+  as_user(person.name).with_login(change_password(person, password, password))
+}
+
 // A customer here is one member. Their pieces pass through each stage, so that the searches below
 // can reach them all.
 fn set_up_member(name: Str) -> Customer {
   (meg, helper) = (log_in("meg"), log_in("hal"))
-  owner = admit(meg, name, "member")
+  owner = with_password_changed(admit(meg, name, "member"))
   body = bowl().replace("bowl", "bowl of {name}")
   (covered, spoiled, finished) =
     (add_piece(owner, body), add_piece(owner, body), add_piece(owner, body))
@@ -105,10 +112,10 @@ test "no other member or stranger can tell that Ann has a piece" with scenarios 
   two_worlds.run(with_server, worlds => {
     meg = log_in("meg")
     _ = meg.post("/shelves", `{"name":"a1"}`)
-    (ann, bo) = (admit(meg, "ann", "member"), admit(meg, "bo", "member"))
+    (ann, bo) = (admit(meg, "ann", "member"), with_password_changed(admit(meg, "bo", "member")))
     _ = worlds.secretly(
       owner: ann,
-      outsiders: [bo, sign_up("eve"), anonymous()],
+      outsiders: [bo, with_password_changed(sign_up("eve")), anonymous()],
       () => ann.post("/pieces", bowl()),
     )
   })
@@ -119,7 +126,7 @@ test "nor can they tell from her warnings, her covers or what she has reported" 
     meg = log_in("meg")
     _ = meg.post("/shelves", `{"name":"a1"}`)
     _ = meg.patch("/calendar", `{"closed_weekdays":["tuesday"]}`)
-    (ann, bo) = (admit(meg, "ann", "member"), admit(meg, "bo", "member"))
+    (ann, bo) = (admit(meg, "ann", "member"), with_password_changed(admit(meg, "bo", "member")))
     _ = add_piece(bo, bowl(help: "\{}"))
     secret = worlds.secretly(owner: ann, outsiders: [bo, anonymous()], () => {
       path = add_piece(ann, bowl(help: `{"wrapping":true}`, more: `,"hours_old":40`))

@@ -1,5 +1,6 @@
 // Helpers for tests that run the real server on a simulated network, disk and clock. A scene
 // starts on Monday 2027-03-01, just after 09:00 UTC.
+import json
 import server/scenarios { Reply, TestClient, anonymous, as_user }
 import ./main
 
@@ -15,6 +16,11 @@ pub fn sign_up(name: Str) -> TestClient {
 pub fn log_in(name: Str) -> TestClient {
   as_user(name)
     .with_login(anonymous().post("/login", "name={name}&password={name}+password", :form))
+}
+
+pub fn change_password(by: TestClient, password: Str, new_password: Str) -> Reply {
+  body = json.object().put("password", password).put("new_password", new_password).finish()
+  by.put("/me/password", body)
 }
 
 pub fn path_of(person: TestClient) -> Text { "/people/{person.get("/me").text_at("id")}" }
