@@ -36,6 +36,7 @@ The roles are `applicant`, `member`, `helper` and `manager`, and each may do wha
 | `GET /me`, `DELETE /me`, `POST /logout` | signed in | Deleting takes the `password`, and removes your pieces and holds too. A manager has to be demoted first |
 | `PUT /me/password` | signed in | Takes `password` and `new_password`. Gives a new `token`, and ends your earlier sessions |
 | `GET /people`, `PUT /people/:id/role` | manager | Takes `role`. Someone who's demoted below helper loses their holds |
+| `PUT /people/:id/password` | manager | Takes `password`, and ends that person's sessions. A manager's account gets 409 `is_manager` |
 | `DELETE /people/:id` | manager | Removes an applicant, as if they'd left. Anyone else gets 409 `not_applicant` |
 | `GET /shelves`, `/weather`, `/calendar` | member | |
 | `POST /shelves`, `DELETE /shelves/:name` | manager | Takes `name` |
@@ -53,6 +54,8 @@ The roles are `applicant`, `member`, `helper` and `manager`, and each may do wha
 | `POST /pieces/:id/trimmed`, `/wrapped`, `/unwrapped` | owner, holder | Records that work |
 | `GET /warnings` | member | Your pieces that have a warning, or for a helper, everyone's |
 | `GET /firing-list`, `POST /pieces/:id/fired` | helper | In the order that they were confirmed |
+
+Setting passwords trusts managers with members' accounts: a manager who sets one can log in as that person. A new password follows the rules for joining, so it has at least 8 characters, and isn't a common one or the account's name.
 
 Long lists take `?limit=`, and those with a `next` take it as `?from=`. A write that repeats an `Idempotency-Key` header is done once. An error is `{"error":code,"message":text}`.
 

@@ -46,6 +46,13 @@ pub fn check_may_leave(viewer: Viewer) {
   }
 }
 
+// A manager changes their own password, which takes the old one.
+pub fn check_may_set_password(person: members.Member) {
+  if person.role >= Role.manager.rank {
+    fail error.conflict("a manager changes their own password", code: "is_manager")
+  }
+}
+
 // A manager has to demote someone before removing them.
 pub fn check_may_remove(person: members.Member) {
   if person.role != Role.applicant.rank {

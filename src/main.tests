@@ -79,6 +79,8 @@ fn set_up_member(name: Str) -> Customer {
   _ = owner.post("{finished}/trimmed", "")
   _ = send_report(owner, finished, "fully_dry")
   _ = meg.post("/round", `{"shelves":["b2"]}`)
+  _ = meg.post("/shelves", `{"name":"c3"}`)
+  _ = meg.delete("/shelves/c3")
 
   spare = log_in(name)
   Customer {

@@ -1,4 +1,5 @@
-// The routes that say who belongs to the studio, and in which role.
+// The routes that say who belongs to the studio, and in which role, and that let a manager
+// look after their accounts.
 import error
 import json { Json }
 import server/http { Request, Response, SignedIn }
@@ -14,6 +15,7 @@ pub fn add_routes(edit router: http.Router<Text>) {
   router.read("GET /people", list)
   router.write("PUT /people/:id/role", set_role)
   router.write("DELETE /people/:id", remove)
+  router.with(members.slow, group => group.write("PUT /people/:id/password", set_password))
 }
 
 data PersonView is Json { id: Text, name: Text, role: Role }
@@ -42,6 +44,21 @@ fn set_role(manager: Manager, request: Request, id: Str, new: NewRole) -> Respon
     if new.role.rank < Role.helper.rank { state.end_holds(id) }
     tx.withhold_stored_responses(id)
     http.json_of(200, view(error.found(tx.members.get(id))))
+  })
+}
+
+data NewPassword is Json { password: Text }
+
+fn set_password(manager: Manager, request: Request, id: Str, new: NewPassword) -> Response {
+  person = error.found(database.members().get(id))
+  access.check_may_set_password(person)
+  accounts.check_not_name(new.password, person)
+  hash = members.hash_password(new.password, database)
+  database.write(request, manager.caller, (_, tx) => {
+    // They may have been made a manager while the password was hashed.
+    access.check_may_set_password(error.found(tx.members.get(id)))
+    members.set_password(edit tx, id, hash, members.allowed_by_app(), database)
+    http.empty(204)
   })
 }
 
