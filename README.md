@@ -65,7 +65,7 @@ A piece that has been too dry to trim and has left that stage, as after dampenin
 
 ## What's proved, and what isn't
 
-Each row says where its proof stops. A rule about what *no route* does is also checked as each change is saved. The proofs take the store's own code on trust. Those about forecasts, jobs and warnings are about one piece's plan, and it's only tested that the routes show that plan, and that the lists and rounds leave nothing out.
+Each row says where its proof stops. A rule about what *no route* does to pieces, shelves or estimates is also checked as each change is saved. The proofs take the library's code for the store and for accounts on trust. Those about forecasts, jobs and warnings are about one piece's plan, and it's only tested that the routes show that plan, and that the lists and rounds leave nothing out.
 
 | Proved | Only tested |
 |-|-|
@@ -81,7 +81,8 @@ Each row says where its proof stops. A rule about what *no route* does is also c
 | One piece's reports never move that earliest past one and a half times what it was before the first of them. No route loses that figure during a step, and it's taken afresh for firing. | Which pieces are similar. |
 | A report that's passed on to the range for similar pieces, and agrees with it, moves its earliest at least halfway to what it shows, or as far as the limit that it's given, unless halfway would leave too narrow a range. | That the limit is no tighter than those two, and so that a studio with slow clay learns to look later. |
 | Once a piece has left the too-dry stage, by any route, no report on it or edit of it changes the range or the recent pieces of any kind. No route undoes that, or marks any other piece as having come back. | That a new piece's forecast is then the same as if that one had been thrown away. |
-| While a helper holds a shelf, nobody else's request changes that, except that a manager's may leave the shelf free. | That holds are granted, and end on time, or at once if their helper is demoted or leaves. That a manager ends no other hold than the one asked for. |
+| While a helper holds a shelf, nobody else's request changes that, except that a manager's may leave the shelf free. Ending one person's holds frees all of their shelves, and no other. | That holds are granted, and end on time. That they're ended when their helper is demoted or leaves, and that a manager frees only the shelf that was named. |
+| No route sets a password without the old one, unless the caller is a manager and the account isn't a manager's. None removes an account, unless it's the caller's own, or the caller is a manager and it's an applicant's. | That changing your own password takes the old one, that earlier sessions end, and the rules for a new password. |
 | No route lets a member change someone else's piece. A helper can't change its owner, name, shelf, clay, thickness, own wrapping or the help that it wants, and only a manager can remove it. To report on it, trim it, cover it or uncover it takes a hold on its shelf. Trimming and covering also take its owner's wish, and no job asks for them without that. Only its owner can mark it trimmed while it's too dry. | That helpers are allowed the rest. |
 | The check for one piece always admits its owner, and gives another member the same refusal as if there were no such piece. | That every route that shows a piece uses that check, and that lists keep members apart. |
 

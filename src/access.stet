@@ -39,6 +39,11 @@ pub fn writer_for(tx: Tx) -> Viewer { Viewer { id: tx.user_id, rank: tx.role, no
 
 pub fn Viewer.is_helper(self) -> Bool { @rank >= Role.helper.rank }
 
+// A `Manager` route has tested its caller already, but a proof only sees what the change tests.
+pub fn check_manager(tx: Tx) {
+  if tx.role < Role.manager.rank { fail error.forbidden() }
+}
+
 // Another manager has to demote a manager first, so the studio is never left without one.
 pub fn check_may_leave(viewer: Viewer) {
   if viewer.rank >= Role.manager.rank {

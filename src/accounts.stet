@@ -7,7 +7,7 @@ import server/http { Anyone, NoLimit, Request, Response, SignedIn }
 import server/members
 import server/saved_state { Tx }
 import server/verbs { Verbs }
-import ./access
+import ./access { Role }
 import ./state { database, State }
 
 pub fn add_routes(edit router: http.Router<Text>) {
@@ -68,6 +68,17 @@ fn leave(caller: SignedIn<Text>, request: Request) -> Response {
 
 // Removes an account and ends its holds. `State.remove_member` deletes its pieces soon afterward.
 pub fn remove(edit state: State, edit tx: Tx, id: Str, permission: members.Permission) {
+  proved require id == tx.user_id
+    or tx.role >= Role.manager.rank and tx.members.get(id)?.role == Role.applicant.rank
+
   state.end_holds(id)
   members.remove_account(edit tx, id, permission, database)
+}
+
+// Replaces a password without the old one, and ends that person's sessions.
+pub fn set_password(edit tx: Tx, id: Str, hash: members.PasswordHash) {
+  proved require tx.role >= Role.manager.rank
+  proved require tx.members.get(id) is some(person) and person.role < Role.manager.rank
+
+  members.set_password(edit tx, id, hash, members.allowed_by_app(), database)
 }

@@ -25,6 +25,10 @@ import ./work
 // No other route makes up a report, such as the "fully dry" that puts a piece on the firing list.
 claim before Piece.record(_, _, _, _) inside work.report { true }
 
+// These two functions say who may set a password without the old one, and remove an account.
+claim never uses members.set_password except [accounts.set_password]
+claim never uses members.remove_account except [accounts.remove]
+
 fn add_routes(edit router: http.Router<Text>) {
   accounts.add_routes(edit router)
   firing.add_routes(edit router)

@@ -37,6 +37,8 @@ data NewRole is Json { role: Role }
 
 fn set_role(manager: Manager, request: Request, id: Str, new: NewRole) -> Response {
   database.write(request, manager.caller, (state, tx) => {
+    access.check_manager(tx)
+
     // This keeps the last manager from stepping down by mistake.
     if id == tx.user_id { fail error.conflict("ask another manager", code: "own_role") }
 
@@ -55,15 +57,18 @@ fn set_password(manager: Manager, request: Request, id: Str, new: NewPassword) -
   accounts.check_not_name(new.password, person)
   hash = members.hash_password(new.password, database)
   database.write(request, manager.caller, (_, tx) => {
+    access.check_manager(tx)
+
     // They may have been made a manager while the password was hashed.
     access.check_may_set_password(error.found(tx.members.get(id)))
-    members.set_password(edit tx, id, hash, members.allowed_by_app(), database)
+    accounts.set_password(edit tx, id, hash)
     http.empty(204)
   })
 }
 
 fn remove(manager: Manager, request: Request, id: Str) -> Response {
   database.write(request, manager.caller, (state, tx) => {
+    access.check_manager(tx)
     access.check_may_remove(error.found(tx.members.get(id)))
     accounts.remove(edit state, edit tx, id, members.allowed_by_app())
     http.empty(204)

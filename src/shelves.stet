@@ -57,7 +57,8 @@ fn remove(manager: Manager, request: Request, name: Str) -> Response {
 }
 
 fn free(manager: Manager, request: Request, name: Str) -> Response {
-  database.write(request, manager.caller, (state, _) => {
+  database.write(request, manager.caller, (state, tx) => {
+    access.check_manager(tx)
     if not state.shelves.has(name) { fail error.not_found() }
     state.shelves.put(name, Shelf {})
     http.empty(204)

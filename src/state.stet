@@ -85,6 +85,12 @@ pub fn State.drying_for(self, wrapping: Wrapping, age: Duration, now: Moment) ->
 
 // Frees all of this helper's shelves.
 pub fn State.end_holds(edit self, helper: Str) {
+  claim every name: Text {
+    @shelves.row(name) == (old @shelves).row(name).map(shelf => {
+      if shelf.hold?.helper == helper { Shelf { hold: none } } else { shelf }
+    })
+  }
+
   for name in @shelves.all().keys() {
     if @shelves.get(name)?.hold?.helper == helper { @shelves.put(name, Shelf {}) }
   }
