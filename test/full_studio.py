@@ -113,6 +113,23 @@ try:
     assert not meg.timed("GET", "/warnings")["items"]
     meg.timed("DELETE", "/round", status=204)
 
+    # Someone who has as many pieces as are allowed holds every shelf, and is then removed.
+    person = f"/people/{member.call('GET', '/me')['id']}"
+    meg.call("PUT", f"{person}/role", {"role": "helper"})
+    member.call("POST", "/round", {"shelves": shelves})
+    meg.timed("DELETE", "/shelves/s0/hold", status=204)
+    longest = "ab" * 2048
+    meg.timed("PUT", f"{person}/password", {"password": longest}, 204)
+    member = Client(Client().call("POST", "/login", {"name": "m0", "password": longest})["token"])
+    member.timed("PUT", "/me/password", {"password": longest, "new_password": longest[::-1]})
+    meg.timed("PUT", f"{person}/role", {"role": "applicant"})
+    assert not any(shelf["held_until"] for shelf in meg.call("GET", "/shelves")["items"])
+    meg.timed("DELETE", person, status=204)
+    deadline = time.monotonic() + 60
+    while meg.call("GET", "/firing-list")["items"]:
+        assert time.monotonic() < deadline, "their pieces weren't deleted"
+        time.sleep(0.1)
+
     server.terminate()
     assert server.wait(30) == 0, "the server didn't stop cleanly"
 finally:
