@@ -50,7 +50,7 @@ The *earliest* is the least drying after which similar pieces are expected to be
 - Claiming shelves gets all of them or none, and renews those already held. A manager who claims a held shelf is refused like anyone else.
 - A manager can free one shelf, whether or not it's held. Its helper keeps their other shelves, and may claim that one again. Someone who's demoted below helper, or whose account goes, loses all their holds at once. Nothing else ends another person's hold early.
 - A manager can't change their own role, or delete their account until another manager has demoted them.
-- A manager can set the password of anyone who isn't a manager, and anyone can change their own by giving the old one. Either ends all of that person's earlier sessions, and leaves their role, pieces and holds. A new password follows the rules for joining.
+- A manager can set the password of anyone who isn't a manager, and anyone can change their own by giving the old one. Either ends all of that person's earlier sessions, and leaves their role, pieces and holds. A new password follows the rules for joining, and is sent as JSON. If a manager repeats the request under the same `Idempotency-Key`, it gets 409 `already_done`.
 - A manager can remove an applicant, just as if they'd deleted their own account. Anyone else has to be demoted first.
 - A shelf can be removed only while it's empty and in no round.
 - The quotas are 200 shelves, 200 unfired pieces on a shelf, 1,000 pieces for a member, and 100 holidays of up to 366 days. At least one weekday stays open. A piece has a name of up to 200 bytes, is 1 to 100 mm thick, and is at most 366 days old when it's registered.

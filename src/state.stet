@@ -130,6 +130,7 @@ pub fn State.add_report(edit self, id: Str, edit piece: Piece, report: Report, i
     recent.revise(ready)
   }
 
+  // If they changed, this is the entry that `rules` asks for.
   prove recent.pieces == @recent_like(piece).pieces or recent.pieces.has(ready)
   @recent.put(piece.kind(), recent)
 
