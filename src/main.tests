@@ -107,6 +107,7 @@ test "each route keeps members' pieces apart" with scenarios {
 
 // This fails if a generated request breaks a rule in state.stet, causes a panic or gets a 500.
 test "no sequence of requests breaks a rule" (seed: request_search.Seed) with scenarios {
+  set_time_limit(120s)
   request_search.run(with_busy_studio, seed, set_up_member)
 }
 
