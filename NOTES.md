@@ -1,7 +1,8 @@
 # Notes
 
 ## Open questions
-None.
+- Should a cover stay on once the piece would last without it? As the ticket is written, a wet piece is then no longer at risk, so its unwrapping is due. That happens in the last hours of the visit's day, and does the piece no harm. But if it was only at risk by minutes, it happens minutes after a helper wrapped it.
+- Should a change to the calendar reach back? Today it does, since the day that counts always goes by the current calendar. Closing a day that has passed can make a missed visit count again, and removing a holiday that has begun can make a visit missed at once.
 
 ## Rules that must always hold
 1. My piece joins the firing list only after a person confirms that it's fully dry.
@@ -13,11 +14,15 @@ None.
 7. Slow pieces never move the earliest past when a recent similar piece may have been ready.
 8. A studio whose clay really is slow still learns to look later.
 9. No job falls due on a closed day of the coming year, and a wrapping job falls due before its closure.
-10. A piece under a temporary cover has a job to unwrap it, which isn't due while a closure needs the cover.
+10. A piece under a temporary cover has a job to unwrap it, which isn't due while a closure or a visit needs the cover.
 11. If my piece is too dry to trim, only I can send it on to be fired as it is.
 12. The studio always has a manager.
 13. A pot that has come back from being too dry never changes what's expected of other pots.
 14. Only I or a manager can change my password or remove my account.
+15. If my pot may be too dry before I'm back, it has a wrapping job, it's under a cover, or I get a warning.
+16. While it's kept for me, nobody else can trim it, and no job takes off a cover that it needs.
+17. A helper who wraps or unwraps it when asked isn't at once asked to undo that.
+18. Only I can set or cancel my visit. Someone else ends it only by trimming the piece.
 
 ## Limits on the earliest
 The *earliest* is the least drying after which similar pieces are expected to be ready. It allows for thickness, wrapping and weather. Both limits apply to trimming and to firing separately. If the earliest is already past one, it stays where it is.
@@ -25,6 +30,16 @@ The *earliest* is the least drying after which similar pieces are expected to be
 - That soonest goes by all of the piece's own reports for the step, including its owner's and later ones, until it comes back from being too dry. A piece that was just right at its first look, after 20 hours, may have been ready from 10. One that was too dry or fully dry at its first look may have been ready at once, so the earliest moves no later while it's recent.
 - One piece's reports never move it past one and a half times what it was before the first of them, whoever made that.
 - Data that was saved without these limits starts with no recent pieces. A piece in it that already has reports can't make the earliest later until its next step.
+
+## Visits
+- A visit is a date in the studio's zone, from today to 28 days ahead. A day outside that is refused first, then a closed day, and then a piece that's already trimmed. A piece that's too dry may have a visit, and is kept if it comes back in time.
+- The *day that counts* is the first open day from the visit on. A piece that's wet or ready to trim is *kept* until that day ends, and is treated as if its owner hadn't asked for trimming help.
+- Once that day has ended, the piece has `visit_missed` until the visit is replaced, cancelled or ended by trimming, even if it's too dry. If its owner doesn't want trimming help, it's kept once more, as if for a visit seven days after that day. That goes by the help that they want now.
+- A kept piece is *at risk* if, without a cover from now on, the earliest that it may be too dry is before `kept_until`. Unless its owner wrapped it tight, it then has a *wrapping time*.
+- That's now if it's ready to trim. If it's wet, it's eight hours before the last moment at which a cover would still keep it, or if that's in a closure, the start of the last open day before. If it has passed, or no cover would be enough, it's now.
+- If it's uncovered and its owner wants wrapping help, it has a wrapping job at the first open moment from that time on, whose deadline is the earliest that it may be too dry. If a closure calls for one too, only the sooner is shown, or the closure's on a tie. The closure's warnings stay either way.
+- A kept piece needs its cover if it's ready to trim or its wrapping time has come, whatever the cover was put on for. Unwrapping is then due at the start of the first open day from `kept_until` on, and the forecast expects the cover off at noon that day.
+- A piece at risk has `may_not_keep`, unless the cover that it has would keep it if it were left on, or one would that's put on when its wrapping job is due.
 
 ## Other rules
 - One server is one studio. Anyone may sign up, but can do nothing until a manager makes them a member.
@@ -41,10 +56,10 @@ The *earliest* is the least drying after which similar pieces are expected to be
 - Only a trimmed piece can be confirmed fully dry, by its owner or the helper who holds its shelf. "Just right" and "too dry" are refused for a trimmed piece. "Too wet" takes a piece off the firing list.
 - Every piece is looked at, whatever help its owner asked for. A look is brought forward if the window might otherwise close overnight, and one that falls on a closed day waits for the reopening.
 - A closure is a run of whole days in the studio's time zone. It also threatens a piece that may pass its window before noon on the day of reopening, and from its last open day on, one that's overdue. Noon here is 12 hours after midnight, even on a day when the clocks change. Closures are seen a year ahead, even for a piece that dries for longer, and a piece's job or warning is for the first that threatens it.
-- A wrapping job is due on the last open day. If even tight wrapping may not be enough, there's a warning as well. That warning waits for that day if the window may end sooner.
-- `/wrapped` records a temporary tight cover, which helpers get a job to remove once no closure needs it. That goes for a piece that's too dry or on the firing list too, and a cover also ends when the piece is fired or its owner changes its `wrapping`. An owner who hasn't asked for wrapping help changes the piece's `wrapping` instead, and helpers leave that alone.
+- A closure's wrapping job is due on the last open day. If even tight wrapping may not be enough, there's a warning as well. That warning waits for that day if the window may end sooner.
+- `/wrapped` records a temporary tight cover, which helpers get a job to remove once no closure or visit needs it. That goes for a piece that's too dry or on the firing list too, and a cover also ends when the piece is fired or its owner changes its `wrapping`. An owner who hasn't asked for wrapping help changes the piece's `wrapping` instead, and helpers leave that alone.
 - A closure needs a cover while it's under way. On its last open day, it needs the cover of an untrimmed piece that was covered that day, or that it would otherwise threaten. An unwrapping job looks one closure ahead. So if there's just one open day before the next, the job shows for that day, and is put off when the day comes if the cover is still needed.
-- A forecast expects a cover to come off now, or at noon on the day of reopening if a closure needs it. It doesn't count on a wrapping job that hasn't been done.
+- A forecast expects a cover to come off now, or at noon on the day of reopening if a closure needs it, unless a visit needs it for longer. It doesn't count on a wrapping job that hasn't been done.
 - Warnings are only shown when asked for. Nothing is mailed or pushed.
 - A job that's overdue shows the present as its due time. A forecast time that has passed is never earlier than the last change of wrapping or weather.
 - Claiming shelves gets all of them or none, and renews those already held. A manager who claims a held shelf is refused like anyone else.
