@@ -43,10 +43,11 @@ The roles are `applicant`, `member`, `helper` and `manager`, and each may do wha
 | `DELETE /shelves/:name/hold` | manager | Frees that shelf, whoever holds it |
 | `PUT /weather` | helper | `weather` is `humid`, `normal` or `dry` |
 | `PATCH /calendar` | manager | `time_zone`, `closed_weekdays`, and `holidays` as `[{"first":"2027-12-24","last":"2028-01-02"}]` |
-| `POST /pieces` | member | `name`, `shelf`, `thickness_mm` and `help`. Optionally `hours_old`, `clay` (`stoneware`, `earthenware`, `porcelain`) and `wrapping` (`open`, `loose`, `tight`) |
+| `POST /pieces` | member | `name`, `shelf`, `thickness_mm` and `help`. Optionally `hours_old`, `clay` (`stoneware`, `earthenware`, `porcelain`), `wrapping` (`open`, `loose`, `tight`) and `visit` |
 | `GET /pieces` | member | Your own, newest first |
 | `GET /pieces/:id` | owner, helper | With its `stage`, `forecast`, `jobs`, `warnings`, `postponements` and `failures` |
 | `PATCH /pieces/:id` | owner | `name`, `shelf`, `wrapping`, `help` |
+| `PUT /pieces/:id/visit`, `DELETE /pieces/:id/visit` | owner | Takes the `day` on which you'll trim it, from today to 28 days ahead. A closed day gets 409 `studio_closed`, and a trimmed piece 409 `wrong_stage` |
 | `DELETE /pieces/:id` | owner, manager | |
 | `POST /round`, `GET /round`, `DELETE /round` | helper | Claims `shelves` for two hours, lists the jobs due on them by then, and frees them. Wrapping and unwrapping are listed only once they're due |
 | `GET /jobs` | helper | The soonest jobs in the studio, or on one `?shelf=` |

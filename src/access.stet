@@ -132,6 +132,7 @@ pub fn respects_owner(piece: Piece, changed: Piece?, before: State, tx: Tx) -> B
     and after.details == piece.details
     and after.clay == piece.clay
     and after.thickness_mm == piece.thickness_mm
+    and (after.visit == piece.visit or is_trimmed and after.visit is none)
     and (not is_trimmed or piece.details.help.trimming and piece.stage is not :too_dry_to_trim)
     and (not (is_rewrapped and after.is_covered()) or piece.details.help.wrapping)
     and (not (is_trimmed or is_rewrapped or is_reported) or holds_shelf)

@@ -2,6 +2,7 @@
 import json { Json }
 import time { Date }
 import tzdata
+import zone { Zone }
 
 pub type Weekday = monday | tuesday | wednesday | thursday | friday | saturday | sunday
 
@@ -32,8 +33,10 @@ pub type Closures = List<Closure> where every i in 1..it.size { it[i - 1].ends <
 const days_ahead = 366
 
 // Days are numbered from 1970-01-01, which was a Thursday.
+fn weekday_of(day: Int) -> Weekday { Weekday.all[(day + 3).floor_mod(7)] }
+
 fn Calendar.is_closed(self, day: Int) -> Bool {
-  @closed_weekdays.has(Weekday.all[(day + 3).floor_mod(7)])
+  @closed_weekdays.has(weekday_of(day))
     or @holidays.any(holiday => holiday.first.day_number() <= day <= holiday.last.day_number())
 }
 
@@ -70,9 +73,13 @@ fn Calendar.closed_days(self, today: Int) -> List<ClosedDays> {
   runs
 }
 
+fn Calendar.zone(self) -> Zone {
+  tzdata.load(@time_zone) else panic("a ZoneName is in the database")
+}
+
 // Returns the closures of the coming year in order, starting with any that's under way.
 pub fn Calendar.closures(self, now: Moment) -> Closures {
-  zone = tzdata.load(@time_zone) else panic("a ZoneName is in the database")
+  zone = @zone()
   @closed_days(zone.to_local(now).date.day_number()).map(run => {
     (first_day, reopens_on) = (Date.from_day_number(run.first), Date.from_day_number(run.reopens))
     starts = zone.start_of_day(first_day)
@@ -87,4 +94,37 @@ pub fn Calendar.closures(self, now: Moment) -> Closures {
       ends: zone.start_of_day(reopens_on),
     }
   })
+}
+
+// A calendar in a form that's quick to ask about any day, past or future, for each of many pieces.
+pub type Days { zone: Zone, closed_weekdays: ClosedWeekdays, holidays: List<ClosedDays> }
+
+pub fn Calendar.days(self) -> Days {
+  holidays = @holidays.map(holiday => {
+    ClosedDays { first: holiday.first.day_number(), reopens: holiday.last.day_number() + 1 }
+  })
+
+  Days {
+    zone: @zone(),
+    closed_weekdays: @closed_weekdays,
+    holidays: holidays.sorted_by(holiday => holiday.first),
+  }
+}
+
+pub fn Days.date_at(self, when: Moment) -> Date { @zone.to_local(when).date }
+
+fn Days.past_closed_weekdays(self, from: Int) -> Int {
+  var day = from
+  while @closed_weekdays.has(weekday_of(day)) { day += 1 }
+  day
+}
+
+// Returns the first open day from this one on. One pass is enough, as the holidays are in order.
+pub fn Days.first_open(self, from: Int) -> Int {
+  var day = @past_closed_weekdays(from)
+  for holiday in @holidays {
+    if holiday.first <= day < holiday.reopens { day = @past_closed_weekdays(holiday.reopens) }
+  }
+
+  day
 }

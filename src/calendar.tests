@@ -46,6 +46,24 @@ test "a time is in a closure just if its date is closed" (
   expect closures.map(closure => closure.starts).is_sorted()
 }
 
+test "the first open day is the one that walking from day to day finds" (
+  closed_weekdays: ClosedWeekdays,
+  breaks: [(u8, u8); 6],
+) {
+  holidays = breaks.map(((start, length)) => Holiday {
+    first: Date.from_day_number(Int(start) % 40),
+    last: Date.from_day_number(Int(start) % 40 + Int(length) % 10),
+  })
+
+  given = Calendar { closed_weekdays, holidays }
+  days = given.days()
+  for from in -2..52 {
+    var day = from
+    while given.is_closed(day) { day += 1 }
+    expect days.first_open(from) == day
+  }
+}
+
 // Between them, these two calendars have a closure start or end at every midnight.
 test "in every time zone, closures follow the local date for a year of clock changes" {
   now = at("2027-03-01T09:00:00Z")

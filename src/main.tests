@@ -5,8 +5,8 @@ import server/request_search
 import server/scenarios { Reply, TestClient, anonymous, as_user, day, kill, start, wait }
 import server/two_worlds
 import ./scenes {
-  add_piece, admit, bowl, change_password, claim_a1, log_in, send_report, sign_up, with_server,
-  with_studio, Studio,
+  add_piece, admit, bowl, change_password, claim_a1, log_in, send_report, set_visit, sign_up,
+  with_server, with_studio, Studio,
 }
 
 test "a manager adds a shelf, which survives a crash" with scenarios {
@@ -74,6 +74,9 @@ fn set_up_member(name: Str) -> Customer {
   (covered, spoiled, finished) =
     (add_piece(owner, body), add_piece(owner, body), add_piece(owner, body))
   _ = owner.post("{covered}/wrapped", "")
+  _ = set_visit(owner, spoiled, "2027-03-03")
+  _ = owner.delete("{spoiled}/visit")
+  _ = set_visit(owner, covered, "2027-03-03")
   _ = send_report(owner, spoiled, "too_dry")
   _ = send_report(owner, finished, "just_right")
   _ = owner.post("{finished}/trimmed", "")

@@ -1,6 +1,7 @@
 // One piece of pottery. Only this module can change one.
 import error
 import json { Json }
+import time { Date }
 import server/store
 import ./drying { Air, Drying, Wrapping }
 import ./estimate { Finding, Pace, Range }
@@ -58,10 +59,12 @@ pub type Piece {
   pub readonly earliest_before: Pace = 1,
   pub readonly last_report: Report? = none,
   pub readonly postponements: Int = 0,
-  pub readonly failures: Int = 0,  // how often it has passed its trimming window
+  pub readonly failures: Int = 0,    // how often it has passed its trimming window
+  pub readonly visit: Date? = none,  // when its owner said that they'd come to trim it
 }
   claim if @stage is :ready_to_fire | :fired { @last_report?.finding == :fully_dry }
   claim @failures >= if @stage is :too_dry_to_trim { 1 } else { 0 }
+  claim @visit is none or @stage is :wet | :ready_to_trim | :too_dry_to_trim
 
 pub Piece is store.Row
 
@@ -82,6 +85,16 @@ pub fn Piece.revise(edit self, details: Details, air: Air, now: Moment) {
 
   @details = details
 }
+
+pub fn Piece.set_visit(edit self, day: Date) {
+  if @stage.step is not :trimming {
+    fail error.conflict("it's already trimmed", code: "wrong_stage")
+  }
+
+  @visit = day
+}
+
+pub fn Piece.cancel_visit(edit self) { @visit = none }
 
 // Whether it's under a temporary wrapping, in place of the one that its owner chose. None goes into
 // the kiln, even if nobody recorded taking it off.
@@ -175,6 +188,7 @@ pub fn Piece.mark_trimmed(edit self) {
 
   @stage = :trimmed
   @own_range = estimate.unknown
+  @visit = none
 }
 
 // Returns the report that put the piece on the firing list, or none if it isn't on it.

@@ -1,6 +1,7 @@
 // The routes by which members register their pieces and follow them.
 import error
 import json { Json }
+import time { Date }
 import server/http { Created, Reply, Request, Response }
 import server/verbs { Verbs }
 import ./access { Member }
@@ -10,6 +11,7 @@ import ./paging { Page, Paging }
 import ./piece { Details, Help, Piece, PieceName, ShelfName }
 import ./state { database, State }
 import ./views { piece_view, saved_view, PieceView }
+import ./visit
 
 pub fn add_routes(edit router: http.Router<Text>) {
   router.write("POST /pieces", register)
@@ -17,6 +19,8 @@ pub fn add_routes(edit router: http.Router<Text>) {
   router.read("GET /pieces/:id", show)
   router.write("PATCH /pieces/:id", revise)
   router.write("DELETE /pieces/:id", remove)
+  router.write("PUT /pieces/:id/visit", set_visit)
+  router.write("DELETE /pieces/:id/visit", cancel_visit)
 }
 
 type Hours = Int where 0 <= it <= 366 * 24
@@ -29,6 +33,7 @@ data NewPiece is Json {
   clay: Clay = :stoneware,
   wrapping: Wrapping = :open,
   hours_old: Hours = 0,
+  visit: Date? = none,
 }
 
 fn check_shelf(state: State, name: Str) {
@@ -40,7 +45,12 @@ fn register(member: Member, request: Request, new: NewPiece) -> Response {
     check_shelf(state, new.shelf)
     details = Details { name: new.name, shelf: new.shelf, wrapping: new.wrapping, help: new.help }
     drying = state.drying_for(new.wrapping, new.hours_old * 1h, tx.now)
-    piece = Piece(tx.user_id, details, new.clay, new.thickness_mm, drying)
+    var piece = Piece(tx.user_id, details, new.clay, new.thickness_mm, drying)
+    if new.visit is some(day) {
+      visit.check_day(day, state.calendar.days(), tx.now)
+      piece.set_visit(day)
+    }
+
     id = tx.new_id()
     state.pieces.insert(id, piece)
     Created(saved_view(id, piece, state, tx)).respond()
@@ -81,6 +91,27 @@ fn remove(member: Member, request: Request, id: Str) -> Response {
   database.write(request, member.caller, (state, tx) => {
     _ = access.piece_for(:remove, state, access.writer_for(tx), id)
     state.pieces.remove(id)
+    http.empty(204)
+  })
+}
+
+data NewVisit is Json { day: Date }
+
+fn set_visit(member: Member, request: Request, id: Str, new: NewVisit) -> Response {
+  database.write(request, member.caller, (state, tx) => {
+    var piece = access.piece_for(:revise, state, access.writer_for(tx), id)
+    visit.check_day(new.day, state.calendar.days(), tx.now)
+    piece.set_visit(new.day)
+    state.pieces.put(id, piece)
+    http.json_of(200, saved_view(id, piece, state, tx))
+  })
+}
+
+fn cancel_visit(member: Member, request: Request, id: Str) -> Response {
+  database.write(request, member.caller, (state, tx) => {
+    var piece = access.piece_for(:revise, state, access.writer_for(tx), id)
+    piece.cancel_visit()
+    state.pieces.put(id, piece)
     http.empty(204)
   })
 }

@@ -66,6 +66,10 @@ pub fn claim_a1(helper: TestClient) {
   expect helper.post("/round", `{"shelves":["a1"]}`).status() == 200
 }
 
+pub fn set_visit(by: TestClient, path: Str, day: Str) -> Reply {
+  by.put("{path}/visit", json.object().put("day", day).finish())
+}
+
 pub fn send_report(by: TestClient, path: Str, finding: Str) -> Reply {
   by.post("{path}/reports", "\{\"finding\":\"{finding}\"}")
 }

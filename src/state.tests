@@ -1,5 +1,6 @@
 // These tests break each rule in `State.rules` on purpose. The routes never do, so nothing else
 // would notice if a rule were weakened or removed.
+import time
 import ./access { Role }
 import ./piece { Details, Help }
 
@@ -317,6 +318,26 @@ test "only its owner can send a too-dry piece on, until it's found fit to trim a
   })
 
   expect (broken is none) == (person == "ann" or is_dampened)
+}
+
+fn State.visit_bowl(edit self, in_days: Int?) {
+  var bowl = @pieces.get("bowl") else panic("Ann has one")
+  if in_days is some(days) {
+    bowl.set_visit(time.date(now + days * 24h))
+  } else {
+    bowl.cancel_visit()
+  }
+
+  @pieces.put("bowl", bowl)
+}
+
+test "only its owner can set, move or cancel a piece's visit" {
+  (was, becomes) = each((none, some(1)), (some(1), some(2)), (some(1), none))
+  var before = small_studio()
+  before.visit_bowl(in_days: was)
+  person = each("ann", "bo", "hal", "meg")
+  broken = broken_rule(before, person, state => state.visit_bowl(in_days: becomes))
+  expect (broken is none) == (person == "ann")
 }
 
 test "changes of weather at one moment, or entries of the same weather, lose no drying" {

@@ -1,6 +1,7 @@
 // What clients are sent. These have their own types, so that a new stored field isn't sent by
 // accident.
 import json { Json }
+import time { Date }
 import server/members { Members }
 import server/saved_state { Tx }
 import ./drying { Wrapping }
@@ -23,6 +24,7 @@ pub data PieceView {
   wrapping: Wrapping,
   is_covered: Bool,
   help: Help,
+  visit: Date?,
   stage: Stage,
   last_report: ReportView?,
   postponements: Int,
@@ -55,6 +57,7 @@ pub fn piece_view(
     wrapping: piece.details.wrapping,
     is_covered: piece.is_covered(),
     help: piece.details.help,
+    visit: piece.visit,
     stage: piece.stage,
     last_report: piece.last_report.map(report => {
       ReportView { finding: report.finding, by: name_of(report.by, people), at: report.at }
