@@ -8,6 +8,7 @@ import server/saved_state { Tx }
 import server/verbs
 import ./piece { Piece }
 import ./state { State }
+import ./visit
 
 // Each role may do all that the ones before it may. Someone who has only signed up is an applicant.
 pub table Role | rank: Int {
@@ -82,6 +83,8 @@ fn Viewer.refusal(self, action: Action, piece: Piece, state: State) -> error.Err
     :remove if @rank >= Role.manager.rank => none
     :revise | :remove => error.forbidden("only its owner may do that", code: "not_owner")
     :trim if not piece.details.help.trimming => help_not_wanted()
+    :trim if visit.status_of(piece, state.calendar.days(), @now).kept_until is not none =>
+      error.forbidden("it's kept for its owner's visit", code: "help_not_wanted")
     :trim if piece.stage is :too_dry_to_trim =>
       error.forbidden("it's too dry to trim, so its owner decides", code: "waits_for_owner")
     :wrap if not piece.details.help.wrapping => help_not_wanted()
@@ -115,6 +118,13 @@ pub fn piece_for(action: Action, state: State, viewer: Viewer, id: Str) -> Piece
   piece
 }
 
+// Whether the piece has a visit, and the first open day from then on hasn't ended.
+fn awaits_owner(piece: Piece, state: State, now: Moment) -> Bool {
+  day = piece.visit else return false
+  days = state.calendar.days()
+  now < days.end_of(days.first_open(day.day_number()))
+}
+
 // Whether the caller may make this change to someone else's piece. `State.rules` asks this of every
 // change, to catch a route that skips `piece_for` or names the wrong action, so it doesn't call
 // that.
@@ -134,6 +144,7 @@ pub fn respects_owner(piece: Piece, changed: Piece?, before: State, tx: Tx) -> B
     and after.thickness_mm == piece.thickness_mm
     and (after.visit == piece.visit or is_trimmed and after.visit is none)
     and (not is_trimmed or piece.details.help.trimming and piece.stage is not :too_dry_to_trim)
+    and not (is_trimmed and awaits_owner(piece, before, tx.now))
     and (not (is_rewrapped and after.is_covered()) or piece.details.help.wrapping)
     and (not (is_trimmed or is_rewrapped or is_reported) or holds_shelf)
 }

@@ -128,3 +128,5 @@ pub fn Days.first_open(self, from: Int) -> Int {
 
   day
 }
+
+pub fn Days.end_of(self, day: Int) -> Moment { @zone.start_of_day(Date.from_day_number(day + 1)) }

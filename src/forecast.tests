@@ -351,7 +351,8 @@ test "a piece's forecast, jobs and warnings are the model's, to the microsecond"
 
       guess = real.piece.stage.step.first_guess()
       similar = Range { low: guess.low * percent / 100, high: guess.high * percent / 100 }
-      outlook = Outlook { now, air: real.air, closures: real.calendar.closures(now) }
+      (closures, days) = (real.calendar.closures(now), real.calendar.days())
+      outlook = Outlook { now, air: real.air, closures, days }
       expect plan.plan_for(real.piece, similar, outlook) == model.plan(similar)
     }
   }

@@ -2,14 +2,15 @@
 // so it always reflects the latest reports, weather and calendar.
 import json { Json }
 import time { Date }
-import ./calendar { Closure, Closures }
+import ./calendar { Closure, Closures, Days }
 import ./drying { Air, Drying }
 import ./estimate { Range, window_factor }
 import ./kind { Millimeters, Step }
 import ./piece { Piece }
+import ./visit
 
 // What lies ahead for the whole studio.
-pub data Outlook { now: Moment, air: Air, closures: Closures }
+pub data Outlook { now: Moment, air: Air, closures: Closures, days: Days }
 
 pub data Span { earliest: Moment, latest: Moment }
 
@@ -27,12 +28,18 @@ pub type Reason =
   | wrap_it_yourself
   | wrapping_may_not_hold
   | studio_already_closed
+  | visit_missed
 
 // A warning has a closure if the piece may pass its trimming window during that.
 pub data ClosureDates { first_day: Date, reopens_on: Date }
 pub data Warning { reason: Reason, closure: ClosureDates? = none }
 
-pub data Plan { forecast: Forecast? = none, jobs: List<Job> = [], warnings: List<Warning> = [] }
+pub data Plan {
+  kept_until: Moment? = none,
+  forecast: Forecast? = none,
+  jobs: List<Job> = [],
+  warnings: List<Warning> = [],
+}
 
 pub Task is Json
 pub Job is Json { writes_null = true }
@@ -336,12 +343,14 @@ pub fn plan_for(piece: Piece, similar: Range, outlook: Outlook) -> Plan {
 
   proof closures_are_apart(outlook.closures)
   paces = estimate.for_piece(piece.own_range, similar)
+  status = visit.status_of(piece, outlook.days, outlook.now)
   closure = covered_for(piece, paces, outlook)
   unwrap = Job { task: :unwrap, due: closure?.ends else outlook.now, deadline: none }
   if piece.stage is :too_dry_to_trim | :ready_to_fire | :fired {
     var plan = Plan {}
     if piece.is_covered() { plan.jobs.push(unwrap) }
     if piece.stage is :too_dry_to_trim { plan.warnings.push(Warning { reason: :too_dry_to_trim }) }
+    if status.is_missed { plan.warnings.push(Warning { reason: :visit_missed }) }
     return plan
   }
 
@@ -350,12 +359,13 @@ pub fn plan_for(piece: Piece, similar: Range, outlook: Outlook) -> Plan {
 
   step = piece.stage.step
   too_dry = if step is :trimming { some(course.too_dry(paces)) } else { none }
-  var plan = Plan { forecast: Forecast { step, ready: course.ready(paces), too_dry } }
+  forecast = Forecast { step, ready: course.ready(paces), too_dry }
+  var plan = Plan { kept_until: status.kept_until, forecast }
   if piece.stage is not :ready_to_trim {
     overnight = outlook.air.dries(piece.details.wrapping, night).seconds() / piece.thickness_mm
     wanted = course.time_of(drying_before_look(piece.own_range, similar, overnight))
     plan.jobs.push(look_job(wanted, too_dry?.earliest, piece, outlook))
-  } else if piece.details.help.trimming {
+  } else if piece.details.help.trimming and status.kept_until is none {
     plan.jobs.push(Job {
       task: :trim,
       due: outlook.next_open(outlook.now),
@@ -369,6 +379,7 @@ pub fn plan_for(piece: Piece, similar: Range, outlook: Outlook) -> Plan {
 
   if piece.is_covered() { plan.jobs.push(unwrap) }
   if step is :trimming { plan.protect(piece, course, paces, outlook) }
+  if status.is_missed { plan.warnings.push(Warning { reason: :visit_missed }) }
   plan
 }
 

@@ -18,7 +18,7 @@ fn Piece.find(edit self, finding: Finding, at: Moment) {
 }
 
 fn plan_at(now: Moment, piece: Piece, calendar: Calendar = Calendar {}) -> Plan {
-  outlook = Outlook { now, air: Air {}, closures: calendar.closures(now) }
+  outlook = Outlook { now, air: Air {}, closures: calendar.closures(now), days: calendar.days() }
   plan_for(piece, piece.stage.step.first_guess(), outlook)
 }
 

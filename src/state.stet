@@ -147,7 +147,7 @@ fn State.learn_from(edit self, piece: Piece, evidence: Range, limit: Int) {
 }
 
 pub fn State.outlook(self, now: Moment) -> Outlook {
-  Outlook { now, air: @air, closures: @calendar.closures(now) }
+  Outlook { now, air: @air, closures: @calendar.closures(now), days: @calendar.days() }
 }
 
 pub fn State.plan(self, piece: Piece, outlook: Outlook) -> Plan {

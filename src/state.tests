@@ -340,6 +340,21 @@ test "only its owner can set, move or cancel a piece's visit" {
   expect (broken is none) == (person == "ann")
 }
 
+test "a helper can trim a piece with a visit only once that day has ended" {
+  var before = small_studio()
+  _ = before.pieces.update("bowl", bowl => {
+    bowl.revise(Details { ..bowl.details, help: Help { trimming: true } }, Air {}, now)
+  })
+
+  (in_days, person) = (each(-1, 0, 1), each("ann", "hal"))
+  before.visit_bowl(in_days)
+  broken = broken_rule(before, person, state => {
+    _ = state.pieces.update("bowl", bowl => bowl.mark_trimmed())
+  })
+
+  expect (broken is none) == (person == "ann" or in_days < 0)
+}
+
 test "changes of weather at one moment, or entries of the same weather, lose no drying" {
   var state = State()
   for weather in [Weather.humid, :dry] { state.set_weather(weather, now) }

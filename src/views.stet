@@ -25,6 +25,7 @@ pub data PieceView {
   is_covered: Bool,
   help: Help,
   visit: Date?,
+  kept_until: Moment?,
   stage: Stage,
   last_report: ReportView?,
   postponements: Int,
@@ -58,6 +59,7 @@ pub fn piece_view(
     is_covered: piece.is_covered(),
     help: piece.details.help,
     visit: piece.visit,
+    kept_until: plan.kept_until,
     stage: piece.stage,
     last_report: piece.last_report.map(report => {
       ReportView { finding: report.finding, by: name_of(report.by, people), at: report.at }
