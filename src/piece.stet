@@ -102,8 +102,8 @@ pub fn Piece.is_covered(self) -> Bool {
   @stage is not :fired and @drying.wrapping != @details.wrapping
 }
 
-// Helpers take a cover off whenever no closure needs it. So an owner who hasn't asked them to put
-// it back can't add one, and changes the piece's own wrapping instead.
+// Helpers take a cover off whenever no closure or visit needs it. So an owner who hasn't asked them
+// to put it back can't add one, and changes the piece's own wrapping instead.
 pub fn Piece.cover(edit self, air: Air, now: Moment) {
   claim if succeeds { @is_covered() and @drying.wrapping is :tight }
 

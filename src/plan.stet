@@ -3,7 +3,7 @@
 import json { Json }
 import time { Date }
 import ./calendar { Closure, Closures, Days }
-import ./drying { Air, Drying }
+import ./drying { Air, Drying, Wrapping }
 import ./estimate { Range, window_factor }
 import ./kind { Millimeters, Step }
 import ./piece { Piece }
@@ -28,6 +28,7 @@ pub type Reason =
   | wrap_it_yourself
   | wrapping_may_not_hold
   | studio_already_closed
+  | may_not_keep
   | visit_missed
 
 // A warning has a closure if the piece may pass its trimming window during that.
@@ -54,6 +55,9 @@ const night = 16h
 
 // A closure ends at midnight, but nobody can be counted on to reach a piece before noon.
 const reopening_morning = 12h
+
+// Helpers get this long to wrap a kept piece before a cover would be too late.
+const time_to_wrap = 8h
 
 spec fn Outlook.is_open_at(self, when: Moment) -> Bool {
   every closure in @closures { when < closure.starts or closure.ends <= when }
@@ -196,6 +200,61 @@ fn Plan.protect(edit self, piece: Piece, course: Course, paces: Range, outlook: 
   if course.wrapped_at(due).too_dry(paces).earliest < closure.ends + reopening_morning {
     @warnings.push(Warning { reason: :wrapping_may_not_hold, closure: dates })
   }
+}
+
+// Returns when a piece should be covered to last until its owner's visit ends, or none if it would
+// last anyway or can't be covered. For one that has a cover, it's as if that came off now.
+fn wrapping_time(piece: Piece, until: Moment, paces: Range, outlook: Outlook) -> Moment? {
+  too_dry = Course(piece, outlook.air, unwrapped_at: outlook.now).too_dry(paces).earliest
+  if until <= too_dry or piece.details.wrapping is :tight { return none }
+  if piece.stage is :ready_to_trim { return outlook.now }
+
+  // In any weather, each hour sooner that it's covered makes it last bare / covered - 1 hours more.
+  (bare, covered) = (piece.details.wrapping.speed, Wrapping.tight.speed)
+  last_chance = too_dry - (until - too_dry) * covered / (bare - covered)
+  wanted = last_chance - time_to_wrap
+  closure = outlook.closures.first_where(closure => closure.starts <= wanted < closure.ends)
+  max(closure?.eve else wanted, outlook.now)
+}
+
+// Returns when a cover that a closure or a visit needs can come off, or none if neither needs one.
+fn covered_until(piece: Piece, kept_until: Moment?, paces: Range, outlook: Outlook) -> Moment? {
+  reopening = covered_for(piece, paces, outlook)?.ends
+  until = kept_until else return reopening
+  is_needed =
+    piece.stage is :ready_to_trim or wrapping_time(piece, until, paces, outlook) == outlook.now
+  if is_needed { outlook.next_open(max(until, reopening else until)) } else { reopening }
+}
+
+// Adds this wrapping job in place of any later one, and returns when the one that's left is due.
+fn Plan.wrap_by(edit self, wrap: Job) -> Moment {
+  if @jobs.first_where(job => job.task is :wrap and job.due <= wrap.due) is some(sooner) {
+    return sooner.due
+  }
+
+  @jobs.retain(job => job.task is not :wrap)
+  @jobs.push(wrap)
+  wrap.due
+}
+
+// Adds a wrapping job, a warning or both, if a kept piece may be too dry before its visit ends.
+fn Plan.keep(edit self, piece: Piece, paces: Range, outlook: Outlook) {
+  until = @kept_until else return
+  course = Course(piece, outlook.air, unwrapped_at: outlook.now)
+  too_dry = course.too_dry(paces).earliest
+  if until <= too_dry { return }
+
+  covered_from = if piece.is_covered() {
+    some(outlook.now)
+  } else if piece.details.help.wrapping
+      and wrapping_time(piece, until, paces, outlook) is some(wanted) {
+    some(@wrap_by(Job { task: :wrap, due: outlook.next_open(wanted), deadline: too_dry }))
+  } else {
+    none
+  }
+
+  keeps = covered_from is some(from) and until <= course.wrapped_at(from).too_dry(paces).earliest
+  if not keeps { @warnings.push(Warning { reason: :may_not_keep }) }
 }
 
 // The piece may pass its window in the closure, or before noon on the day that it reopens. From the
@@ -344,8 +403,8 @@ pub fn plan_for(piece: Piece, similar: Range, outlook: Outlook) -> Plan {
   proof closures_are_apart(outlook.closures)
   paces = estimate.for_piece(piece.own_range, similar)
   status = visit.status_of(piece, outlook.days, outlook.now)
-  closure = covered_for(piece, paces, outlook)
-  unwrap = Job { task: :unwrap, due: closure?.ends else outlook.now, deadline: none }
+  needed_until = covered_until(piece, status.kept_until, paces, outlook)
+  unwrap = Job { task: :unwrap, due: needed_until else outlook.now, deadline: none }
   if piece.stage is :too_dry_to_trim | :ready_to_fire | :fired {
     var plan = Plan {}
     if piece.is_covered() { plan.jobs.push(unwrap) }
@@ -354,7 +413,7 @@ pub fn plan_for(piece: Piece, similar: Range, outlook: Outlook) -> Plan {
     return plan
   }
 
-  unwrapped_at = if closure is some(next) { next.ends + reopening_morning } else { outlook.now }
+  unwrapped_at = if needed_until is some(day) { day + reopening_morning } else { outlook.now }
   course = Course(piece, outlook.air, unwrapped_at)
 
   step = piece.stage.step
@@ -380,6 +439,7 @@ pub fn plan_for(piece: Piece, similar: Range, outlook: Outlook) -> Plan {
   if piece.is_covered() { plan.jobs.push(unwrap) }
   if step is :trimming { plan.protect(piece, course, paces, outlook) }
   if status.is_missed { plan.warnings.push(Warning { reason: :visit_missed }) }
+  plan.keep(piece, paces, outlook)
   plan
 }
 

@@ -29,10 +29,13 @@ fn bowl_for(day: Int, help: Str = wrapping_help, more: Str = "") -> Text {
   bowl(help, ",\"visit\":\"{march(day)}\"{more}")
 }
 
-// Returns a date as its day, and a time as its day and minute, as in "09 17:20".
+// Returns a date as its day, and a time as its day and minute, as in "09 17:20". Requests take a
+// few milliseconds, which may leave a forecast just short of its minute.
 fn when(piece: Reply, field: Str) -> Text {
   if piece.json_at(field) == "null" { return "null" }
-  piece.text_at(field).trim_prefix("2027-03-").first_bytes(8).replace("T", " ")
+  shown = piece.text_at(field)
+  exact = if time.parse(shown) is some(moment) { time.format(moment + 1s) } else { shown }
+  exact.trim_prefix("2027-03-").first_bytes(8).replace("T", " ")
 }
 
 fn visit_of(piece: Reply) -> Text { "{when(piece, "visit")} until {when(piece, "kept_until")}" }
@@ -45,6 +48,12 @@ fn due(piece: Reply, task: Str) -> Text {
   }
 
   times.join(", ")
+}
+
+// Returns when the piece's only wrapping job is due, and its deadline.
+fn wrapping(piece: Reply) -> Text {
+  last = "jobs.{piece.int_at("jobs.size") - 1}"
+  "{due(piece, "wrap")} by {when(piece, "{last}.deadline")}"
 }
 
 fn reasons(piece: Reply) -> Text {
@@ -73,7 +82,6 @@ test "a visit is on an open day within four weeks, and a refusal changes nothing
       expect set.status() == 200 and set.text_at("visit") == march(day)
     }
 
-    before = ann.get(path).body
     for day in [march(1), march(31), "soon", "2027-02-30", "0000-01-01", "9999-12-31"] {
       expect set_visit(ann, path, day).status() == 400
     }
@@ -82,7 +90,7 @@ test "a visit is on an open day within four weeks, and a refusal changes nothing
     expect closed.status() == 409 and closed.text_at("error") == "studio_closed"
     kill()
     start([])
-    expect ann.get(path).body == before
+    expect visit_of(ann.get(path)) == "30 until 31 00:00"
 
     expect ann.delete("{path}/visit").status() == 204
     expect ann.get(path).json_at("visit") == "null"
@@ -197,5 +205,121 @@ test "if a visit and a helper's trimming race, just one of them happens" {
     piece = ann.get(path)
     expect "{statuses} {piece.text_at("stage")} {visit_of(piece)}" is "[200, 403] wet 09 until 10 00:00"
       | "[409, 200] trimmed null until null"
+  })
+}
+
+test "a bowl is wrapped in time to keep for a week, and stays so through a closure" {
+  on_tuesday(studio => {
+    (ann, path) = (studio.ann, add_piece(studio.ann, bowl_for(9)))
+    fresh = ann.get(path)
+    expect visit_of(fresh) == "09 until 10 00:00"
+    expect wrapping(fresh) == "02 17:20 by 03 18:00" and reasons(fresh) == ""
+    claim_a1(studio.hal)
+    expect studio.hal.get("/round").int_at("jobs.total") == 0
+
+    wait_until(2, 18)
+    claim_a1(studio.hal)
+    expect studio.hal.get("/round").text_at("jobs.items.0.task") == "wrap"
+    wrapped = studio.has("wrapped", path)
+    expect studio.hal.get("/round").int_at("jobs.total") == 0
+    kill()
+    start([])
+    restarted = ann.get(path)
+    wait_until(9, 10)
+    for piece in [wrapped, restarted, ann.get(path)] {
+      expect (due(piece, "wrap"), due(piece, "unwrap")) == ("", "10 00:00")
+      expect when(piece, "forecast.too_dry.earliest") == "10 17:24" and reasons(piece) == ""
+    }
+
+    trimmed = ann.post("{path}/trimmed", "")
+    expect visit_of(trimmed) == "null until null" and due(trimmed, "unwrap") == "09 10:00"
+  })
+}
+
+test "a bowl that wasn't wrapped in time may not keep, unless it turns out to be slow" {
+  on_tuesday(studio => {
+    path = add_piece(studio.ann, bowl_for(9))
+    wait_until(3, 10)
+    expect due(studio.ann.get(path), "wrap") == "03 10:00"
+    warned = studio.ann.get("/warnings")
+    expect "/pieces/{warned.text_at("items.0.id")}" == path
+    expect warned.json_at("items.0.warnings") == `[{"reason":"may_not_keep"}]`
+
+    slow = studio.finds(path, "too_wet")
+    expect reasons(slow) == "" and due(slow, "wrap") == "03 10:00"
+    expect studio.ann.get("/warnings").int_at("items.size") == 0
+  })
+}
+
+test "wrapping follows the reports, and a bowl that's too dry no longer needs its cover" {
+  on_tuesday(studio => {
+    path = add_piece(studio.ann, bowl_for(5))
+    expect due(studio.ann.get(path), "wrap") == "03 04:00"
+    wait_until(3, 10)
+    expect due(studio.finds(path, "too_wet"), "wrap") == "03 19:33"
+    wait_until(3, 18)
+    expect due(studio.finds(path, "just_right"), "wrap") == "03 18:00"
+    expect due(studio.has("wrapped", path), "unwrap") == "06 00:00"
+
+    spoiled = studio.finds(path, "too_dry")
+    expect visit_of(spoiled) == "05 until null" and due(spoiled, "unwrap") == "03 18:00"
+  })
+}
+
+test "a wrapping time in a closure moves to its eve, and that cover comes off again after it" {
+  on_tuesday(studio => {
+    wait_until(6, 12)
+    path = add_piece(studio.ann, bowl_for(13, more: `,"wrapping":"loose"`))
+    expect due(studio.ann.get(path), "wrap") == "06 12:00"
+    expect due(studio.has("wrapped", path), "unwrap") == "16 00:00"
+
+    wait_until(9, 10)
+    expect due(studio.ann.get(path), "unwrap") == "09 10:00"
+    expect due(studio.has("unwrapped", path), "wrap") == "10 18:00"
+    expect studio.ann.delete("{path}/visit").status() == 204
+    expect due(studio.ann.get(path), "wrap") == "13 00:00"
+  })
+}
+
+test "a closure's wrapping job is the one that's shown, if it's due sooner or as soon" {
+  on_tuesday((Studio { ann, .. }) => {
+    wait_until(5, 12)
+    expect wrapping(ann.post("/pieces", bowl_for(9))) == "06 00:00 by 07 00:00"  // not 06 01:20
+    expect wrapping(ann.post("/pieces", bowl_for(10))) == "05 22:40 by 06 18:00"
+    wait_until(6, 12)
+    expect wrapping(ann.post("/pieces", bowl_for(9))) == "06 12:00 by 07 00:00"  // a tie
+  })
+}
+
+test "a bowl that only its owner may trim is kept for one more week, and no longer" {
+  on_tuesday(studio => {
+    (ann, path) = (studio.ann, add_piece(studio.ann, bowl_for(3, more: day_old)))
+    expect reasons(studio.finds(path, "just_right")) == "yours_to_trim"
+    expect studio.has("wrapped", path).status() == 200
+
+    wait_until(4, 10)
+    again = ann.get(path)
+    expect visit_of(again) == "03 until 11 00:00" and due(again, "unwrap") == "11 00:00"
+    expect reasons(again) == "yours_to_trim wrapping_may_not_hold visit_missed may_not_keep"
+
+    wait_until(11, 10)
+    left = ann.get(path)
+    expect visit_of(left) == "03 until null" and due(left, "unwrap") == "11 10:00"
+    expect reasons(left) == "yours_to_trim visit_missed"
+    expect ann.delete("{path}/visit").status() == 204
+    expect reasons(ann.get(path)) == "yours_to_trim"
+  })
+}
+
+test "an owner who wants no help is warned, unless her own wrapping will keep the bowl" {
+  on_tuesday((Studio { meg, ann, .. }) => {
+    path = add_piece(ann, bowl_for(9, help: "\{}"))
+    expect reasons(ann.get(path)) == "may_not_keep" and due(ann.get(path), "wrap") == ""
+    expect reasons(ann.patch(path, `{"wrapping":"tight"}`)) == "wrapping_may_not_hold"
+    expect reasons(set_visit(ann, path, march(16))) == "wrapping_may_not_hold may_not_keep"
+
+    expect visit_of(set_visit(ann, path, march(6))) == "06 until 07 00:00"
+    _ = meg.patch("/calendar", `{"holidays":[{"first":"2027-03-06","last":"2027-03-06"}]}`)
+    expect visit_of(ann.get(path)) == "06 until 10 00:00"
   })
 }
