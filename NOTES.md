@@ -1,6 +1,7 @@
 # Notes
 
 ## Open questions
+- Is eight hours enough to wrap a kept piece? A job that falls due just after the day's last round waits all night. In a simulated term with rounds at 09:00 and 17:00, 29 of 200 pots that need 24 to 30 hours were lost that way, each with a warning. With a round every eight hours, none was.
 - Should a cover stay on once the piece would last without it? As the ticket is written, a wet piece is then no longer at risk, so its unwrapping is due. That happens in the last hours of the visit's day, and does the piece no harm. But if it was only at risk by minutes, it happens minutes after a helper wrapped it.
 - Should a change to the calendar reach back? Today it does, since the day that counts always goes by the current calendar. Closing a day that has passed can make a missed visit count again, and removing a holiday that has begun can make a visit missed at once.
 

@@ -1,6 +1,6 @@
-// Compares a piece's whole plan with a model, as the weather, its wrapping and the calendar change.
-// The model has no meter, and finds each time by walking hour by hour. It follows NOTES.md, except
-// for how much drying to allow before a look, which it takes from plan.stet.
+// Compares a piece's whole plan with a model, as the weather, its wrapping, its visit and the
+// calendar change. The model has no meter, and finds each time by walking hour by hour. It follows
+// NOTES.md, except for how much drying to allow before a look, which it takes from plan.stet.
 import json
 import random
 import time
@@ -10,7 +10,7 @@ import ./drying { Air, Drying, Weather, Wrapping }
 import ./estimate { Finding, Range }
 import ./piece { Details, Help, Piece, Report, Stage }
 import ./plan { ClosureDates, Forecast, Job, Outlook, Plan, Reason, Span, Warning }
-import ./scenes { add_piece, bowl, send_report, with_studio, Studio }
+import ./scenes { add_piece, bowl, send_report, set_visit, with_studio, Studio }
 
 // The model counts hours and days from here.
 const monday = Moment.from_seconds(1_803_859_200)  // 2027-03-01 at 00:00 UTC
@@ -50,6 +50,7 @@ type Model {
   low: Int = 1,  // the paces that its own reports allow
   high: Int = estimate.slowest_pace,
   reported_at: Int? = none,
+  visit: Int? = none,  // a day
   dried: Int = 0,
   changed_at: Int,  // when its wrapping or the weather last changed
   dried_at_change: Int = 0,
@@ -137,24 +138,84 @@ fn Model.covered_for(self, low: Int) -> Closed? {
   if @hour >= next.starts or is_needed { next } else { none }
 }
 
+fn Model.first_open(self, day: Int) -> Int {
+  if @is_closed(day) { @first_open(day + 1) } else { day }
+}
+
+fn Model.is_missed(self) -> Bool { @visit is some(day) and @first_open(day) < @hour / 24 }
+
+// Returns the hour until which the piece is kept.
+fn Model.kept_until(self) -> Int? {
+  var day = @first_open(try @visit)
+  if @is_missed() and not @help.trimming { day = @first_open(day + 7) }
+  if @hour / 24 <= day and @stage is :wet | :ready_to_trim { (day + 1) * 24 } else { none }
+}
+
+fn Model.is_at_risk(self, low: Int) -> Bool {
+  @kept_until() is some(until)
+    and @dried + (until - @hour) * hourly(@weather, @wrapping) > 2 * low * @thickness
+}
+
+// Returns the last moment at which a cover would still keep a piece that's at risk.
+fn Model.last_chance(self, low: Int) -> Moment? {
+  (bare, tight) = (hourly(@weather, @wrapping), hourly(@weather, :tight))
+  var hour = @hour, spare = 2 * low * @thickness - @dried - (try @kept_until() - @hour) * tight
+  if spare < 0 or bare == tight { return none }
+  while spare >= bare - tight {
+    spare -= bare - tight
+    hour += 1
+  }
+
+  at(hour) + 1h * spare / (bare - tight)
+}
+
+fn Model.wrapping_time(self, low: Int) -> Moment? {
+  if not @is_at_risk(low) or @wrapping is :tight { return none }
+  if @stage is :ready_to_trim { return at(@hour) }
+  wanted = (@last_chance(low) else return at(@hour)) - 8h
+  var day = (wanted - monday).micros().floor_div(24h.micros())
+  if not @is_closed(day) { return max(wanted, at(@hour)) }
+  while @is_closed(day) { day -= 1 }
+  at(max(day * 24, @hour))
+}
+
+// Returns the hour at which a cover that's needed comes off.
+fn Model.needed_until(self, low: Int) -> Int? {
+  if @covered_at is not none
+      and @kept_until() is some(until)
+      and (@stage is :ready_to_trim or @wrapping_time(low) == at(@hour)) {
+    return @first_open(until / 24) * 24
+  }
+
+  @covered_for(low)?.ends
+}
+
+fn Model.keep(self, edit plan: Plan, deadline: Moment, low: Int) {
+  if not @is_at_risk(low) { return }
+  var covered_from = @covered_at.map(_ => at(@hour))
+  if @covered_at is none and @help.wrapping and @wrapping_time(low) is some(wanted) {
+    job = Job { task: :wrap, due: @next_open(wanted), deadline }
+    if plan.jobs.size == 1 { plan.jobs.push(job) }
+    if job.due < plan.jobs[1].due { plan.jobs[1] = job }
+    covered_from = plan.jobs[1].due
+  }
+
+  if covered_from is some(from) and @last_chance(low) is some(last) and from <= last { return }
+  plan.warnings.push(Warning { reason: :may_not_keep })
+}
+
 fn Model.plan(self, similar: Range) -> Plan {
   (low, high) = @paces(similar)
-  held = @covered_for(low)
+  held = @needed_until(low)
   cover = Cover {
-    until: if held is some(closed) {
-      closed.ends + 12
-    } else if @covered_at is none {
-      0
-    } else {
-      @hour
-    },
+    until: if held is some(hour) { hour + 12 } else if @covered_at is none { 0 } else { @hour },
   }
 
   too_dry = Span { earliest: @time_of(2 * low, cover), latest: @time_of(2 * high, cover) }
   deadline = if @is_trimmed() { none } else { some(too_dry.earliest) }
   rested = at((@reported_at else -1) + 1)
 
-  var plan = Plan {}
+  var plan = Plan { kept_until: @kept_until().map(hour => at(hour)) }
   match @stage {
     :wet | :trimmed => {
       likeliest = max(min(high, low * 3 / 2), @low * 3 / 2)
@@ -162,7 +223,7 @@ fn Model.plan(self, similar: Range) -> Plan {
       due = @next_open(max(@time_of(min(likeliest, in_time), cover), rested))
       plan.jobs.push(Job { task: :look, due, deadline })
     }
-    :ready_to_trim if @help.trimming => {
+    :ready_to_trim if @help.trimming and @kept_until() is none => {
       plan.jobs.push(Job { task: :trim, due: @next_open(at(@hour)), deadline })
     }
     :ready_to_trim => {
@@ -179,9 +240,12 @@ fn Model.plan(self, similar: Range) -> Plan {
   }
 
   if @covered_at is not none {
-    plan.jobs.push(Job { task: :unwrap, due: at(held?.ends else @hour), deadline: none })
+    plan.jobs.push(Job { task: :unwrap, due: at(held else @hour), deadline: none })
   }
 
+  if @stage is :wet | :ready_to_trim { @protect(edit plan, too_dry, low, cover) }
+  if @is_missed() { plan.warnings.push(Warning { reason: :visit_missed }) }
+  @keep(edit plan, too_dry.earliest, low)
   if @stage is :too_dry_to_trim | :ready_to_fire { return plan }
   plan.forecast = Forecast {
     step: if @is_trimmed() { :firing } else { :trimming },
@@ -189,7 +253,6 @@ fn Model.plan(self, similar: Range) -> Plan {
     too_dry: if @is_trimmed() { none } else { too_dry },
   }
 
-  if not @is_trimmed() { @protect(edit plan, too_dry, low, cover) }
   plan
 }
 
@@ -229,6 +292,8 @@ type Event =
   | uncover
   | report(Finding)
   | trim
+  | visit(Int)
+  | cancel_visit
   | close(weekdays: List<Weekday>, holiday: List<Int>)
 
 fn Model.allows(self, event: Event) -> Bool {
@@ -237,7 +302,7 @@ fn Model.allows(self, event: Event) -> Bool {
       @help.wrapping and not @is_trimmed() and @covered_at is none and @wrapping is not :tight
     :uncover => @covered_at is not none
     :report(:fully_dry) => @stage is :trimmed
-    :report(:just_right | :too_dry) | :trim => not @is_trimmed()
+    :report(:just_right | :too_dry) | :trim | :visit(_) => not @is_trimmed()
     else => true
   }
 }
@@ -263,7 +328,10 @@ fn Model.apply(edit self, event: Event) {
       @stage = :trimmed
       @low = 1
       @high = estimate.slowest_pace
+      @visit = none
     }
+    :visit(day) => @visit = day
+    :cancel_visit => @visit = none
     :close(weekdays, holiday) => {
       @closed_weekdays = weekdays
       @holiday = holiday
@@ -288,6 +356,8 @@ fn Real.apply(edit self, event: Event, now: Moment) {
     :uncover => @piece.uncover(@air, now)
     :report(finding) => _ = @piece.record(Report { finding, by: "hal", at: now }, @air, 1)
     :trim => @piece.mark_trimmed()
+    :visit(day) => @piece.set_visit(date_at(day * 24))
+    :cancel_visit => @piece.cancel_visit()
     :close(weekdays, holiday) => @calendar = calendar_of(weekdays, holiday)
   }
 }
@@ -318,9 +388,26 @@ fn draw_event(edit rng: random.Rng, today: Int) -> Event {
   }
 }
 
+fn draw_visit(edit rng: random.Rng, today: Int) -> Event {
+  if rng.below(8) == 0 { return :cancel_visit }
+  :visit(today + rng.below([2, 5, 9, 29][rng.below(4)]))
+}
+
+// A visit's wrapping time is worked out from a forecast that's already rounded, so it may be a
+// microsecond from the model's.
+fn with_rounding_of(actual: Plan, take expected: Plan) -> Plan {
+  for edit job in expected.jobs {
+    if job.task is not :wrap or expected.kept_until is none { continue }
+    if actual.jobs.last()?.due is some(due) and (due - job.due).abs() <= 1us { job.due = due }
+  }
+
+  expected
+}
+
 test "a piece's forecast, jobs and warnings are the model's, to the microsecond" (seed: u32) {
   var rng = random.new(seed)
-  for _ in 0..4 {
+  for life in 0..8 {
+    has_visits = life >= 4
     (hour, age, percent) = (rng.below(7 * 24), rng.below(30), 50 + rng.below(150))
     (weather, wrapping) = (Weather.all[rng.below(3)], Wrapping.all[rng.below(3)])
     thickness = [1, 3, 6, 6, 7, 12, 25, 100][rng.below(8)]
@@ -343,7 +430,14 @@ test "a piece's forecast, jobs and warnings are the model's, to the microsecond"
     var real = Real { piece: Piece("ann", details, :stoneware, thickness, drying), air }
     for turn in 0..40 {
       today = model.hour / 24
-      event = if turn == 0 { draw_calendar(edit rng, today) } else { draw_event(edit rng, today) }
+      event = if turn == 0 {
+        draw_calendar(edit rng, today)
+      } else if has_visits and (turn == 1 or rng.below(12) == 0) {
+        draw_visit(edit rng, today)
+      } else {
+        draw_event(edit rng, today)
+      }
+
       if not model.allows(event) { continue }
       model.apply(event)
       now = at(model.hour)
@@ -353,7 +447,8 @@ test "a piece's forecast, jobs and warnings are the model's, to the microsecond"
       similar = Range { low: guess.low * percent / 100, high: guess.high * percent / 100 }
       (closures, days) = (real.calendar.closures(now), real.calendar.days())
       outlook = Outlook { now, air: real.air, closures, days }
-      expect plan.plan_for(real.piece, similar, outlook) == model.plan(similar)
+      actual = plan.plan_for(real.piece, similar, outlook)
+      expect actual == with_rounding_of(actual, model.plan(similar))
     }
   }
 }
@@ -369,6 +464,8 @@ fn send(event: Event, path: Str, studio: Studio) -> Reply {
     :uncover => ann.post("{path}/unwrapped", "")
     :report(finding) => send_report(ann, path, finding.name)
     :trim => ann.post("{path}/trimmed", "")
+    :visit(day) => set_visit(ann, path, "{date_at(day * 24)}")
+    :cancel_visit => ann.delete("{path}/visit")
     :close(weekdays, holiday) => meg.patch("/calendar", json.encode(calendar_of(weekdays, holiday)))
   }
 }
