@@ -10,6 +10,7 @@ from concurrent.futures import ThreadPoolExecutor
 
 SHELVES, PER_SHELF, PER_MEMBER = 200, 200, 1000
 PASSWORD = "a long password"
+TODAY = datetime.date.today()
 
 
 def start():
@@ -58,10 +59,22 @@ def fill(first, token):
         member.call("POST", "/pieces", piece(number), 201)
 
 
+def plan_visits(day, token):
+    member = Client(token)
+    for each in member.call("GET", "/pieces?limit=1000")["items"]:
+        assert member.call("PUT", f"/pieces/{each['id']}/visit", {"day": day})["kept_until"]
+
+
+def longest_closure():
+    """Closed from today, for as many years as is allowed, with the latest listed first."""
+    firsts = [TODAY + datetime.timedelta(days=366 * year) for year in range(100)]
+    length = datetime.timedelta(days=365)
+    return {"holidays": [{"first": str(day), "last": str(day + length)} for day in firsts[::-1]]}
+
+
 def busiest_calendar():
     """Closed every other day, and with as many holidays as are allowed."""
-    today = datetime.date.today()
-    days = [str(today + datetime.timedelta(days=2 + 7 * week)) for week in range(100)]
+    days = [str(TODAY + datetime.timedelta(days=2 + 7 * week)) for week in range(100)]
     return {
         "time_zone": "Europe/London",
         "closed_weekdays": ["monday", "wednesday", "friday"],
@@ -111,6 +124,22 @@ try:
     # With no closures there are no warnings, so this looks at every piece.
     meg.call("PATCH", "/calendar", {"closed_weekdays": [], "holidays": []})
     assert not meg.timed("GET", "/warnings")["items"]
+
+    # Every piece that isn't trimmed gets a visit, and the calendar then closes that day.
+    day = str(TODAY + datetime.timedelta(days=23))
+    with ThreadPoolExecutor(len(tokens)) as pool:
+        list(pool.map(lambda token: plan_visits(day, token), tokens[1:]))
+    for calendar in longest_closure(), busiest_calendar():
+        meg.call("PATCH", "/calendar", calendar)
+        assert meg.timed("GET", "/jobs?limit=1000")["total"] > (SHELVES - 5) * PER_SHELF
+        meg.timed("GET", "/round?limit=1000")
+        warned = meg.timed("GET", "/warnings?limit=1000")["items"]
+        assert any({"reason": "may_not_keep"} in each["warnings"] for each in warned)
+    owner = Client(tokens[1])
+    kept = f"/pieces/{owner.call('GET', '/pieces')['items'][0]['id']}"
+    meg.timed("POST", f"{kept}/trimmed", status=403)
+    owner.timed("PUT", f"{kept}/visit", {"day": day}, 409)
+    owner.timed("DELETE", f"{kept}/visit", status=204)
     meg.timed("DELETE", "/round", status=204)
 
     # Someone who has as many pieces as are allowed holds every shelf, and is then removed.
