@@ -5,6 +5,7 @@ import time { Date }
 import ./calendar { Closure, Closures, Days }
 import ./drying { Air, Drying, Wrapping }
 import ./estimate { Range, window_factor }
+import ./keeping { Keeping }
 import ./kind { Millimeters, Step }
 import ./piece { Piece }
 import ./visit
@@ -55,9 +56,6 @@ const night = 16h
 
 // A closure ends at midnight, but nobody can be counted on to reach a piece before noon.
 const reopening_morning = 12h
-
-// Helpers get this long to wrap a kept piece before a cover would be too late.
-const time_to_wrap = 8h
 
 spec fn Outlook.is_open_at(self, when: Moment) -> Bool {
   every closure in @closures { when < closure.starts or closure.ends <= when }
@@ -175,86 +173,58 @@ fn covered_for(piece: Piece, paces: Range, outlook: Outlook) -> Closure? {
   if is_needed { closure } else { none }
 }
 
-// Adds a wrapping job, a warning or both, for the first closure that threatens the piece.
-fn Plan.protect(edit self, piece: Piece, course: Course, paces: Range, outlook: Outlook) {
+data Precautions { wrap: Job? = none, warning: Warning? = none }
+
+// Returns a wrapping job, a warning or both, for the first closure that threatens the piece.
+fn precautions(piece: Piece, course: Course, paces: Range, outlook: Outlook) -> Precautions {
   too_dry = course.too_dry(paces)
-  closure = outlook.closures.first_where(it => threatens(it, too_dry, outlook.now)) else return
+  closure = outlook.closures.first_where(it => threatens(it, too_dry, outlook.now))
+    else return Precautions {}
   dates = ClosureDates { first_day: closure.first_day, reopens_on: closure.reopens_on }
   if course.drying_at(max(closure.starts, outlook.now)).wrapping is :tight {
-    return @warnings.push(Warning { reason: :wrapping_may_not_hold, closure: dates })
+    return Precautions { warning: Warning { reason: :wrapping_may_not_hold, closure: dates } }
   }
 
   if closure.starts <= outlook.now {
-    return @warnings.push(Warning { reason: :studio_already_closed, closure: dates })
+    return Precautions { warning: Warning { reason: :studio_already_closed, closure: dates } }
   }
 
   if not piece.details.help.wrapping {
-    return @warnings.push(Warning { reason: :wrap_it_yourself, closure: dates })
+    return Precautions { warning: Warning { reason: :wrap_it_yourself, closure: dates } }
   }
 
   due = max(closure.eve, outlook.now)
-  @jobs.push(Job { task: :wrap, due, deadline: closure.starts })
+  wrap = Job { task: :wrap, due, deadline: closure.starts }
 
   // If the window may end before the eve, the looks until then will tell more than a warning could.
-  if outlook.now < closure.eve and too_dry.earliest < closure.eve { return }
+  if outlook.now < closure.eve and too_dry.earliest < closure.eve { return Precautions { wrap } }
   if course.wrapped_at(due).too_dry(paces).earliest < closure.ends + reopening_morning {
-    @warnings.push(Warning { reason: :wrapping_may_not_hold, closure: dates })
+    return Precautions { wrap, warning: Warning { reason: :wrapping_may_not_hold, closure: dates } }
   }
-}
 
-// Returns when a piece should be covered to last until its owner's visit ends, or none if it would
-// last anyway or can't be covered. For one that has a cover, it's as if that came off now.
-fn wrapping_time(piece: Piece, until: Moment, paces: Range, outlook: Outlook) -> Moment? {
-  too_dry = Course(piece, outlook.air, unwrapped_at: outlook.now).too_dry(paces).earliest
-  if until <= too_dry or piece.details.wrapping is :tight { return none }
-  if piece.stage is :ready_to_trim { return outlook.now }
-
-  // In any weather, each hour sooner that it's covered makes it last bare / covered - 1 hours more.
-  (bare, covered) = (piece.details.wrapping.speed, Wrapping.tight.speed)
-  last_chance = too_dry - (until - too_dry) * covered / (bare - covered)
-  wanted = last_chance - time_to_wrap
-  closure = outlook.closures.first_where(closure => closure.starts <= wanted < closure.ends)
-  max(closure?.eve else wanted, outlook.now)
+  Precautions { wrap }
 }
 
 // Returns when a cover that a closure or a visit needs can come off, or none if neither needs one.
-fn covered_until(piece: Piece, kept_until: Moment?, paces: Range, outlook: Outlook) -> Moment? {
+fn covered_until(piece: Piece, keeping: Keeping?, paces: Range, outlook: Outlook) -> Moment? {
   reopening = covered_for(piece, paces, outlook)?.ends
-  until = kept_until else return reopening
-  is_needed =
-    piece.stage is :ready_to_trim or wrapping_time(piece, until, paces, outlook) == outlook.now
-  if is_needed { outlook.next_open(max(until, reopening else until)) } else { reopening }
-}
-
-// Adds this wrapping job in place of any later one, and returns when the one that's left is due.
-fn Plan.wrap_by(edit self, wrap: Job) -> Moment {
-  if @jobs.first_where(job => job.task is :wrap and job.due <= wrap.due) is some(sooner) {
-    return sooner.due
+  if keeping is some(kept) and kept.needs_cover(piece, outlook.now) {
+    return outlook.next_open(max(kept.until, reopening else kept.until))
   }
 
-  @jobs.retain(job => job.task is not :wrap)
-  @jobs.push(wrap)
-  wrap.due
+  reopening
 }
 
-// Adds a wrapping job, a warning or both, if a kept piece may be too dry before its visit ends.
-fn Plan.keep(edit self, piece: Piece, paces: Range, outlook: Outlook) {
-  until = @kept_until else return
-  course = Course(piece, outlook.air, unwrapped_at: outlook.now)
-  too_dry = course.too_dry(paces).earliest
-  if until <= too_dry { return }
+fn wrap_for_visit(piece: Piece, keeping: Keeping?, outlook: Outlook) -> Job? {
+  kept = try keeping
+  if piece.is_covered() or not piece.details.help.wrapping { return none }
+  Job { task: :wrap, due: outlook.next_open(try kept.wrapping_time), deadline: kept.too_dry }
+}
 
-  covered_from = if piece.is_covered() {
-    some(outlook.now)
-  } else if piece.details.help.wrapping
-      and wrapping_time(piece, until, paces, outlook) is some(wanted) {
-    some(@wrap_by(Job { task: :wrap, due: outlook.next_open(wanted), deadline: too_dry }))
-  } else {
-    none
-  }
-
-  keeps = covered_from is some(from) and until <= course.wrapped_at(from).too_dry(paces).earliest
-  if not keeps { @warnings.push(Warning { reason: :may_not_keep }) }
+// Returns the job that's due sooner, or the first on a tie.
+fn sooner(first: Job?, second: Job?) -> Job? {
+  if first is some(one) and second is some(other) and other.due < one.due { return second }
+  first else second
 }
 
 // The piece may pass its window in the closure, or before noon on the day that it reopens. From the
@@ -403,7 +373,8 @@ pub fn plan_for(piece: Piece, similar: Range, outlook: Outlook) -> Plan {
   proof closures_are_apart(outlook.closures)
   paces = estimate.for_piece(piece.own_range, similar)
   status = visit.status_of(piece, outlook.days, outlook.now)
-  needed_until = covered_until(piece, status.kept_until, paces, outlook)
+  keeping = status.kept_until.map(until => Keeping(piece, until, paces, outlook))
+  needed_until = covered_until(piece, keeping, paces, outlook)
   unwrap = Job { task: :unwrap, due: needed_until else outlook.now, deadline: none }
   if piece.stage is :too_dry_to_trim | :ready_to_fire | :fired {
     var plan = Plan {}
@@ -437,9 +408,17 @@ pub fn plan_for(piece: Piece, similar: Range, outlook: Outlook) -> Plan {
   }
 
   if piece.is_covered() { plan.jobs.push(unwrap) }
-  if step is :trimming { plan.protect(piece, course, paces, outlook) }
+  if step is not :trimming { return plan }
+
+  for_closure = precautions(piece, course, paces, outlook)
+  wrap = sooner(for_closure.wrap, wrap_for_visit(piece, keeping, outlook))
+  if wrap is some(job) { plan.jobs.push(job) }
+  if for_closure.warning is some(warning) { plan.warnings.push(warning) }
   if status.is_missed { plan.warnings.push(Warning { reason: :visit_missed }) }
-  plan.keep(piece, paces, outlook)
+  if keeping is some(kept) and not kept.will_keep(piece, wrap?.due, outlook.air) {
+    plan.warnings.push(Warning { reason: :may_not_keep })
+  }
+
   plan
 }
 

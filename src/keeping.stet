@@ -1,0 +1,63 @@
+// What it takes for a kept piece to last until its owner's visit is over.
+import ./drying { Air, Drying, Wrapping }
+import ./estimate { Range, window_factor }
+import ./piece { Piece }
+import ./plan { Outlook }
+
+// Helpers get this long to wrap a piece before a cover would be too late.
+const time_to_wrap = 8h
+
+pub data Keeping {
+  until: Moment,
+  spoils_at: Duration,  // the least drying after which the piece may be too dry
+  too_dry: Moment,      // when it would have that, if any cover came off now
+  wrapping_time: Moment?,
+}
+
+pub fn Keeping.new(piece: Piece, until: Moment, paces: Range, outlook: Outlook) -> Keeping {
+  spoils_at = Duration.from_seconds(window_factor * paces.low * piece.thickness_mm)
+  bare = if piece.is_covered() {
+    piece.drying.rewrapped(piece.details.wrapping, outlook.air, outlook.now)
+  } else {
+    piece.drying
+  }
+
+  too_dry = bare.reaches(spoils_at, outlook.air)
+  Keeping {
+    until,
+    spoils_at,
+    too_dry,
+    wrapping_time: wrapping_time(piece, too_dry, until, outlook),
+  }
+}
+
+// Returns the last moment at which a cover makes a piece last `until`, which is the same in any
+// weather. Each hour sooner that it goes on gains a whole number of hours.
+fn last_chance(bare: Wrapping, too_dry: Moment, until: Moment) -> Moment {
+  require bare is not :tight
+
+  gain = bare.speed / Wrapping.tight.speed - 1
+  too_dry - (until - too_dry) / gain
+}
+
+// Returns none if the piece will last anyway, or if a cover wouldn't slow it.
+fn wrapping_time(piece: Piece, too_dry: Moment, until: Moment, outlook: Outlook) -> Moment? {
+  if until <= too_dry or piece.details.wrapping is :tight { return none }
+  if piece.stage is :ready_to_trim { return outlook.now }
+
+  wanted = last_chance(piece.details.wrapping, too_dry, until) - time_to_wrap
+  closure = outlook.closures.first_where(closure => closure.starts <= wanted < closure.ends)
+  max(closure?.eve else wanted, outlook.now)
+}
+
+pub fn Keeping.needs_cover(self, piece: Piece, now: Moment) -> Bool {
+  piece.stage is :ready_to_trim or @wrapping_time == now
+}
+
+// Whether the piece will last as it is, or once it's wrapped at the time that's given.
+pub fn Keeping.will_keep(self, piece: Piece, wrapped_at: Moment?, air: Air) -> Bool {
+  if @until <= @too_dry { return true }
+  if piece.is_covered() { return @until <= piece.drying.reaches(@spoils_at, air) }
+  wrapped_at is some(when)
+    and @until <= piece.drying.rewrapped(:tight, air, when).reaches(@spoils_at, air)
+}
