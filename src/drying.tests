@@ -36,3 +36,20 @@ test "the meter agrees with adding up each stretch of time" (changes: List<Chang
   target = total + Int(more) * 1m
   expect (drying.amount_at(air, drying.reaches(target, air)) - target).abs() < 1ms
 }
+
+// The proof that wrapping a kept piece isn't at once undone takes this as given.
+test "at whole milliseconds, a cover that comes straight off leaves the forecast as it was" (
+  changes: List<(u32, Weather, Wrapping)>,
+  seconds: u32,
+) {
+  var air = Air {}, now = start
+  var drying = Drying.start(:open, 0s, air, now)
+  amount = Duration.from_seconds(Int(seconds) % 1_000_000)
+  for (ms, weather, wrapping) in changes {
+    now += Duration.from_ms(Int(ms) % 100_000_000)
+    again = drying.rewrapped(:tight, air, now).rewrapped(drying.wrapping, air, now)
+    expect again.reaches(amount, air) == max(drying.reaches(amount, air), now)
+    air = air.with_weather(weather, now)
+    if wrapping != drying.wrapping { drying = drying.rewrapped(wrapping, air, now) }
+  }
+}

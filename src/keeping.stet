@@ -31,6 +31,12 @@ pub fn Keeping.new(piece: Piece, until: Moment, paces: Range, outlook: Outlook) 
   }
 }
 
+// A piece that would be too dry at `too_dry` lasts `until` if it's left `bare` up to `when`, and
+// then dries at a tenth of the open air's speed.
+pub spec fn can_wait(when: Moment, bare: Wrapping, too_dry: Moment, until: Moment) -> Bool {
+  (too_dry.micros() - when.micros()) * bare.speed >= (until.micros() - when.micros()) * 10
+}
+
 // Returns the last moment at which a cover makes a piece last `until`, which is the same in any
 // weather. Each hour sooner that it goes on gains a whole number of hours.
 fn last_chance(bare: Wrapping, too_dry: Moment, until: Moment) -> Moment {
@@ -41,13 +47,46 @@ fn last_chance(bare: Wrapping, too_dry: Moment, until: Moment) -> Moment {
 }
 
 // Returns none if the piece will last anyway, or if a cover wouldn't slow it.
-fn wrapping_time(piece: Piece, too_dry: Moment, until: Moment, outlook: Outlook) -> Moment? {
+pub fn wrapping_time(piece: Piece, too_dry: Moment, until: Moment, outlook: Outlook) -> Moment? {
+  claim (result is none) == (until <= too_dry or piece.details.wrapping is :tight)
+  claim if result is some(when) and when != outlook.now {
+    outlook.now < when
+      and piece.stage is not :ready_to_trim
+      and outlook.is_open_at(when)
+      and can_wait(when + 8h - 1us, piece.details.wrapping, too_dry, until)
+  }
+
+  proof plan.closures_are_apart(outlook.closures)
   if until <= too_dry or piece.details.wrapping is :tight { return none }
   if piece.stage is :ready_to_trim { return outlook.now }
 
   wanted = last_chance(piece.details.wrapping, too_dry, until) - time_to_wrap
   closure = outlook.closures.first_where(closure => closure.starts <= wanted < closure.ends)
   max(closure?.eve else wanted, outlook.now)
+}
+
+// A piece's wrapping time doesn't go by its cover, nor by how long it has been overdue.
+pub proof fn cover_leaves_wrapping_time(
+  bare: Piece,
+  covered: Piece,
+  too_dry: Moment,
+  until: Moment,
+  outlook: Outlook,
+) {
+  require covered.stage == bare.stage,
+    covered.details.wrapping == bare.details.wrapping,
+    outlook.now < until
+  claim wrapping_time(covered, max(too_dry, outlook.now), until, outlook)
+    == wrapping_time(bare, too_dry, until, outlook)
+
+  if too_dry < outlook.now {
+    prove wrapping_time(bare, too_dry, until, outlook) is not some(when) or when == outlook.now
+    prove wrapping_time(covered, outlook.now, until, outlook) is not some(when)
+      or when == outlook.now
+  } else {
+    prove wrapping_time(covered, too_dry, until, outlook)
+      == wrapping_time(bare, too_dry, until, outlook)
+  }
 }
 
 pub fn Keeping.needs_cover(self, piece: Piece, now: Moment) -> Bool {

@@ -5,7 +5,7 @@ import time { Date }
 import ./calendar { Closure, Closures, Days }
 import ./drying { Air, Drying, Wrapping }
 import ./estimate { Range, window_factor }
-import ./keeping { Keeping }
+import ./keeping { Keeping, can_wait, wrapping_time }
 import ./kind { Millimeters, Step }
 import ./piece { Piece }
 import ./visit
@@ -57,12 +57,12 @@ const night = 16h
 // A closure ends at midnight, but nobody can be counted on to reach a piece before noon.
 const reopening_morning = 12h
 
-spec fn Outlook.is_open_at(self, when: Moment) -> Bool {
+pub spec fn Outlook.is_open_at(self, when: Moment) -> Bool {
   every closure in @closures { when < closure.starts or closure.ends <= when }
 }
 
 // Each closure is over by the eve of every later one, and not just of the next.
-proof fn closures_are_apart(closures: [Closure]) {
+pub proof fn closures_are_apart(closures: [Closure]) {
   require every i in 1..closures.size { closures[i - 1].ends <= closures[i].eve }
   claim every later in 0..closures.size {
     every earlier in 0..later { closures[earlier].ends <= closures[later].eve }
@@ -177,6 +177,17 @@ data Precautions { wrap: Job? = none, warning: Warning? = none }
 
 // Returns a wrapping job, a warning or both, for the first closure that threatens the piece.
 fn precautions(piece: Piece, course: Course, paces: Range, outlook: Outlook) -> Precautions {
+  spec risk = first_risk_of(course.too_dry(paces), outlook)
+  claim (risk is none) == (result.wrap is none and result.warning is none)
+  claim if result.wrap is some(job) {
+    piece.details.help.wrapping and risk is some(closure) and job.wraps_for(closure, outlook.now)
+  }
+
+  claim if result.warning is some(warning) { risk is some(closure) and warning.is_about(closure) }
+  claim if risk is some(closure) and outlook.now < closure.starts and piece.details.help.wrapping {
+    result.wrap is not none or course.drying_at(closure.starts).wrapping is :tight
+  }
+
   too_dry = course.too_dry(paces)
   closure = outlook.closures.first_where(it => threatens(it, too_dry, outlook.now))
     else return Precautions {}
@@ -250,15 +261,25 @@ spec fn Warning.is_about(self, closure: Closure) -> Bool {
     and dates.reopens_on == closure.reopens_on
 }
 
+// A kept piece may have its visit's job in place of the closure's, if that's due sooner.
+spec fn Plan.wraps_in_time(self, closure: Closure, now: Moment) -> Bool {
+  any job in @jobs {
+    job.wraps_for(closure, now)
+      or @kept_until is not none and job.task is :wrap and job.due < closure.eve
+  }
+}
+
 spec fn Plan.has_precaution(self, closure: Closure, now: Moment) -> Bool {
-  (any job in @jobs { job.wraps_for(closure, now) })
-    or any warning in @warnings { warning.is_about(closure) }
+  @wraps_in_time(closure, now) or any warning in @warnings { warning.is_about(closure) }
+}
+
+spec fn first_risk_of(too_dry: Span, outlook: Outlook) -> Closure? {
+  outlook.closures.first_where(closure => is_at_risk(too_dry, closure, outlook.now))
 }
 
 // Returns the first closure that puts the piece at risk, going by the plan's forecast.
 spec fn Plan.first_risk(self, outlook: Outlook) -> Closure? {
-  too_dry = try @forecast?.too_dry
-  outlook.closures.first_where(closure => is_at_risk(too_dry, closure, outlook.now))
+  first_risk_of(try @forecast?.too_dry, outlook)
 }
 
 // The least drying after which the piece may be too dry to trim.
@@ -277,8 +298,24 @@ spec fn needs_cover(closure: Closure, piece: Piece, similar: Range, outlook: Out
       and (piece.drying.since >= closure.eve or too_dry < closure.ends + 12h))
 }
 
+// The earliest that the piece may be too dry, if any cover came off now.
+spec fn spoils_uncovered(piece: Piece, similar: Range, outlook: Outlook) -> Moment {
+  uncovered = piece.drying.rewrapped(piece.details.wrapping, outlook.air, outlook.now)
+  drying = if piece.is_covered() { uncovered } else { piece.drying }
+  drying.reaches(least_to_spoil(piece, similar), outlook.air)
+}
+
+spec fn Plan.outlasts_visit(self, job: Job) -> Bool {
+  @kept_until is some(until) and until <= job.due
+}
+
+spec fn Plan.warns(self, reason: Reason) -> Bool {
+  any warning in @warnings { warning.reason == reason }
+}
+
 pub fn plan_for(piece: Piece, similar: Range, outlook: Outlook) -> Plan {
   spec now = outlook.now
+  spec spoils_bare = spoils_uncovered(piece, similar, outlook)
 
   // Every piece that may yet be trimmed has a forecast of when it will be too dry. If any part of
   // that is in a closure, then that closure or an earlier one is the piece's first risk.
@@ -309,13 +346,17 @@ pub fn plan_for(piece: Piece, similar: Range, outlook: Outlook) -> Plan {
       and piece.details.help.wrapping
       and piece.drying.wrapping is not :tight
       and not piece.is_covered() {
-    any job in result.jobs { job.wraps_for(closure, now) }
+    result.wraps_in_time(closure, now)
   }
 
-  // It gets no other wrapping job, and no warning about another closure.
+  // It gets no other wrapping job but a visit's, and no warning about another closure.
   claim every job in result.jobs {
     if job.task is :wrap {
       result.first_risk(outlook) is some(closure) and job.wraps_for(closure, now)
+        or result.kept_until is some(until)
+          and not piece.is_covered()
+          and spoils_bare < until
+          and job.deadline == spoils_bare
     }
   }
 
@@ -332,17 +373,19 @@ pub fn plan_for(piece: Piece, similar: Range, outlook: Outlook) -> Plan {
   claim piece.is_covered() == any job in result.jobs { job.task is :unwrap }
 
   // That job waits for the end of a closure that needs the cover. It's due at once unless one is
-  // under way or starts tonight.
+  // under way or starts tonight. If the piece is kept, it may wait until that's over instead.
   claim every job in result.jobs {
     if job.task is :unwrap {
       every closure in outlook.closures {
-        if needs_cover(closure, piece, similar, outlook) { job.due == closure.ends }
+        if needs_cover(closure, piece, similar, outlook) {
+          job.due == closure.ends or job.due > closure.ends and result.outlasts_visit(job)
+        }
       }
     }
   }
 
   claim every job in result.jobs {
-    if job.task is :unwrap and job.due != now {
+    if job.task is :unwrap and job.due != now and not result.outlasts_visit(job) {
       any closure in outlook.closures { closure.eve <= now and job.due == closure.ends }
     }
   }
@@ -362,7 +405,7 @@ pub fn plan_for(piece: Piece, similar: Range, outlook: Outlook) -> Plan {
   // Nobody is asked to trim a piece that wasn't found just right, or to give unwanted help.
   claim every job in result.jobs {
     if job.task is :trim {
-      piece.stage is :ready_to_trim and piece.details.help.trimming
+      piece.stage is :ready_to_trim and piece.details.help.trimming and result.kept_until is none
     }
   }
 
@@ -370,11 +413,91 @@ pub fn plan_for(piece: Piece, similar: Range, outlook: Outlook) -> Plan {
     if job.task is :wrap { piece.details.help.wrapping }
   }
 
+  // It shows where the piece's visit stands.
+  claim result.kept_until == visit.status_of(piece, outlook.days, now).kept_until
+  claim if result.kept_until is some(until) { now < until }
+  claim result.warns(:visit_missed) == visit.status_of(piece, outlook.days, now).is_missed
+
+  // A kept piece is warned about just if nothing makes it last: not its own wrapping, nor the cover
+  // that it has, nor one that's put on when its job is due.
+  claim if result.kept_until is some(until) {
+    least = least_to_spoil(piece, similar)
+    lasts = until <= spoils_bare
+      or piece.is_covered() and until <= piece.drying.reaches(least, outlook.air)
+      or not piece.is_covered() and any job in result.jobs {
+        job.task is :wrap
+          and until
+            <= piece.drying.rewrapped(:tight, outlook.air, job.due).reaches(least, outlook.air)
+      }
+
+    lasts != result.warns(:may_not_keep)
+  }
+
+  claim if result.warns(:may_not_keep) { result.kept_until is not none }
+
+  // That warning doesn't stand in for a job that a helper could do. The job is due as soon as can
+  // be, unless the piece is wet and a cover eight hours later would still be in time.
+  claim if result.kept_until is some(until)
+      and spoils_bare < until
+      and piece.details.help.wrapping
+      and piece.details.wrapping is not :tight
+      and not piece.is_covered() {
+    any job in result.jobs {
+      job.task is :wrap
+        and (job.due == outlook.next_open(now)
+          or piece.stage is :wet
+            and can_wait(job.due + 8h - 1us, piece.details.wrapping, spoils_bare, until))
+    }
+  }
+
+  // A visit's job to wrap the piece is only due once its wrapping time has come, and then no job
+  // takes a cover off until the visit is over.
+  claim if result.kept_until is some(until) {
+    every job in result.jobs {
+      if wrapping_time(piece, spoils_bare, until, outlook) == now {
+        job.task is not :unwrap or until <= job.due
+      } else {
+        job.task is not :wrap
+          or now < job.due
+          or result.first_risk(outlook) is some(closure) and job.wraps_for(closure, now)
+      }
+    }
+  }
+
+  // A kept piece's cover stays on until its visit is over, unless it's wet, and would either last
+  // without one or could still be saved by another in eight hours.
+  claim if result.kept_until is some(until) and piece.details.wrapping is not :tight {
+    every job in result.jobs {
+      if job.task is :unwrap and job.due < until {
+        piece.stage is :wet
+          and (until <= spoils_bare
+            or can_wait(now + 8h, piece.details.wrapping, spoils_bare, until))
+      }
+    }
+  }
+
   proof closures_are_apart(outlook.closures)
   paces = estimate.for_piece(piece.own_range, similar)
   status = visit.status_of(piece, outlook.days, outlook.now)
   keeping = status.kept_until.map(until => Keeping(piece, until, paces, outlook))
   needed_until = covered_until(piece, keeping, paces, outlook)
+  prove keeping?.until == status.kept_until
+  prove if keeping is some(kept) {
+    kept.too_dry == spoils_bare and kept.spoils_at == least_to_spoil(piece, similar)
+  }
+
+  prove every closure in outlook.closures {
+    if piece.is_covered() and needs_cover(closure, piece, similar, outlook) {
+      covered_for(piece, paces, outlook) == closure
+    }
+  }
+
+  prove if keeping is some(kept)
+      and piece.details.wrapping is not :tight
+      and not kept.needs_cover(piece, now) {
+    kept.until <= spoils_bare or can_wait(now + 8h, piece.details.wrapping, spoils_bare, kept.until)
+  }
+
   unwrap = Job { task: :unwrap, due: needed_until else outlook.now, deadline: none }
   if piece.stage is :too_dry_to_trim | :ready_to_fire | :fired {
     var plan = Plan {}
@@ -412,6 +535,17 @@ pub fn plan_for(piece: Piece, similar: Range, outlook: Outlook) -> Plan {
 
   for_closure = precautions(piece, course, paces, outlook)
   wrap = sooner(for_closure.wrap, wrap_for_visit(piece, keeping, outlook))
+  prove if keeping is some(kept)
+      and kept.wrapping_time is not none
+      and not piece.is_covered()
+      and piece.details.help.wrapping {
+    wrap is some(job)
+      and job.task is :wrap
+      and (job.due == outlook.next_open(now)
+        or piece.stage is :wet
+          and can_wait(job.due + 8h - 1us, piece.details.wrapping, spoils_bare, kept.until))
+  }
+
   if wrap is some(job) { plan.jobs.push(job) }
   if for_closure.warning is some(warning) { plan.warnings.push(warning) }
   if status.is_missed { plan.warnings.push(Warning { reason: :visit_missed }) }
@@ -423,8 +557,8 @@ pub fn plan_for(piece: Piece, similar: Range, outlook: Outlook) -> Plan {
 }
 
 // This is the harm that a wrong unwrapping job would do, so it doesn't ask what needs a cover. A
-// helper who unwraps a piece when asked isn't then asked to wrap it again that day, and hasn't put
-// it at risk in a closure that starts tonight.
+// helper who unwraps a piece when asked isn't at once asked to wrap it again, and hasn't put it at
+// risk in a closure that starts tonight.
 pub fn unwrapping_is_safe(take piece: Piece, similar: Range, outlook: Outlook) -> ProofOnly<Bool> {
   claim succeeds and result
 
@@ -433,11 +567,71 @@ pub fn unwrapping_is_safe(take piece: Piece, similar: Range, outlook: Outlook) -
     return proof_only(true)
   }
 
+  spec covered = piece
   piece.uncover(outlook.air, outlook.now)
   after = plan_for(piece, similar, outlook)
+  prove after.kept_until == plan_for(covered, similar, outlook).kept_until
+  prove spoils_uncovered(piece, similar, outlook) == spoils_uncovered(covered, similar, outlook)
+  prove if after.kept_until is some(until) {
+    wrapping_time(piece, spoils_uncovered(piece, similar, outlook), until, outlook) != outlook.now
+  }
+
+  prove after.first_risk(outlook) is not some(closure) or closure.eve > outlook.now
   proof_only(
     (every job in after.jobs {
       if job.task is :wrap { job.due > outlook.now }
     }) and (after.first_risk(outlook) is not some(closure) or closure.eve > outlook.now)
+  )
+}
+
+// Likewise, a helper who wraps a piece when asked isn't at once asked to unwrap it. This leaves out
+// a kept piece if recording its cover rounds its forecast. That can't happen with times in whole
+// milliseconds, which is how they're saved.
+pub fn wrapping_is_safe(take piece: Piece, similar: Range, outlook: Outlook) -> ProofOnly<Bool> {
+  claim succeeds and result
+
+  spec bare = piece
+  asked = plan_for(piece, similar, outlook)
+  if not asked.jobs.any(job => job.task is :wrap and job.due <= outlook.now) {
+    return proof_only(true)
+  }
+
+  piece.cover(outlook.air, outlook.now) catch _ { return proof_only(true) }
+  after = plan_for(piece, similar, outlook)
+  spec was = spoils_uncovered(bare, similar, outlook)
+  spec spoils = spoils_uncovered(piece, similar, outlook)
+  prove after.kept_until == asked.kept_until
+  if after.kept_until is some(until) {
+    proof keeping.cover_leaves_wrapping_time(bare, piece, was, until, outlook)
+  }
+
+  prove if asked.first_risk(outlook) is some(closure)
+      and closure.eve <= outlook.now < closure.starts {
+    needs_cover(closure, piece, similar, outlook)
+  }
+
+  spec is_rounded = after.kept_until is not none and spoils != max(was, outlook.now)
+  prove not bare.is_covered()
+  prove (asked.first_risk(outlook) is some(closure) and closure.eve <= outlook.now < closure.starts)
+    or asked.kept_until is some(until) and wrapping_time(bare, was, until, outlook) == outlook.now
+  prove if asked.first_risk(outlook) is some(closure)
+      and closure.eve <= outlook.now < closure.starts {
+    every job in after.jobs {
+      if job.task is :unwrap { job.due >= closure.ends }
+    }
+  }
+
+  prove if not is_rounded
+      and asked.kept_until is some(until)
+      and wrapping_time(bare, was, until, outlook) == outlook.now {
+    every job in after.jobs {
+      if job.task is :unwrap { job.due >= until }
+    }
+  }
+
+  proof_only(
+    is_rounded or every job in after.jobs {
+      if job.task is :unwrap { job.due > outlook.now }
+    }
   )
 }

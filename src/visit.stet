@@ -23,6 +23,21 @@ const days_to_second_chance = 7
 pub data Status { kept_until: Moment? = none, is_missed: Bool = false }
 
 pub fn status_of(piece: Piece, days: Days, now: Moment) -> Status {
+  spec day_ends = piece.visit.map(given => days.end_of(days.first_open(given.day_number())))
+
+  // Until the day that counts has ended, a piece that may yet be trimmed is kept. From then on the
+  // visit is missed, and it doesn't stand in the way of trimming help that was asked for.
+  claim result.is_missed == (day_ends is some(end) and end <= now)
+  claim if piece.stage is :wet | :ready_to_trim and not result.is_missed {
+    result.kept_until == day_ends
+  }
+
+  claim if result.kept_until is some(until) {
+    now < until
+      and piece.stage is :wet | :ready_to_trim
+      and not (result.is_missed and piece.details.help.trimming)
+  }
+
   given = piece.visit else return Status {}
   day = days.first_open(given.day_number())
   var until = days.end_of(day)

@@ -323,3 +323,12 @@ test "an owner who wants no help is warned, unless her own wrapping will keep th
     expect visit_of(ann.get(path)) == "06 until 10 00:00"
   })
 }
+
+test "the server saves times in whole milliseconds, as the proof about wrapping takes as given" {
+  on_tuesday(studio => {
+    path = add_piece(studio.ann, bowl_for(9))
+    move_clock(250us)
+    saved = time.parse(studio.finds(path, "too_wet").text_at("last_report.at"))
+    expect saved.map(at => at.micros() % 1_000) == 0
+  })
+}
