@@ -1,6 +1,6 @@
 # Not Dry Enough Yet
 
-A pottery studio's queue, as an HTTP service. Members register pieces and the help they want. Helpers claim rounds of shelves and report too wet, just right or too dry. The service learns from that when each piece and similar ones will be ready, schedules the next look, adds wrapping jobs before closed days, and lists the pieces that are ready to fire.
+A pottery studio's queue, as an HTTP service. Members register pieces and the help they want. Helpers claim rounds of shelves and report too wet, just right or too dry. The service learns from that when each piece and similar ones will be ready, schedules the next look, adds wrapping jobs before closed days, keeps a pot for an owner who'll trim it later, and lists the pieces that are ready to fire.
 
 ## Running it
 
@@ -26,6 +26,22 @@ That adds the first manager and serves http://127.0.0.1:8080, with its data in d
     api POST /pieces/$id/reports '{"finding":"fully_dry"}'
     api GET /firing-list
 
+## Keeping a pot until you're back
+
+A member who comes once a week, and trims their own work, gives the day of their next class:
+
+    id=$(api POST /pieces '{"name":"mug","shelf":"a1","thickness_mm":6,"help":{"wrapping":true},
+      "visit":"'$(date -d 'next tuesday' +%F)'"}' | jq -r .id)
+    api GET /pieces/$id    # its kept_until, and when helpers will wrap it
+    api GET /warnings      # may_not_keep, if a cover won't be enough
+
+    api PUT /pieces/$id/visit '{"day":"'$(date -d 'next wednesday' +%F)'"}'    # if plans change
+    api POST /pieces/$id/trimmed    # at the class, which ends the visit
+
+Until that day ends, nobody else can trim the pot. If it may be too dry by then, helpers get a job to wrap it, and leave the cover on while it's needed. If you don't come, it gets `visit_missed`. Helpers then trim it if you asked for that, and otherwise it's kept for one more week. NOTES.md has the exact rules.
+
+**Keeping relies on helpers' rounds.** The service only asks for the wrapping, normally eight hours before a cover would be too late. If nobody comes in that time, as may happen overnight, the pot gets `may_not_keep`, and may be too dry. Without wrapping help, set its `wrapping` to `tight` yourself.
+
 ## The API
 
 The roles are `applicant`, `member`, `helper` and `manager`, and each may do what those before it may. A *holder* is the helper whose round has the piece's shelf.
@@ -45,7 +61,7 @@ The roles are `applicant`, `member`, `helper` and `manager`, and each may do wha
 | `PATCH /calendar` | manager | `time_zone`, `closed_weekdays`, and `holidays` as `[{"first":"2027-12-24","last":"2028-01-02"}]` |
 | `POST /pieces` | member | `name`, `shelf`, `thickness_mm` and `help`. Optionally `hours_old`, `clay` (`stoneware`, `earthenware`, `porcelain`), `wrapping` (`open`, `loose`, `tight`) and `visit` |
 | `GET /pieces` | member | Your own, newest first |
-| `GET /pieces/:id` | owner, helper | With its `stage`, `forecast`, `jobs`, `warnings`, `postponements` and `failures` |
+| `GET /pieces/:id` | owner, helper | With its `stage`, `visit`, `kept_until`, `forecast`, `jobs`, `warnings`, `postponements` and `failures` |
 | `PATCH /pieces/:id` | owner | `name`, `shelf`, `wrapping`, `help` |
 | `PUT /pieces/:id/visit`, `DELETE /pieces/:id/visit` | owner | Takes the `day` on which you'll trim it, from today to 28 days ahead. A closed day gets 409 `studio_closed`, and a trimmed piece 409 `wrong_stage` |
 | `DELETE /pieces/:id` | owner, manager | |
@@ -60,7 +76,7 @@ Setting passwords trusts managers with members' accounts: a manager who sets one
 
 Long lists take `?limit=`, and those with a `next` take it as `?from=`. A write that repeats an `Idempotency-Key` header is done once. An error is `{"error":code,"message":text}`.
 
-A piece's `stage` goes from `wet` to `ready_to_trim` (or `too_dry_to_trim`), `trimmed`, `ready_to_fire` and `fired`. A job's `task` is `look`, `trim`, `wrap` or `unwrap`. A look at a trimmed piece asks whether it's `too_wet` or `fully_dry`. A warning's `reason` is `yours_to_trim` or `too_dry_to_trim`, or for a closure, `wrap_it_yourself`, `wrapping_may_not_hold` or `studio_already_closed`.
+A piece's `stage` goes from `wet` to `ready_to_trim` (or `too_dry_to_trim`), `trimmed`, `ready_to_fire` and `fired`. A job's `task` is `look`, `trim`, `wrap` or `unwrap`. A look at a trimmed piece asks whether it's `too_wet` or `fully_dry`. A warning's `reason` is `yours_to_trim` or `too_dry_to_trim`, or for a visit, `may_not_keep` or `visit_missed`, or for a closure, `wrap_it_yourself`, `wrapping_may_not_hold` or `studio_already_closed`.
 
 A piece that has been too dry to trim and has left that stage, as after dampening, teaches similar pieces nothing more, for trimming or firing. A mistaken too-dry report has the same effect, and correcting it doesn't undo what that report taught.
 
@@ -72,11 +88,16 @@ Each row says where its proof stops. A rule about what *no route* does to pieces
 |-|-|
 | No route makes a piece ready to fire, except by recording the caller's "fully dry" for it. Only the route for reports records one, and only with the finding that was sent. | That the list shows just those pieces. |
 | A too-wet report on an unfired piece counts as a postponement, and no route counts a failure except with the caller's too-dry report. The piece keeps a look, at least an hour after the report. | Turning an amount of drying into the time of that look. |
-| If a piece's forecast of getting too dry overlaps a closure of the coming year, it has a wrapping job or a warning for the first closure that threatens it, which is that one or an earlier one. A warning gives that closure's dates. A job is due on its eve, before it starts. There's none of either for any other closure. | The forecast's times. Which reason a warning gives, and the extra warning when wrapping may not be enough. |
+| If a piece's forecast of getting too dry overlaps a closure of the coming year, it has a wrapping job or a warning for the first closure that threatens it, which is that one or an earlier one. A warning gives that closure's dates. A job is due on its eve, before it starts, unless a kept piece has its visit's job sooner. There's none of either for any other closure. | The forecast's times. Which reason a warning gives, and the extra warning when wrapping may not be enough. |
 | That's a job, and not just a warning, if the owner asked for wrapping help, the closure hasn't started, and the piece isn't covered or wrapped tight. | That a covered piece gets a job for a later closure. |
 | No job falls due in the past, or in a closure. The closures' days include every closed day of the coming year, and no open one. | Which days the calendar closes, and turning days into times in its zone. A look that's over a year off may show a closed day until that comes into view. |
-| A covered piece has an unwrapping job at every stage, and no other piece does. While a closure needs the cover, the job is due at that closure's end. It's due at once if none is under way or starts tonight. | That it's also due at once on an eve when the cover isn't needed. |
+| A covered piece has an unwrapping job at every stage, and no other piece does. While a closure needs the cover, the job is due at that closure's end. It's due at once if none is under way or starts tonight. A kept piece's may instead be later, once its visit is over. | That it's also due at once on an eve when the cover isn't needed, and when a kept piece doesn't need it. Which day after a visit it's due. |
 | Unwrapping a piece when its job is due leaves it with no wrapping job that's due, and under no threat from a closure that starts tonight. | The forecast that this goes by. |
+| Wrapping a piece when its job is due leaves it with no unwrapping job that's due. For a kept piece, that takes as given that recording the cover doesn't round its forecast. | That it doesn't, since times are saved in whole milliseconds. |
+| A piece that's wet or ready to trim is kept until the day that counts ends, and has no trimming job while it's kept. It has `visit_missed` just if that day has ended. No route lets anyone else trim it before then, or change its visit except by trimming it. A trimmed piece has no visit. | Which day counts and when it ends, which days may be given, and the second week. In that week nobody else can trim it because its owner wants no such help, which is proved below. |
+| A kept piece has `may_not_keep` just if nothing would make it last: not its own wrapping, nor the cover that it has, nor one that's put on when its wrapping job is due. | The forecast that this goes by. |
+| A kept piece at risk has a wrapping job, if its owner wants that help and it isn't covered or wrapped tight. The job is due as soon as the studio is open, unless the piece is wet and a cover eight hours after the job would still be in time. | That it's no sooner than the rule says, and which job is shown if a closure calls for one too. |
+| No job takes a kept piece's cover off before its visit is over, unless it's wet, and would either last without one or could still be saved by another in eight hours. Nor does one once its wrapping time has come. | That a closure brings that time forward to its eve. |
 | While a piece's reports agree with each other and with similar pieces, each cuts its range down to what they all allow, and doesn't widen the range for similar pieces. One that contradicts that range stretches it by about a quarter at most. No route lets anyone but a helper change it. | Which pieces are similar, and that a helper's report is passed on to their range. |
 | No route moves the earliest that similar pieces are expected to be ready past the soonest that's recorded for any recent one. That record changes only with the caller's report on a piece, and follows each new one until the piece comes back from being too dry. A helper's finding makes the piece the newest of at most 20, and any other report only updates its own entry. | Working out how much a piece had dried when it was reported, which gives that soonest. |
 | One piece's reports never move that earliest past one and a half times what it was before the first of them. No route loses that figure during a step, and it's taken afresh for firing. | Which pieces are similar. |
@@ -89,4 +110,4 @@ Each row says where its proof stops. A rule about what *no route* does to pieces
 
 These are checked as the server runs, and aren't proved: that whoever confirms a piece is signed in, that a piece is registered in its caller's name, the quotas, and that the closures' times are in order with an open eve before each. The proofs about jobs rest on that last check. That the studio keeps a manager is only tested.
 
-The tests compare a piece's whole forecast, jobs and warnings with an hour-by-hour model, as the weather, wrapping, covers and calendar change. They also cover a year of closures in every time zone, pieces that are registered late, rounds at every hour, crashes and disk faults, requests that race, half a simulated year of pots, terms with slow pots among ordinary ones, and the built server with 40,000 pieces. The drying figures in NOTES.md are rules of thumb, and haven't been measured on real clay.
+The tests compare a piece's whole forecast, jobs and warnings with an hour-by-hour model, as the weather, wrapping, covers, visit and calendar change. They also cover a year of closures in every time zone, pieces that are registered late, rounds at every hour, crashes and disk faults, requests that race, half a simulated year of pots, terms with slow pots among ordinary ones, terms of weekly classes, and the built server with 40,000 pieces. The drying figures in NOTES.md are rules of thumb, and haven't been measured on real clay.
