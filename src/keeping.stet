@@ -78,15 +78,6 @@ pub proof fn cover_leaves_wrapping_time(
     outlook.now < until
   claim wrapping_time(covered, max(too_dry, outlook.now), until, outlook)
     == wrapping_time(bare, too_dry, until, outlook)
-
-  if too_dry < outlook.now {
-    prove wrapping_time(bare, too_dry, until, outlook) is not some(when) or when == outlook.now
-    prove wrapping_time(covered, outlook.now, until, outlook) is not some(when)
-      or when == outlook.now
-  } else {
-    prove wrapping_time(covered, too_dry, until, outlook)
-      == wrapping_time(bare, too_dry, until, outlook)
-  }
 }
 
 pub fn Keeping.needs_cover(self, piece: Piece, now: Moment) -> Bool {

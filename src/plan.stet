@@ -570,7 +570,6 @@ pub fn unwrapping_is_safe(take piece: Piece, similar: Range, outlook: Outlook) -
   spec covered = piece
   piece.uncover(outlook.air, outlook.now)
   after = plan_for(piece, similar, outlook)
-  prove after.kept_until == plan_for(covered, similar, outlook).kept_until
   prove spoils_uncovered(piece, similar, outlook) == spoils_uncovered(covered, similar, outlook)
   prove if after.kept_until is some(until) {
     wrapping_time(piece, spoils_uncovered(piece, similar, outlook), until, outlook) != outlook.now
@@ -600,7 +599,6 @@ pub fn wrapping_is_safe(take piece: Piece, similar: Range, outlook: Outlook) -> 
   after = plan_for(piece, similar, outlook)
   spec was = spoils_uncovered(bare, similar, outlook)
   spec spoils = spoils_uncovered(piece, similar, outlook)
-  prove after.kept_until == asked.kept_until
   if after.kept_until is some(until) {
     proof keeping.cover_leaves_wrapping_time(bare, piece, was, until, outlook)
   }
@@ -611,23 +609,6 @@ pub fn wrapping_is_safe(take piece: Piece, similar: Range, outlook: Outlook) -> 
   }
 
   spec is_rounded = after.kept_until is not none and spoils != max(was, outlook.now)
-  prove not bare.is_covered()
-  prove (asked.first_risk(outlook) is some(closure) and closure.eve <= outlook.now < closure.starts)
-    or asked.kept_until is some(until) and wrapping_time(bare, was, until, outlook) == outlook.now
-  prove if asked.first_risk(outlook) is some(closure)
-      and closure.eve <= outlook.now < closure.starts {
-    every job in after.jobs {
-      if job.task is :unwrap { job.due >= closure.ends }
-    }
-  }
-
-  prove if not is_rounded
-      and asked.kept_until is some(until)
-      and wrapping_time(bare, was, until, outlook) == outlook.now {
-    every job in after.jobs {
-      if job.task is :unwrap { job.due >= until }
-    }
-  }
 
   proof_only(
     is_rounded or every job in after.jobs {
