@@ -1,9 +1,7 @@
 # Notes
 
 ## Open questions
-- Is eight hours enough to wrap a kept piece? A job that falls due just after the day's last round waits all night. In a simulated term with rounds at 09:00 and 17:00, 29 of 200 pots that need 24 to 30 hours were lost that way, each with a warning. With a round every eight hours, none was.
-- Should a cover stay on once the piece would last without it? As the ticket is written, a wet piece is then no longer at risk, so its unwrapping is due. That happens in the last hours of the visit's day, and does the piece no harm. But if it was only at risk by minutes, it happens minutes after a helper wrapped it.
-- Should a change to the calendar reach back? Today it does, since the day that counts always goes by the current calendar. Closing a day that has passed can make a missed visit count again, and removing a holiday that has begun can make a visit missed at once.
+- Should helpers unwrap a trimmed pot whose owner didn't ask for wrapping help? Today they do, since every piece that's still wrapped gets the job, and it's those owners who are told to wrap a pot tight themselves. Rule 6 is read as it is for covers: putting plastic on takes the owner's wish, and taking it off doesn't.
 
 ## Rules that must always hold
 1. My piece joins the firing list only after a person confirms that it's fully dry.
@@ -24,6 +22,8 @@
 16. While it's kept for me, nobody else can trim it, and no job takes off a cover that it needs.
 17. A helper who wraps or unwraps it when asked isn't at once asked to undo that.
 18. Only I can set or cancel my visit. Someone else ends it only by trimming the piece.
+19. If my trimmed pot is still wrapped tight, someone is told.
+20. Taking the plastic off changes how fast my pot dries from then on, and never its stage or how much it has already dried.
 
 ## Limits on the earliest
 The *earliest* is the least drying after which similar pieces are expected to be ready. It allows for thickness, wrapping and weather. Both limits apply to trimming and to firing separately. If the earliest is already past one, it stays where it is.
@@ -34,13 +34,19 @@ The *earliest* is the least drying after which similar pieces are expected to be
 
 ## Visits
 - A visit is a date in the studio's zone, from today to 28 days ahead. A day outside that is refused first, then a closed day, and then a piece that's already trimmed. A piece that's too dry may have a visit, and is kept if it comes back in time.
-- The *day that counts* is the first open day from the visit on. A piece that's wet or ready to trim is *kept* until that day ends, and is treated as if its owner hadn't asked for trimming help.
+- The *day that counts* is the first open day from the visit on, by the current calendar, even for days that have passed. A piece that's wet or ready to trim is *kept* until that day ends, and is treated as if its owner hadn't asked for trimming help.
 - Once that day has ended, the piece has `visit_missed` until the visit is replaced, cancelled or ended by trimming, even if it's too dry. If its owner doesn't want trimming help, it's kept once more, as if for a visit seven days after that day. That goes by the help that they want now.
 - A kept piece is *at risk* if, without a cover from now on, the earliest that it may be too dry is before `kept_until`. Unless its owner wrapped it tight, it then has a *wrapping time*.
 - That's now if it's ready to trim. If it's wet, it's eight hours before the last moment at which a cover would still keep it, or if that's in a closure, the start of the last open day before. If it has passed, or no cover would be enough, it's now.
 - If it's uncovered and its owner wants wrapping help, it has a wrapping job at the first open moment from that time on, whose deadline is the earliest that it may be too dry. If a closure calls for one too, only the sooner is shown, or the closure's on a tie. The closure's warnings stay either way.
-- A kept piece needs its cover if it's ready to trim or its wrapping time has come, whatever the cover was put on for. Unwrapping is then due at the start of the first open day from `kept_until` on, and the forecast expects the cover off at noon that day.
+- A kept piece needs its cover if it's ready to trim, if its wrapping time has come, or if the cover was put on during the studio's day that ends at `kept_until`, whatever it was put on for. Unwrapping is then due at the start of the first open day from `kept_until` on, and the forecast expects the cover off at noon that day.
 - A piece at risk has `may_not_keep`, unless the cover that it has would keep it if it were left on, or one would that's put on when its wrapping job is due.
+
+## Still wrapped
+- A piece is *still wrapped* if its stage is `trimmed` and its own `wrapping` is `tight`, whether it was wrapped before or after trimming. A loose piece isn't, even under a cover, and nor is a tight one at another stage.
+- It has the warning `still_wrapped`, with no closure, and an unwrapping job with no deadline, due at the first open moment from now. That goes whatever help its owner asked for.
+- `/unwrapped`, from its owner or the helper who holds its shelf, sets its `wrapping` to `open`. Until then its forecast and its look go by the tight wrapping, and it doesn't count as covered.
+- On a piece with a temporary cover, `/unwrapped` leaves the piece's own `wrapping`. Any other piece gets 409 `not_wrapped`.
 
 ## Other rules
 - One server is one studio. Anyone may sign up, but can do nothing until a manager makes them a member.
@@ -58,7 +64,7 @@ The *earliest* is the least drying after which similar pieces are expected to be
 - Every piece is looked at, whatever help its owner asked for. A look is brought forward if the window might otherwise close overnight, and one that falls on a closed day waits for the reopening.
 - A closure is a run of whole days in the studio's time zone. It also threatens a piece that may pass its window before noon on the day of reopening, and from its last open day on, one that's overdue. Noon here is 12 hours after midnight, even on a day when the clocks change. Closures are seen a year ahead, even for a piece that dries for longer, and a piece's job or warning is for the first that threatens it.
 - A closure's wrapping job is due on the last open day. If even tight wrapping may not be enough, there's a warning as well. That warning waits for that day if the window may end sooner.
-- `/wrapped` records a temporary tight cover, which helpers get a job to remove once no closure or visit needs it. That goes for a piece that's too dry or on the firing list too, and a cover also ends when the piece is fired or its owner changes its `wrapping`. An owner who hasn't asked for wrapping help changes the piece's `wrapping` instead, and helpers leave that alone.
+- `/wrapped` records a temporary tight cover, which helpers get a job to remove once no closure or visit needs it. That goes for a piece that's too dry or on the firing list too, and a cover also ends when the piece is fired or its owner changes its `wrapping`. An owner who hasn't asked for wrapping help changes the piece's `wrapping` instead, and helpers leave that alone unless it's still wrapped after trimming.
 - A closure needs a cover while it's under way. On its last open day, it needs the cover of an untrimmed piece that was covered that day, or that it would otherwise threaten. An unwrapping job looks one closure ahead. So if there's just one open day before the next, the job shows for that day, and is put off when the day comes if the cover is still needed.
 - A forecast expects a cover to come off now, or at noon on the day of reopening if a closure needs it, unless a visit needs it for longer. It doesn't count on a wrapping job that hasn't been done.
 - Warnings are only shown when asked for. Nothing is mailed or pushed.
