@@ -1,27 +1,12 @@
-// Visits, on the running server. Dates are in March 2027, in a studio that's closed on Sundays and
-// Mondays, and each scene starts on Tuesday the 2nd at 12:00.
+// Visits, on the running server. Dates are in March 2027, as march.tests sets them up.
 import tasks
 import server/scenarios { Reply, checkpoint, kill, move_clock, start }
+import ./march { due, march, on_tuesday, reasons, wait_until, when }
 import ./scenes {
   add_piece, admit, all_help, bowl, claim_a1, send_report, set_visit, with_studio, Studio,
 }
 
 with scenarios
-
-fn march(day: Int) -> Text { "2027-03-{day.zero_pad(2)}" }
-
-fn wait_until(day: Int, hour: Int) {
-  then = time.parse("{march(day)}T{hour.zero_pad(2)}:00:00Z") else panic("that's a time")
-  move_clock(then - Moment.from_ms(checkpoint().at))
-}
-
-fn on_tuesday(scene: fn(Studio)) {
-  with_studio(studio => {
-    expect studio.meg.patch("/calendar", `{"closed_weekdays":["sunday","monday"]}`).status() == 200
-    wait_until(2, 12)
-    scene(studio)
-  })
-}
 
 const wrapping_help = `{"wrapping":true}`
 
@@ -29,35 +14,12 @@ fn bowl_for(day: Int, help: Str = wrapping_help, more: Str = "") -> Text {
   bowl(help, ",\"visit\":\"{march(day)}\"{more}")
 }
 
-// Returns a date as its day, and a time as its day and minute, as in "09 17:20". Requests take a
-// few milliseconds, which may leave a forecast just short of its minute.
-fn when(piece: Reply, field: Str) -> Text {
-  if piece.json_at(field) == "null" { return "null" }
-  shown = piece.text_at(field)
-  exact = if time.parse(shown) is some(moment) { time.format(moment + 1s) } else { shown }
-  exact.trim_prefix("2027-03-").first_bytes(8).replace("T", " ")
-}
-
 fn visit_of(piece: Reply) -> Text { "{when(piece, "visit")} until {when(piece, "kept_until")}" }
-
-// Returns when each of the piece's jobs with this task is due.
-fn due(piece: Reply, task: Str) -> Text {
-  var times = List<Text>()
-  for i in 0..piece.int_at("jobs.size") {
-    if piece.text_at("jobs.{i}.task") == task { times.push(when(piece, "jobs.{i}.due")) }
-  }
-
-  times.join(", ")
-}
 
 // Returns when the piece's only wrapping job is due, and its deadline.
 fn wrapping(piece: Reply) -> Text {
   last = "jobs.{piece.int_at("jobs.size") - 1}"
   "{due(piece, "wrap")} by {when(piece, "{last}.deadline")}"
-}
-
-fn reasons(piece: Reply) -> Text {
-  List.filled_by(piece.int_at("warnings.size"), i => piece.text_at("warnings.{i}.reason")).join(" ")
 }
 
 // Has Hal claim the shelf, and then record a finding.
