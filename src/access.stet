@@ -6,7 +6,7 @@ import server/http
 import server/members
 import server/saved_state { Tx }
 import server/verbs
-import ./piece { Piece }
+import ./piece { Details, Piece }
 import ./state { State }
 import ./visit
 
@@ -132,6 +132,10 @@ pub fn respects_owner(piece: Piece, changed: Piece?, before: State, tx: Tx) -> B
   after = changed else return tx.role >= Role.manager.rank
   is_trimmed = after.stage.step != piece.stage.step
   is_rewrapped = after.drying != piece.drying
+  is_unwrapped = piece.stage is :trimmed
+    and piece.details.wrapping is :tight
+    and after.details == Details { ..piece.details, wrapping: :open }
+    and not after.is_covered()
   is_reported = after.last_report != piece.last_report
   holds_shelf = before.shelves.get(piece.details.shelf)?.hold is some(hold)
     and hold.helper == tx.user_id
@@ -139,12 +143,12 @@ pub fn respects_owner(piece: Piece, changed: Piece?, before: State, tx: Tx) -> B
 
   tx.role >= Role.helper.rank
     and after.owner == piece.owner
-    and after.details == piece.details
+    and (after.details == piece.details or is_unwrapped)
     and after.clay == piece.clay
     and after.thickness_mm == piece.thickness_mm
     and (after.visit == piece.visit or is_trimmed and after.visit is none)
     and (not is_trimmed or piece.details.help.trimming and piece.stage is not :too_dry_to_trim)
     and not (is_trimmed and awaits_owner(piece, before, tx.now))
     and (not (is_rewrapped and after.is_covered()) or piece.details.help.wrapping)
-    and (not (is_trimmed or is_rewrapped or is_reported) or holds_shelf)
+    and (not (is_trimmed or is_rewrapped or is_unwrapped or is_reported) or holds_shelf)
 }

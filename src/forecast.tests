@@ -58,6 +58,8 @@ type Model {
 
 fn Model.is_trimmed(self) -> Bool { @stage is :trimmed | :ready_to_fire }
 
+fn Model.is_still_wrapped(self) -> Bool { @stage is :trimmed and @wrapping is :tight }
+
 fn Model.wait(edit self, hours: Int) {
   @dried += hours * hourly(@weather, if @covered_at is none { @wrapping } else { :tight })
   @hour += hours
@@ -300,7 +302,7 @@ fn Model.allows(self, event: Event) -> Bool {
   match event {
     :cover =>
       @help.wrapping and not @is_trimmed() and @covered_at is none and @wrapping is not :tight
-    :uncover => @covered_at is not none
+    :uncover => @covered_at is not none or @is_still_wrapped()
     :report(:fully_dry) => @stage is :trimmed
     :report(:just_right | :too_dry) | :trim | :visit(_) => not @is_trimmed()
     else => true
@@ -316,10 +318,12 @@ fn Model.apply(edit self, event: Event) {
     }
     :rewrap(wrapping) => if wrapping != @wrapping {
       @wrapping = wrapping
-      @apply(:uncover)
+      @covered_at = none
+      @note_change()
     }
     :ask_for(help) => @help = help
     :cover | :uncover => {
+      if event is :uncover and @is_still_wrapped() { @wrapping = :open }
       @covered_at = if event is :cover { @hour } else { none }
       @note_change()
     }

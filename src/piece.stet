@@ -102,6 +102,9 @@ pub fn Piece.is_covered(self) -> Bool {
   @stage is not :fired and @drying.wrapping != @details.wrapping
 }
 
+// Whether its own wrapping is tight, though it's trimmed and now only has to dry.
+pub fn Piece.is_still_wrapped(self) -> Bool { @stage is :trimmed and @details.wrapping is :tight }
+
 // Helpers take a cover off whenever no closure or visit needs it. So an owner who hasn't asked them
 // to put it back can't add one, and changes the piece's own wrapping instead.
 pub fn Piece.cover(edit self, air: Air, now: Moment) {
@@ -122,11 +125,23 @@ pub fn Piece.cover(edit self, air: Air, now: Moment) {
   @drying = @drying.rewrapped(:tight, air, now)
 }
 
+// Takes off a temporary cover, or the piece's own wrapping if it's still wrapped.
 pub fn Piece.uncover(edit self, air: Air, now: Moment) {
-  // An unwrapping job can always be done, and that ends it.
-  claim succeeds == (old self).is_covered() and not @is_covered()
+  spec was_left_tight = (old @stage) is :trimmed and (old @details.wrapping) is :tight
 
-  if not @is_covered() {
+  // An unwrapping job can always be done, and that ends it.
+  claim succeeds == ((old self).is_covered() or was_left_tight)
+  claim not @is_covered() and not @is_still_wrapped()
+
+  // It then dries in the open if it was still wrapped, and otherwise as its owner chose.
+  claim @details.wrapping == if was_left_tight { :open } else { old @details.wrapping }
+  claim if succeeds {
+    @drying.wrapping == @details.wrapping and @drying.since == now
+  }
+
+  if @is_still_wrapped() {
+    @details.wrapping = :open
+  } else if not @is_covered() {
     fail error.conflict("it has no temporary wrapping", code: "not_wrapped")
   }
 

@@ -222,6 +222,21 @@ pub State is saved_state.Stored {
       tx.keeps_rule("only helpers change another's piece, and only as its owner asked", as_asked)
     proved require kept_as_asked
 
+    only_pace = pieces.all_changes(before.pieces, (_, old_piece, new_piece) => {
+      piece = new_piece else return true
+      earlier = old_piece else return true
+      piece.drying == earlier.drying and piece.details.wrapping == earlier.details.wrapping
+        or piece.stage == earlier.stage
+          and piece.drying.amount_at(after.air, tx.now)
+            == earlier.drying.amount_at(before.air, tx.now)
+    })
+
+    kept_only_pace = tx.keeps_rule(
+      "a change of wrapping leaves a piece's stage, and how much it has dried",
+      only_pace,
+    )
+    proved require kept_only_pace
+
     holds_last = shelves.all_changes(before.shelves, (_, old_shelf, new_shelf) => {
       hold = old_shelf?.hold else return true
       hold.until <= tx.now

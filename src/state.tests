@@ -320,6 +320,51 @@ test "only its owner can send a too-dry piece on, until it's found fit to trim a
   expect (broken is none) == (person == "ann" or is_dampened)
 }
 
+// Ann's bowl is 200 hours old and wrapped tight, and she has asked for no help.
+fn studio_with_tight_bowl(is_trimmed: Bool) -> State {
+  details = Details { name: "bowl", shelf: "a1", wrapping: :tight, help: Help {} }
+  var bowl = Piece("ann", details, :stoneware, 6, Drying.start(:tight, 200h, Air {}, now))
+  if is_trimmed { bowl.mark_trimmed() }
+  var state = small_studio()
+  state.pieces.put("bowl", bowl)
+  state
+}
+
+// Returns the people who may change that bowl's own wrapping, and give it this name.
+fn who_may_rewrap(wrapping: Wrapping, is_trimmed: Bool, name: piece.PieceName = "bowl") -> Text {
+  people = ["ann", "bo", "hal", "ida", "meg"].filter(person => {
+    none == broken_rule(studio_with_tight_bowl(is_trimmed), person, state => {
+      _ = state.pieces.update("bowl", bowl => {
+        bowl.revise(Details { ..bowl.details, wrapping, name }, Air {}, now)
+      })
+    })
+  })
+
+  people.join(" ")
+}
+
+test who_may_rewrap {
+  :open, true         => "ann hal"
+  :open, true, "mine" => "ann"
+  :loose, true        => "ann"
+  :open, false        => "ann"
+}
+
+type Slip = later_time | stage_too
+
+test "unwrapping can change neither how much a piece has dried nor its stage" {
+  slip = each(Slip.all)
+  broken = broken_rule(studio_with_tight_bowl(is_trimmed: true), "ann", state => {
+    _ = state.pieces.update("bowl", bowl => {
+      bowl.uncover(Air {}, if slip is :later_time { now + 1h } else { now })
+    })
+
+    if slip is :stage_too { state.report_bowl("ann", :fully_dry) }
+  })
+
+  expect broken == "a change of wrapping leaves a piece's stage, and how much it has dried"
+}
+
 fn State.visit_bowl(edit self, in_days: Int?) {
   var bowl = @pieces.get("bowl") else panic("Ann has one")
   if in_days is some(days) {
