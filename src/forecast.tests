@@ -245,6 +245,11 @@ fn Model.plan(self, similar: Range) -> Plan {
     plan.jobs.push(Job { task: :unwrap, due: at(held else @hour), deadline: none })
   }
 
+  if @is_still_wrapped() {
+    plan.jobs.push(Job { task: :unwrap, due: @next_open(at(@hour)), deadline: none })
+    plan.warnings.push(Warning { reason: :still_wrapped })
+  }
+
   if @stage is :wet | :ready_to_trim { @protect(edit plan, too_dry, low, cover) }
   if @is_missed() { plan.warnings.push(Warning { reason: :visit_missed }) }
   @keep(edit plan, too_dry.earliest, low)

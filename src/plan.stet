@@ -31,6 +31,7 @@ pub type Reason =
   | studio_already_closed
   | may_not_keep
   | visit_missed
+  | still_wrapped
 
 // A warning has a closure if the piece may pass its trimming window during that.
 pub data ClosureDates { first_day: Date, reopens_on: Date }
@@ -316,6 +317,7 @@ spec fn Plan.warns(self, reason: Reason) -> Bool {
 pub fn plan_for(piece: Piece, similar: Range, outlook: Outlook) -> Plan {
   spec now = outlook.now
   spec spoils_bare = spoils_uncovered(piece, similar, outlook)
+  spec is_left_tight = piece.stage is :trimmed and piece.details.wrapping is :tight
 
   // Every piece that may yet be trimmed has a forecast of when it will be too dry. If any part of
   // that is in a closure, then that closure or an earlier one is the piece's first risk.
@@ -369,10 +371,24 @@ pub fn plan_for(piece: Piece, similar: Range, outlook: Outlook) -> Plan {
   // Nobody is sent to the shelves in the past, or while the studio is closed.
   claim every job in result.jobs { now <= job.due and outlook.is_open_at(job.due) }
 
-  // A piece has a job to unwrap it just if it's under a temporary cover, whatever its stage.
-  claim piece.is_covered() == any job in result.jobs { job.task is :unwrap }
+  // A piece has a job to unwrap it just if it's under a temporary cover, whatever its stage, or is
+  // trimmed and wrapped tight. In that case it has a warning too, and the job is due when the
+  // studio is next open.
+  claim (piece.is_covered() or is_left_tight) == any job in result.jobs { job.task is :unwrap }
+  claim result.warns(:still_wrapped) == is_left_tight
+  claim every job in result.jobs {
+    if job.task is :unwrap and is_left_tight {
+      job.due == outlook.next_open(now) and job.deadline is none
+    }
+  }
 
-  // That job waits for the end of a closure that needs the cover. It's due at once unless one is
+  // A trimmed piece is never left drying under tight plastic, whoever put that on, without a job to
+  // take it off by the next open moment.
+  claim if piece.stage is :trimmed and piece.drying.wrapping is :tight {
+    any job in result.jobs { job.task is :unwrap and job.due <= outlook.next_open(now) }
+  }
+
+  // Unwrapping waits for the end of a closure that needs the cover. It's due at once unless one is
   // under way or starts tonight. If the piece is kept, it may wait until that's over instead.
   claim every job in result.jobs {
     if job.task is :unwrap {
@@ -530,7 +546,13 @@ pub fn plan_for(piece: Piece, similar: Range, outlook: Outlook) -> Plan {
     plan.warnings.push(Warning { reason: :yours_to_trim })
   }
 
-  if piece.is_covered() { plan.jobs.push(unwrap) }
+  if piece.is_still_wrapped() {
+    plan.jobs.push(Job { task: :unwrap, due: outlook.next_open(outlook.now), deadline: none })
+    plan.warnings.push(Warning { reason: :still_wrapped })
+  } else if piece.is_covered() {
+    plan.jobs.push(unwrap)
+  }
+
   if step is not :trimming { return plan }
 
   for_closure = precautions(piece, course, paces, outlook)

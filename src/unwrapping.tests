@@ -1,8 +1,8 @@
 // Pots that are still wrapped tight after trimming, on the running server. Dates are in March 2027,
 // as march.tests sets them up.
 import tasks
-import server/scenarios { Reply }
-import ./march { on_tuesday, wait_until, when }
+import server/scenarios { Reply, kill, start }
+import ./march { due, on_tuesday, reasons, wait_until, when }
 import ./scenes { add_piece, admit, all_help, bowl, claim_a1, send_report, Studio }
 
 with scenarios
@@ -14,6 +14,41 @@ fn ready(piece: Reply) -> Text {
 }
 
 fn refusal(reply: Reply) -> Text { "{reply.status()} {reply.text_at("error")}" }
+
+// Returns the piece's own wrapping, its warnings, and when its unwrapping is due.
+fn plastic(piece: Reply) -> (Text, Text, Text) {
+  (piece.text_at("wrapping"), reasons(piece), due(piece, "unwrap"))
+}
+
+test "once a tight bowl is trimmed, its owner and the helpers are told until it's unwrapped" {
+  on_tuesday((Studio { ann, hal, .. }) => {
+    path = add_piece(ann, tight_bowl())
+    claim_a1(hal)
+    expect not ann.get(path).contains("still_wrapped") and due(ann.get(path), "unwrap") == ""
+    expect refusal(hal.post("{path}/unwrapped", "")) == "409 not_wrapped"
+
+    trimmed = hal.post("{path}/trimmed", "")
+    expect when(trimmed, "forecast.ready.earliest") == "24 04:00"
+    expect trimmed.json_at("is_covered") == "false"
+    (warned, round) = (ann.get("/warnings"), hal.get("/round"))
+    expect "/pieces/{warned.text_at("items.0.id")}" == path
+    expect warned.json_at("items.0.warnings") == `[{"reason":"still_wrapped"}]`
+    expect round.int_at("jobs.total") == 1 and round.text_at("jobs.items.0.task") == "unwrap"
+    expect round.json_at("jobs.items.0.deadline") == "null"
+
+    open = hal.post("{path}/unwrapped", "")
+    expect open.status() == 200
+    kill()
+    start([])
+    for piece in [open, ann.get(path)] {
+      expect plastic(piece) == ("open", "", "") and ready(piece) == "04 16:00 to 10 16:00"
+    }
+
+    expect ann.get("/warnings").int_at("items.size") == 0
+    expect hal.get("/round").int_at("jobs.total") == 0
+    expect refusal(hal.post("{path}/unwrapped", "")) == "409 not_wrapped"
+  })
+}
 
 test "a helper needs the shelf to unwrap a trimmed bowl, which keeps the drying that it has" {
   on_tuesday((Studio { meg, ann, hal }) => {
@@ -57,5 +92,56 @@ test "a tight bowl can't be unwrapped at any other stage" {
     expect hal.post("{path}/fired", "").status() == 200
     expect refusal(ann.post("{path}/unwrapped", "")) == "409 not_wrapped"
     expect ann.get(path).text_at("wrapping") == "tight"
+  })
+}
+
+test "unwrapping waits for an open day, and follows the wrapping that its owner chooses" {
+  on_tuesday((Studio { ann, hal, .. }) => {
+    path = add_piece(ann, tight_bowl())
+    claim_a1(hal)
+    expect hal.post("{path}/trimmed", "").status() == 200
+
+    wait_until(7, 10)
+    expect plastic(ann.get(path)) == ("tight", "still_wrapped", "09 00:00")
+    expect plastic(ann.patch(path, `{"wrapping":"loose"}`)) == ("loose", "", "")
+    expect refusal(ann.post("{path}/unwrapped", "")) == "409 not_wrapped"
+    tight = ann.patch(path, `{"wrapping":"tight"}`)
+    expect plastic(tight) == ("tight", "still_wrapped", "09 00:00")
+    expect plastic(ann.post("{path}/unwrapped", "")) == ("open", "", "")
+  })
+}
+
+test "a tight bowl on the firing list is left alone, until it's found too wet" {
+  on_tuesday((Studio { ann, hal, .. }) => {
+    path = add_piece(ann, tight_bowl())
+    claim_a1(hal)
+    expect hal.post("{path}/trimmed", "").status() == 200
+    dry = send_report(hal, path, "fully_dry")
+    expect plastic(dry) == ("tight", "", "") and dry.int_at("jobs.size") == 0
+    expect hal.get("/firing-list").int_at("items.size") == 1
+    expect refusal(hal.post("{path}/unwrapped", "")) == "409 not_wrapped"
+    expect plastic(send_report(hal, path, "too_wet")) == ("tight", "still_wrapped", "02 12:00")
+  })
+}
+
+test "a trimmed bowl's temporary cover comes off to leave its own loose wrapping" {
+  on_tuesday((Studio { ann, hal, .. }) => {
+    path = add_piece(ann, bowl(more: `,"wrapping":"loose","hours_old":50`))
+    claim_a1(hal)
+    for work in ["wrapped", "trimmed", "unwrapped"] {
+      piece = hal.post("{path}/{work}", "")
+      expect piece.text_at("wrapping") == "loose" and not piece.contains("still_wrapped")
+    }
+
+    expect plastic(ann.get(path)) == ("loose", "", "")
+  })
+}
+
+test "a bowl whose owner wants no help gets the job too, and a helper can do it" {
+  on_tuesday((Studio { ann, hal, .. }) => {
+    path = add_piece(ann, tight_bowl(help: "\{}"))
+    expect plastic(ann.post("{path}/trimmed", "")) == ("tight", "still_wrapped", "02 12:00")
+    claim_a1(hal)
+    expect plastic(hal.post("{path}/unwrapped", "")) == ("open", "", "")
   })
 }
