@@ -130,3 +130,5 @@ pub fn Days.first_open(self, from: Int) -> Int {
 }
 
 pub fn Days.end_of(self, day: Int) -> Moment { @zone.start_of_day(Date.from_day_number(day + 1)) }
+
+pub fn Days.end_of_day_at(self, when: Moment) -> Moment { @end_of(@date_at(when).day_number()) }

@@ -183,9 +183,9 @@ fn Model.wrapping_time(self, low: Int) -> Moment? {
 
 // Returns the hour at which a cover that's needed comes off.
 fn Model.needed_until(self, low: Int) -> Int? {
-  if @covered_at is not none
+  if @covered_at is some(covered)
       and @kept_until() is some(until)
-      and (@stage is :ready_to_trim or @wrapping_time(low) == at(@hour)) {
+      and (@stage is :ready_to_trim or @wrapping_time(low) == at(@hour) or covered >= until - 24) {
     return @first_open(until / 24) * 24
   }
 

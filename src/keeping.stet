@@ -80,8 +80,12 @@ pub proof fn cover_leaves_wrapping_time(
     == wrapping_time(bare, too_dry, until, outlook)
 }
 
-pub fn Keeping.needs_cover(self, piece: Piece, now: Moment) -> Bool {
-  piece.stage is :ready_to_trim or @wrapping_time == now
+// A cover that went on during the last day stays, even once the piece would last without it. That
+// may be only minutes after a helper was asked to wrap it.
+pub fn Keeping.needs_cover(self, piece: Piece, outlook: Outlook) -> Bool {
+  piece.stage is :ready_to_trim
+    or @wrapping_time == outlook.now
+    or piece.is_covered() and outlook.days.end_of_day_at(piece.drying.since) == @until
 }
 
 // Whether the piece will last as it is, or once it's wrapped at the time that's given.

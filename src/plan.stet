@@ -220,7 +220,7 @@ fn precautions(piece: Piece, course: Course, paces: Range, outlook: Outlook) -> 
 // Returns when a cover that a closure or a visit needs can come off, or none if neither needs one.
 fn covered_until(piece: Piece, keeping: Keeping?, paces: Range, outlook: Outlook) -> Moment? {
   reopening = covered_for(piece, paces, outlook)?.ends
-  if keeping is some(kept) and kept.needs_cover(piece, outlook.now) {
+  if keeping is some(kept) and kept.needs_cover(piece, outlook) {
     return outlook.next_open(max(kept.until, reopening else kept.until))
   }
 
@@ -492,6 +492,13 @@ pub fn plan_for(piece: Piece, similar: Range, outlook: Outlook) -> Plan {
     }
   }
 
+  // Nor does one come off sooner if it went on during the day that ends then.
+  claim if result.kept_until == outlook.days.end_of_day_at(piece.drying.since) {
+    every job in result.jobs {
+      if job.task is :unwrap { result.outlasts_visit(job) }
+    }
+  }
+
   proof closures_are_apart(outlook.closures)
   paces = estimate.for_piece(piece.own_range, similar)
   status = visit.status_of(piece, outlook.days, outlook.now)
@@ -510,7 +517,7 @@ pub fn plan_for(piece: Piece, similar: Range, outlook: Outlook) -> Plan {
 
   prove if keeping is some(kept)
       and piece.details.wrapping is not :tight
-      and not kept.needs_cover(piece, now) {
+      and not kept.needs_cover(piece, outlook) {
     kept.until <= spoils_bare or can_wait(now + 8h, piece.details.wrapping, spoils_bare, kept.until)
   }
 

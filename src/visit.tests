@@ -228,6 +228,40 @@ test "wrapping follows the reports, and a bowl that's too dry no longer needs it
   })
 }
 
+test "a cover that went on during the day of the visit stays, though the bowl would last without" {
+  is_on_the_day = each(true, false)
+  on_tuesday(studio => {
+    wait_until(2, 17)
+    move_clock(55m)
+    path = add_piece(studio.ann, bowl_for(3, all_help))
+    wait_until(2, 18)
+    if not is_on_the_day { expect studio.ann.post("{path}/wrapped", "").status() == 200 }
+    wait_until(3, 16)
+    if is_on_the_day {
+      expect due(studio.ann.get(path), "wrap") == "03 16:00"
+      expect studio.has("wrapped", path).status() == 200
+    }
+
+    move_clock(6m)
+    expect due(studio.ann.get(path), "unwrap")
+      == if is_on_the_day { "04 00:00" } else { "03 16:06" }
+  })
+}
+
+test "that day is the studio's, and has 23 hours when the clocks go forward" {
+  on_tuesday((Studio { meg, ann, .. }) => {
+    calendar = `{"time_zone":"America/New_York","closed_weekdays":[]}`
+    expect meg.patch("/calendar", calendar).status() == 200
+    wait_until(14, 4)
+    move_clock(59m)
+    (before, during) = (add_piece(ann, bowl_for(14)), add_piece(ann, bowl_for(14)))
+    expect ann.post("{before}/wrapped", "").status() == 200
+    wait_until(14, 5)
+    expect due(ann.post("{during}/wrapped", ""), "unwrap") == "15 04:00"
+    expect due(ann.get(before), "unwrap") == "14 05:00"
+  })
+}
+
 test "a wrapping time in a closure moves to its eve, and that cover comes off again after it" {
   on_tuesday(studio => {
     wait_until(6, 12)
