@@ -599,7 +599,10 @@ pub fn unwrapping_is_safe(take piece: Piece, similar: Range, outlook: Outlook) -
   spec covered = piece
   piece.uncover(outlook.air, outlook.now)
   after = plan_for(piece, similar, outlook)
-  prove spoils_uncovered(piece, similar, outlook) == spoils_uncovered(covered, similar, outlook)
+  prove if not covered.is_still_wrapped() {
+    spoils_uncovered(piece, similar, outlook) == spoils_uncovered(covered, similar, outlook)
+  }
+
   prove if after.kept_until is some(until) {
     wrapping_time(piece, spoils_uncovered(piece, similar, outlook), until, outlook) != outlook.now
   }

@@ -158,7 +158,13 @@ pub fn State.plan(self, piece: Piece, outlook: Outlook) -> Plan {
 pub fn State.remove_member(edit self, edit tx: Tx, _member_id: Str) {
   // A new table won't compile until it's listed here.
   State { air: _, past_air: _, calendar: _, shelves: _, pieces: _, kinds: _, recent: _ } = self
-  for id in @pieces.all_with_key(it => it.owner, tx.user_id).keys() { @pieces.remove(id) }
+  for id in @pieces.all_with_key(it => it.owner, tx.user_id).keys() {
+    invariant every other: Text {
+      @pieces.row(other) is none or @pieces.row(other) == (old @pieces).row(other)
+    }
+
+    @pieces.remove(id)
+  }
 }
 
 // Whether the piece's last report is the caller's, from this change.
