@@ -81,6 +81,8 @@ fn set_up_member(name: Str) -> Customer {
   _ = send_report(owner, finished, "just_right")
   _ = owner.post("{finished}/trimmed", "")
   _ = send_report(owner, finished, "fully_dry")
+  still_wrapped = add_piece(owner, body.replace(":6", `:6,"wrapping":"tight"`))
+  _ = owner.post("{still_wrapped}/trimmed", "")
   _ = meg.post("/round", `{"shelves":["b2"]}`)
   _ = meg.post("/shelves", `{"name":"c3"}`)
   _ = meg.delete("/shelves/c3")

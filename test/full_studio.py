@@ -10,6 +10,8 @@ from concurrent.futures import ThreadPoolExecutor
 
 SHELVES, PER_SHELF, PER_MEMBER = 200, 200, 1000
 PASSWORD = "a long password"
+# How many members leave their pieces wrapped. All of them would take too long for the gate.
+FORGETFUL = int(os.environ.get("FORGETFUL", 2))
 TODAY = datetime.date.today()
 
 
@@ -63,6 +65,13 @@ def plan_visits(day, token):
     member = Client(token)
     for each in member.call("GET", "/pieces?limit=1000")["items"]:
         assert member.call("PUT", f"/pieces/{each['id']}/visit", {"day": day})["kept_until"]
+
+
+def leave_wrapped(token):
+    member = Client(token)
+    for each in member.call("GET", "/pieces?limit=1000")["items"]:
+        member.call("PATCH", f"/pieces/{each['id']}", {"wrapping": "tight"})
+        member.call("POST", f"/pieces/{each['id']}/trimmed")
 
 
 def longest_closure():
@@ -140,6 +149,18 @@ try:
     meg.timed("POST", f"{kept}/trimmed", status=403)
     owner.timed("PUT", f"{kept}/visit", {"day": day}, 409)
     owner.timed("DELETE", f"{kept}/visit", status=204)
+
+    # Some of those members then trim all their pieces, and leave them wrapped tight.
+    with ThreadPoolExecutor(len(tokens)) as pool:
+        list(pool.map(leave_wrapped, tokens[1 : 1 + FORGETFUL]))
+    assert meg.timed("GET", "/jobs?limit=1000")["total"] > (SHELVES - 5) * PER_SHELF
+    meg.timed("GET", "/round?limit=1000")
+    meg.timed("GET", "/warnings?limit=1000")
+    warned = owner.timed("GET", "/warnings?limit=1000")["items"]
+    assert [each["warnings"] for each in warned] == [[{"reason": "still_wrapped"}]] * 1000
+    jobs = meg.call("GET", "/jobs?shelf=s5&limit=1000")["items"]
+    assert sum(job["task"] == "unwrap" for job in jobs) == PER_SHELF
+    assert meg.timed("POST", f"{kept}/unwrapped")["wrapping"] == "open"
     meg.timed("DELETE", "/round", status=204)
 
     # Someone who has as many pieces as are allowed holds every shelf, and is then removed.
