@@ -95,34 +95,90 @@ A piece that has been too dry to trim and has left that stage, as after dampenin
 
 ## What's proved, and what isn't
 
-Each row says where its proof stops. A rule about what *no route* does to pieces, shelves or estimates is also checked as each change is saved. The proofs take the library's code for the store and for accounts on trust. Those about forecasts, jobs and warnings are about one piece's plan, and it's only tested that the routes show that plan, and that the lists and rounds leave nothing out.
+Each table gives rules that are proved, beside the parts of them that are only tested. REVIEWS.md has the known bugs, and cases that these rules allow but that could still cost a pot.
+
+Some things are only tested for all of the rules:
+- **Drying:** how much a piece has dried, the times in its forecast, and which pieces count as similar. The rules go by the forecast. Its figures, in NOTES.md, are rules of thumb that haven't been measured on real clay.
+- **Dates:** which days the calendar closes, and when each day starts in the studio's zone.
+- **What you're shown:** the proofs about jobs and warnings are about working them out for one piece. It's only tested that the routes show them, and that the lists and rounds leave nothing out.
+- **Permissions:** that only a manager can change a role, that the studio keeps a manager, and that people can do what they're allowed to.
+
+The proofs take the library's code for storage and accounts on trust. A rule about what a request can do to pieces, shelves or estimates is also checked as each change is saved.
+
+### Reports and firing
 
 | Proved | Only tested |
 |-|-|
-| No route makes a piece ready to fire, except by recording the caller's "fully dry" for it. Only the route for reports records one, and only with the finding that was sent. | That the list shows just those pieces. |
-| A too-wet report on an unfired piece counts as a postponement, and no route counts a failure except with the caller's too-dry report. The piece keeps a look, at least an hour after the report. | Turning an amount of drying into the time of that look. |
-| If a piece's forecast of getting too dry overlaps a closure of the coming year, it has a wrapping job or a warning for the first closure that threatens it, which is that one or an earlier one. A warning gives that closure's dates. A job is due on its eve, before it starts, unless a kept piece has its visit's job sooner. There's none of either for any other closure. | The forecast's times. Which reason a warning gives, and the extra warning when wrapping may not be enough. |
-| That's a job, and not just a warning, if the owner asked for wrapping help, the closure hasn't started, and the piece isn't covered or wrapped tight. | That a covered piece gets a job for a later closure. |
-| No job falls due in the past, or in a closure. The closures' days include every closed day of the coming year, and no open one. | Which days the calendar closes, and turning days into times in its zone. A look that's over a year off may show a closed day until that comes into view. |
-| A covered piece has an unwrapping job at every stage, and no other piece does unless it's still wrapped. While a closure needs the cover, the job is due at that closure's end. It's due at once if none is under way or starts tonight. A kept piece's may instead be later, once its visit is over. | That it's also due at once on an eve when the cover isn't needed, and when a kept piece doesn't need it. Which day after a visit it's due. |
-| A piece has `still_wrapped` just if it's trimmed and its own wrapping is tight. It then has an unwrapping job with no deadline, due at the first open moment. A trimmed piece under a temporary cover has one by then too. | That its forecast and its look go by the tight wrapping, and that it doesn't show as covered. |
-| Unwrapping works just on a piece that's covered or still wrapped. From then on it dries in the open if it was still wrapped, and otherwise in its own wrapping. No route that changes a piece's wrapping or cover changes its stage, or how much it has dried by then. | Working out how much it has dried, and the forecast that follows. |
-| Unwrapping a piece when its job is due leaves it with no wrapping job that's due, and under no threat from a closure that starts tonight. | The forecast that this goes by. |
-| Wrapping a piece when its job is due leaves it with no unwrapping job that's due. For a kept piece, that takes as given that recording the cover doesn't round its forecast. | That it doesn't, since times are saved in whole milliseconds. |
-| A piece that's wet or ready to trim is kept until the day that counts ends, and has no trimming job while it's kept. It has `visit_missed` just if that day has ended. No route lets anyone else trim it before then, or change its visit except by trimming it. A trimmed piece has no visit. | Which day counts and when it ends, which days may be given, and the second week. In that week nobody else can trim it because its owner wants no such help, which is proved below. |
-| A kept piece has `may_not_keep` just if nothing would make it last: not its own wrapping, nor the cover that it has, nor one that's put on when its wrapping job is due. | The forecast that this goes by. |
-| A kept piece at risk has a wrapping job, if its owner wants that help and it isn't covered or wrapped tight. The job is due as soon as the studio is open, unless the piece is wet and a cover eight hours after the job would still be in time. | That it's no sooner than the rule says, and which job is shown if a closure calls for one too. |
-| No job takes a kept piece's cover off before its visit is over, unless it's wet, and would either last without one or could still be saved by another in eight hours. Nor does one once its wrapping time has come, or if the cover went on during the day that ends at `kept_until`. | That a closure brings that time forward to its eve, and which day a cover went on in the studio's zone. |
-| While a piece's reports agree with each other and with similar pieces, each cuts its range down to what they all allow, and doesn't widen the range for similar pieces. One that contradicts that range stretches it by about a quarter at most. No route lets anyone but a helper change it. | Which pieces are similar, and that a helper's report is passed on to their range. |
-| No route moves the earliest that similar pieces are expected to be ready past the soonest that's recorded for any recent one. That record changes only with the caller's report on a piece, and follows each new one until the piece comes back from being too dry. A helper's finding makes the piece the newest of at most 20, and any other report only updates its own entry. | Working out how much a piece had dried when it was reported, which gives that soonest. |
-| One piece's reports never move that earliest past one and a half times what it was before the first of them. No route loses that figure during a step, and it's taken afresh for firing. | Which pieces are similar. |
-| A report that's passed on to the range for similar pieces, and agrees with it, moves its earliest at least halfway to what it shows, or as far as the limit that it's given, unless halfway would leave too narrow a range. | That the limit is no tighter than those two, and so that a studio with slow clay learns to look later. |
-| Once a piece has left the too-dry stage, by any route, no report on it or edit of it changes the range or the recent pieces of any kind. No route undoes that, or marks any other piece as having come back. | That a new piece's forecast is then the same as if that one had been thrown away. |
-| While a helper holds a shelf, nobody else's request changes that, except that a manager's may leave the shelf free. Ending one person's holds frees all of their shelves, and no other. | That holds are granted, and end on time. That they're ended when their helper is demoted or leaves, and that a manager frees only the shelf that was named. |
-| No route sets a password without the old one, unless the caller is a manager and the account isn't a manager's. None removes an account, unless it's the caller's own, or the caller is a manager and it's an applicant's. | That changing your own password takes the old one, that earlier sessions end, and the rules for a new password. |
-| No route lets a member change someone else's piece. A helper can't change its owner, name, shelf, clay, thickness or the help that it wants, nor its own wrapping except from tight to open while it's trimmed. Only a manager can remove it. To report on it, trim it, cover it or unwrap it takes a hold on its shelf. Trimming and covering also take its owner's wish, and no job asks for them without that. Only its owner can mark it trimmed while it's too dry. | That helpers are allowed the rest. |
-| The check for one piece always admits its owner, and gives another member the same refusal as if there were no such piece. | That every route that shows a piece uses that check, and that lists keep members apart. |
+| A piece becomes ready to fire only when the caller reports it fully dry. | That the firing list shows just those pieces. |
+| A too-wet report on an unfired piece counts as a postponement. Only a too-dry report counts as a failure. | |
+| After a too-wet report, the piece still has a look, at least an hour later. The report never lowers how much it has to dry before that look. | The look's time. It can come sooner than before, as when the report means that a cover comes off. |
 
-These are checked as the server runs, and aren't proved: that whoever confirms a piece is signed in, that a piece is registered in its caller's name, the quotas, and that the closures' times are in order with an open eve before each. The proofs about jobs rest on that last check. That the studio keeps a manager is only tested.
+### Closed days
 
-The tests compare a piece's whole forecast, jobs and warnings with an hour-by-hour model, as the weather, wrapping, covers, visit and calendar change. They also cover a year of closures in every time zone, pieces that are registered late, rounds at every hour, crashes and disk faults, requests that race, half a simulated year of pots, terms with slow pots among ordinary ones, terms of weekly classes, and the built server with 40,000 pieces. slow/all_still_wrapped.sh, which the gate doesn't run, leaves nearly all of those wrapped. The drying figures in NOTES.md are rules of thumb, and haven't been measured on real clay.
+A *closure* is a run of closed days, and its *eve* is the last open day before it. A *cover* is the temporary wrapping that `/wrapped` records.
+
+| Proved | Only tested |
+|-|-|
+| No job is due in the past, or on a closed day of the coming year. A look that's further off may show a closed day. | |
+| If a piece may get too dry during a closure of the coming year, it has a wrapping job or a warning. That's for the first closure that threatens it, and no other. | Which reason the warning gives, and the extra warning when wrapping may not be enough. |
+| It gets the job if its owner wants wrapping help, the closure hasn't started, and it isn't covered or wrapped tight. The job is due on the eve, or sooner for a visit. | That a covered piece gets a job for a later closure. |
+
+### Unwrapping
+
+A piece is *still wrapped* if it's trimmed and its own `wrapping` is `tight`.
+
+| Proved | Only tested |
+|-|-|
+| A piece has an unwrapping job exactly when it's covered or still wrapped. | |
+| A cover that a closure needs stays on until the closure ends. If no closure is under way or starts tonight, unwrapping is due at once. Either may wait longer for a visit. | That a cover comes off at once on an eve, or before a visit, if it isn't needed. Which day it comes off after a visit. |
+| A piece has the warning `still_wrapped` exactly when it's still wrapped. Its unwrapping is due as soon as the studio is open. So is that of a trimmed piece under a cover. | That until then its forecast and its look go by the tight wrapping, and that a still-wrapped piece doesn't show as covered. |
+| Only a covered or still-wrapped piece can be unwrapped. A still-wrapped one then dries in the open, and a covered one in its own wrapping. | |
+| Changing a piece's wrapping or cover never changes its stage, or how much it has dried. | |
+| Wrapping or unwrapping a piece when asked doesn't make the opposite job due at that same moment. **It may fall due minutes later, or straight after a report.** | That recording a cover doesn't shift a kept piece's forecast by rounding, which the proof assumes. |
+| Unwrapping a piece when asked doesn't put it at risk in a closure that starts tonight. | |
+
+### Keeping a pot for a visit
+
+These rules are about the jobs and warnings that a pot gets. They don't prove that it will keep, since that takes a helper who comes in time.
+
+| Proved | Only tested |
+|-|-|
+| A piece that's wet or ready to trim is *kept* until the day of its visit ends. It has `visit_missed` exactly when that day has ended. | Which day counts if the studio is closed, which days may be given, and the second week after a missed visit. |
+| While it's kept, it has no trimming job, and only its owner can trim it. | |
+| Only its owner can change its visit. Trimming ends the visit, whoever does it. | |
+| A kept piece has `may_not_keep` exactly when it may be too dry before the visit is over, even if any cover stays on and any wrapping job is done when it's due. | |
+| If it may not last without a cover, it has a wrapping job, provided that its owner wants that help and it isn't covered or wrapped tight. The job is due as soon as the studio is open, or for a wet piece, at least eight hours before a cover would be too late. | That the job isn't sooner than NOTES.md says, as when a closure moves it to the eve. Which job is shown if a closure calls for one too. |
+| Its cover stays on until the visit is over, unless it's wet, and would last without one or could be saved by another in eight hours. **That doesn't mean that anyone will be there to put it back, or that its owner still wants that help.** | |
+| Its cover also stays on if its wrapping time (see NOTES.md) has come, or if the cover went on during the last day for which it's kept. | |
+
+### Learning
+
+A *range* runs from the least drying that a piece may need to the most. Similar pieces share one, whose low end is their *earliest*. The *recent* pieces are the last 20 similar ones that a helper found ready, or past it.
+
+| Proved | Only tested |
+|-|-|
+| A report that agrees with a piece's earlier reports and with similar pieces narrows its range to what they all allow. It doesn't widen the shared range. | |
+| Only a helper can change the shared range. | That a helper's report is passed on to it. |
+| A report that contradicts the shared range stretches it by about a quarter at most. **Each repeat can stretch it again, even on the same piece.** | |
+| The earliest is never moved later than the soonest that a recent piece may have been ready. Only reports change that record, and it follows each one until the piece comes back from being too dry. | |
+| For trimming, and again for firing, one piece's reports never move the earliest past one and a half times what it was before the first of them. | |
+| A report that agrees with the shared range moves the earliest at least halfway to what it shows, unless a limit holds it back or the range would get too narrow. | That only the two limits above hold it back, and so that a studio with slow clay learns to look later. REVIEWS.md has a case in which it never does. |
+| Once a piece has come back from being too dry, nothing that's done to it changes a shared range or the recent pieces. That's for good, and applies to no other piece. | That a new piece's forecast is then the same as if that one had been thrown away. |
+
+### Who may do what
+
+| Proved | Only tested |
+|-|-|
+| Nobody below a helper can change someone else's piece, and only its owner or a manager can remove it. | |
+| On someone else's piece, a helper or manager can't change the owner, name, shelf, clay, thickness or help. They can change its `wrapping` only from tight to open, while it's trimmed. | |
+| They have to hold its shelf to report on it, trim it, cover it or unwrap it, but not to mark it fired. They can trim or cover it only if its owner asked, and no job asks them to otherwise. | |
+| Only its owner can mark a piece trimmed while it's too dry. A helper who reports it just right can then trim it as usual. | |
+| The check on access to a piece always admits its owner, and refuses another member as if there were no such piece. | That every route that shows a piece uses that check, and that lists keep members apart. |
+| While a helper holds a shelf, nobody else can take it, and only a manager can free it. Ending one person's holds frees all of their shelves, and no other. | That holds end on time, or when their helper is demoted or leaves. That a manager frees only the shelf that was named. |
+| Only a manager can set a password without the old one, and not a manager's. An account is removed only by its owner, or by a manager if it's an applicant's. A manager can demote anyone else first, even another manager. | That changing your own password takes the old one, that earlier sessions end, and the rules for a new password. That deleting your account takes your password, which isn't so for ten minutes after you log in (see REVIEWS.md). |
+
+### Other checks
+
+These are checked as the server runs, and aren't proved: that whoever confirms a piece is signed in, that a piece is registered in its caller's name, the quotas, and that the closures are in order with an open eve before each. The proofs about jobs rest on that last check.
+
+The tests compare a piece's whole forecast, jobs and warnings with an hour-by-hour model, as the weather, wrapping, covers, visit and calendar change. They also cover a year of closures in every time zone, pieces that are registered late, rounds at every hour, crashes and disk faults, requests that race, half a simulated year of pots, terms with slow pots among ordinary ones, terms of weekly classes, and the built server with 40,000 pieces. slow/all_still_wrapped.sh, which the gate doesn't run, leaves nearly all of those wrapped.
