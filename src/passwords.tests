@@ -1,6 +1,6 @@
 import json
 import tasks
-import server/scenarios { Reply, TestClient, kill, start, anonymous, as_user }
+import server/scenarios { Reply, TestClient, anonymous, as_user, becomes_true, kill, start, wait }
 import ./scenes {
   add_piece, admit, bowl, change_password, claim_a1, log_in, path_of, sign_up, with_server,
   with_studio, Studio,
@@ -168,5 +168,22 @@ test "someone who's made a manager as their password is set is never signed out 
     })
 
     expect outcomes == [204, 401] or outcomes == [409, 200]
+  })
+}
+
+test "deleting an account takes its password, even just after logging in" {
+  with_studio(studio => {
+    (path, ann) = (add_piece(studio.ann, bowl()), log_in("ann"))
+    for pause in [0m, 9m] {
+      wait(pause)
+      for body in [`{"password":"not my password"}`, `{"password":""}`, ""] {
+        refused = ann.call("DELETE", "/me", body)
+        expect refused.status() == 403 and refused.text_at("error") == "bad_password"
+        expect ann.get(path).status() == 200
+      }
+    }
+
+    expect ann.call("DELETE", "/me", `{"password":"ann password"}`).status() == 204
+    expect becomes_true(10s, () => studio.meg.get(path).status() == 404)
   })
 }
