@@ -57,6 +57,12 @@ fn change_password(caller: SignedIn<Text>, request: Request, change: PasswordCha
 
 // Ten minutes after logging in, a member has to send their password to do this.
 fn leave(caller: SignedIn<Text>, request: Request) -> Response {
+  claim before remove(_, _, _, _) {
+    any account.password_if_sent(_, _) returned some(sent) {
+      members.confirm_password(by: caller, password: sent) returned _
+    }
+  }
+
   password = account.password_if_sent(request)
   members.confirm_caller(request, caller, password, database, grace: 600s)
   database.write(request, caller, (state, tx) => {

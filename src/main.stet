@@ -29,6 +29,9 @@ claim before Piece.record(_, _, _, _) inside work.report { true }
 claim never uses members.set_password except [accounts.set_password]
 claim never uses members.remove_account except [accounts.remove]
 
+// An account goes by one of two routes: its owner's, which takes their password, or a manager's.
+claim never uses accounts.remove except [accounts.leave, people.remove]
+
 fn add_routes(edit router: http.Router<Text>) {
   accounts.add_routes(edit router)
   firing.add_routes(edit router)

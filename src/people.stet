@@ -67,6 +67,11 @@ fn set_password(manager: Manager, request: Request, id: Str, new: NewPassword) -
 }
 
 fn remove(manager: Manager, request: Request, id: Str) -> Response {
+  // This takes no password, so it's only for a manager who removes an applicant.
+  claim before accounts.remove(_, tx, removed, _) {
+    tx.role >= Role.manager.rank and tx.members.get(removed)?.role == Role.applicant.rank
+  }
+
   database.write(request, manager.caller, (state, tx) => {
     access.check_manager(tx)
     access.check_may_remove(error.found(tx.members.get(id)))
