@@ -24,6 +24,7 @@
 18. Only I can set or cancel my visit. Someone else ends it only by trimming the piece.
 19. If my trimmed pot is still wrapped tight, someone is told.
 20. Taking the plastic off changes how fast my pot dries from then on, and never its stage or how much it has already dried.
+21. Deleting my own account always takes my password.
 
 ## Limits on the earliest
 The *earliest* is the least drying after which similar pieces are expected to be ready. It allows for thickness, wrapping and weather. Both limits apply to trimming and to firing separately. If the earliest is already past one, it stays where it is.
@@ -71,6 +72,7 @@ The *earliest* is the least drying after which similar pieces are expected to be
 - A job that's overdue shows the present as its due time. A forecast time that has passed is never earlier than the last change of wrapping or weather.
 - Claiming shelves gets all of them or none, and renews those already held. A manager who claims a held shelf is refused like anyone else.
 - A manager can free one shelf, whether or not it's held. Its helper keeps their other shelves, and may claim that one again. Someone who's demoted below helper, or whose account goes, loses all their holds at once. Nothing else ends another person's hold early.
+- Deleting your own account with a wrong password, an empty one or none gets 403 `bad_password`, before any other refusal. After five wrong passwords, one try is allowed every 30 seconds.
 - A manager can't change their own role, or delete their account until another manager has demoted them.
 - A manager can set the password of anyone who isn't a manager, and anyone can change their own by giving the old one. Either ends all of that person's earlier sessions, and leaves their role, pieces and holds. A new password follows the rules for joining, and is sent as JSON. If a manager repeats the request under the same `Idempotency-Key`, it gets 409 `already_done`.
 - A manager can remove an applicant, just as if they'd deleted their own account. Anyone else has to be demoted first.

@@ -175,7 +175,8 @@ A *range* runs from the least drying that a piece may need to the most. Similar 
 | Only its owner can mark a piece trimmed while it's too dry. A helper who reports it just right can then trim it as usual. | |
 | The check on access to a piece always admits its owner, and refuses another member as if there were no such piece. | That every route that shows a piece uses that check, and that lists keep members apart. |
 | While a helper holds a shelf, nobody else can take it, and only a manager can free it. Ending one person's holds frees all of their shelves, and no other. | That holds end on time, or when their helper is demoted or leaves. That a manager frees only the shelf that was named. |
-| Only a manager can set a password without the old one, and not a manager's. An account is removed only by its owner, or by a manager if it's an applicant's. A manager can demote anyone else first, even another manager. | That changing your own password takes the old one, that earlier sessions end, and the rules for a new password. That deleting your account takes your password, which isn't so for ten minutes after you log in (see REVIEWS.md). |
+| Only a manager can set a password without the old one, and not a manager's. An account is removed only by its owner, or by a manager if it's an applicant's. A manager can demote anyone else first, even another manager. | That changing your own password takes the old one, that earlier sessions end, and the rules for a new password. |
+| Deleting your own account goes ahead only once the password that you sent has been confirmed as yours, however recently you logged in. | That the right password works, and that a wrong one or none gets 403 `bad_password`. |
 
 ### Other checks
 

@@ -55,7 +55,6 @@ fn change_password(caller: SignedIn<Text>, request: Request, change: PasswordCha
   })
 }
 
-// Ten minutes after logging in, a member has to send their password to do this.
 fn leave(caller: SignedIn<Text>, request: Request) -> Response {
   claim before remove(_, _, _, _) {
     any account.password_if_sent(_, _) returned some(sent) {
@@ -64,7 +63,8 @@ fn leave(caller: SignedIn<Text>, request: Request) -> Response {
   }
 
   password = account.password_if_sent(request)
-  members.confirm_caller(request, caller, password, database, grace: 600s)
+    else fail error.forbidden("deleting your account takes your password", code: "bad_password")
+  members.confirm_password(request, caller, password, database)
   database.write(request, caller, (state, tx) => {
     access.check_may_leave(access.writer_for(tx))
     remove(edit state, edit tx, copy tx.user_id, members.as_self())

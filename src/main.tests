@@ -5,7 +5,7 @@ import server/request_search
 import server/scenarios { Reply, TestClient, anonymous, as_user, day, kill, start, wait }
 import server/two_worlds
 import ./scenes {
-  add_piece, admit, bowl, change_password, claim_a1, log_in, send_report, set_visit, sign_up,
+  add_piece, admit, bowl, change_password, claim_a1, leave, log_in, send_report, set_visit, sign_up,
   with_server, with_studio, Studio,
 }
 
@@ -65,6 +65,13 @@ fn with_password_changed(person: TestClient) -> TestClient {
   as_user(person.name).with_login(change_password(person, password, password))
 }
 
+// Likewise, someone joins with this person's password and leaves, which a search can repeat as
+// them.
+fn leave_with_password_of(person: TestClient) {
+  joined = anonymous().post("/join", "name=passer-by&password={person.name}+password", :form)
+  expect leave(as_user(person.name).with_login(joined)).status() == 204
+}
+
 // A customer here is one member. Their pieces pass through each stage, so that the searches below
 // can reach them all.
 fn set_up_member(name: Str) -> Customer {
@@ -86,6 +93,7 @@ fn set_up_member(name: Str) -> Customer {
   _ = meg.post("/round", `{"shelves":["b2"]}`)
   _ = meg.post("/shelves", `{"name":"c3"}`)
   _ = meg.delete("/shelves/c3")
+  leave_with_password_of(owner)
 
   spare = log_in(name)
   Customer {

@@ -60,7 +60,8 @@ test "a new password follows the rules for joining, and one that's refused chang
     joined = send_login("/join", name, password)
     expect joined.status() == if is_allowed { 200 } else { 400 }
     if is_allowed {
-      expect as_user("ann").with_login(joined).delete("/me").status() == 204
+      body = json.object().put("password", password).finish()
+      expect as_user("ann").with_login(joined).call("DELETE", "/me", body).status() == 204
     }
 
     ann = as_user("ann").with_login(send_login("/join", name, "the first one"))

@@ -1,7 +1,8 @@
 import tasks
 import server/scenarios { TestClient, becomes_true }
 import ./scenes {
-  add_piece, admit, bowl, log_in, give_role, path_of, sign_up, with_server, with_studio, Studio,
+  add_piece, admit, bowl, leave, log_in, give_role, path_of, sign_up, with_server, with_studio,
+  Studio,
 }
 
 with scenarios
@@ -46,11 +47,11 @@ test "two managers who demote each other at once leave one manager" {
 test "the only manager can't delete her account, until another has taken over" {
   with_server(() => {
     meg = log_in("meg")
-    refused = meg.delete("/me")
+    refused = leave(meg)
     expect refused.status() == 409 and refused.text_at("error") == "own_role"
 
     expect give_role(admit(meg, "max", "manager"), meg, "member").status() == 200
-    expect meg.delete("/me").status() == 204
+    expect leave(meg).status() == 204
     expect meg.get("/me").status() == 401
   })
 }
@@ -79,7 +80,7 @@ test "however two managers give up the role, in turn or at once, the studio keep
 // Returns the status. `roles` has the path of each manager's role.
 fn depart(how: Departure, who: Int, managers: [TestClient], roles: [Text]) -> Int {
   match how {
-    :leave => managers[who].delete("/me").status()
+    :leave => leave(managers[who]).status()
     :step_down => managers[who].put(roles[who], `{"role":"member"}`).status()
     :demote_other => managers[who].put(roles[1 - who], `{"role":"member"}`).status()
   }
@@ -110,7 +111,7 @@ test "a member who's demoted and removed loses her bowl, as if she had left" {
   with_studio((Studio { meg, ann, hal }) => {
     (hers, his) = (add_piece(ann, bowl()), add_piece(hal, bowl()))
     expect give_role(meg, ann, "applicant").status() == 200
-    reply = if is_removed { meg.delete(path_of(ann)) } else { ann.delete("/me") }
+    reply = if is_removed { meg.delete(path_of(ann)) } else { leave(ann) }
     expect reply.status() == 204
     expect becomes_true(10s, () => meg.get(hers).status() == 404)
     expect meg.get(his).status() == 200

@@ -1,5 +1,5 @@
 import server/scenarios { becomes_true }
-import ./scenes { admit, bowl, add_piece, sign_up, with_studio, Studio }
+import ./scenes { admit, bowl, leave, add_piece, sign_up, with_studio, Studio }
 
 with scenarios
 
@@ -41,7 +41,7 @@ test "other members can't see a piece, helpers can't revise it, and a manager ca
 test "a member's pieces leave with them, and nobody else's do" {
   with_studio((Studio { ann, hal, .. }) => {
     (hers, his) = (add_piece(ann, bowl()), add_piece(hal, bowl()))
-    expect ann.delete("/me").status() == 204
+    expect leave(ann).status() == 204
     expect becomes_true(1m, () => hal.get(hers).status() == 404)
     expect hal.get(his).status() == 200
   })

@@ -1,7 +1,7 @@
 import tasks
 import server/scenarios { TestClient, move_clock }
 import ./scenes {
-  add_piece, admit, bowl, claim_a1, give_role, path_of, send_report, with_studio, Studio,
+  add_piece, admit, bowl, claim_a1, give_role, leave, path_of, send_report, with_studio, Studio,
 }
 
 with scenarios
@@ -119,7 +119,7 @@ test "a helper who's demoted or leaves loses their holds at once, and nobody els
 
     expect give_role(meg, hal, each("member", "applicant")).status() == 200
     expect holders(meg) == "- ida - ida"
-    expect ida.delete("/me").status() == 204
+    expect leave(ida).status() == 204
     expect holders(meg) == "- - - -"
     expect meg.post("/round", `{"shelves":["a1","b2"]}`).int_at("shelves.size") == 2
   })
@@ -147,11 +147,7 @@ test "a helper who claims a shelf as they're demoted or leave doesn't keep it" {
     statuses = simulate(only: [], () => {
       tasks.map_index(2, i => {
         if i == 0 { return hal.post("/round", `{"shelves":["a1"]}`).status() }
-        if is_leaving {
-          hal.delete("/me").status()
-        } else {
-          meg.put(role, `{"role":"member"}`).status()
-        }
+        if is_leaving { leave(hal).status() } else { meg.put(role, `{"role":"member"}`).status() }
       })
     })
 

@@ -23,6 +23,10 @@ pub fn change_password(by: TestClient, password: Str, new_password: Str) -> Repl
   by.put("/me/password", body)
 }
 
+pub fn leave(person: TestClient) -> Reply {
+  person.call("DELETE", "/me", json.object().put("password", "{person.name} password").finish())
+}
+
 pub fn path_of(person: TestClient) -> Text { "/people/{person.get("/me").text_at("id")}" }
 
 pub fn give_role(by: TestClient, person: TestClient, role: Str) -> Reply {
