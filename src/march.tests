@@ -6,9 +6,9 @@ import ./scenes { with_studio, Studio }
 
 pub fn march(day: Int) -> Text { "2027-03-{day.zero_pad(2)}" }
 
-pub fn wait_until(day: Int, hour: Int) {
+pub fn wait_until(day: Int, hour: Int, minute: Int = 0) {
   then = time.parse("{march(day)}T{hour.zero_pad(2)}:00:00Z") else panic("that's a time")
-  move_clock(then - Moment.from_ms(checkpoint().at))
+  move_clock(then + minute * 1m - Moment.from_ms(checkpoint().at))
 }
 
 pub fn on_tuesday(scene: fn(Studio)) {

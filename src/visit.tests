@@ -277,6 +277,41 @@ test "a wrapping time in a closure moves to its eve, and that cover comes off ag
   })
 }
 
+// Returns the path of a bowl for the 13th, which is made on Saturday at noon and wrapped as asked.
+fn Studio.wraps_on_saturday(self, hour: Int, minute: Int) -> Text {
+  wait_until(6, 12)
+  path = add_piece(@ann, bowl_for(13))
+  expect due(@ann.get(path), "wrap") == "06 12:00"
+  wait_until(6, hour, minute)
+  expect @has("wrapped", path).status() == 200
+  path
+}
+
+test "a cover stays on if the bowl would need wrapping again minutes later, and so it keeps" {
+  on_tuesday(studio => {
+    path = studio.wraps_on_saturday(17, 18)
+    wait_until(9, 17)
+    claim_a1(studio.hal)
+    expect not studio.hal.get("/round").contains(`"unwrap"`)
+    expect due(studio.ann.get(path), "unwrap") == "16 00:00"
+
+    wait_until(10, 9)
+    piece = studio.ann.get(path)
+    expect piece.json_at("is_covered") == "true" and due(piece, "unwrap") == "16 00:00"
+    expect not piece.contains("may_not_keep")
+  })
+}
+
+test "a cover stays on if the wrapping time is two hours away, and not if it's a minute more" {
+  (minute, unwrapping) = each((20, "16 00:00"), (19, "09 17:00"))
+  on_tuesday(studio => {
+    path = studio.wraps_on_saturday(15, minute)
+    wait_until(9, 17)
+    expect due(studio.ann.get(path), "unwrap") == unwrapping
+    expect due(studio.has("unwrapped", path), "wrap") == "09 19:{(20 - minute).zero_pad(2)}"
+  })
+}
+
 test "a closure's wrapping job is the one that's shown, if it's due sooner or as soon" {
   on_tuesday((Studio { ann, .. }) => {
     wait_until(5, 12)
