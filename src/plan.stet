@@ -481,13 +481,13 @@ pub fn plan_for(piece: Piece, similar: Range, outlook: Outlook) -> Plan {
   }
 
   // A kept piece's cover stays on until its visit is over, unless it's wet, and would either last
-  // without one or could still be saved by another in eight hours.
+  // without one or could still be saved by another in ten hours.
   claim if result.kept_until is some(until) and piece.details.wrapping is not :tight {
     every job in result.jobs {
       if job.task is :unwrap and job.due < until {
         piece.stage is :wet
           and (until <= spoils_bare
-            or can_wait(now + 8h, piece.details.wrapping, spoils_bare, until))
+            or can_wait(now + 10h, piece.details.wrapping, spoils_bare, until))
       }
     }
   }
@@ -586,8 +586,8 @@ pub fn plan_for(piece: Piece, similar: Range, outlook: Outlook) -> Plan {
 }
 
 // This is the harm that a wrong unwrapping job would do, so it doesn't ask what needs a cover. A
-// helper who unwraps a piece when asked isn't at once asked to wrap it again, and hasn't put it at
-// risk in a closure that starts tonight.
+// helper who unwraps a piece when asked isn't at once asked to wrap it again, nor within two hours
+// for a visit, and hasn't put it at risk in a closure that starts tonight.
 pub fn unwrapping_is_safe(take piece: Piece, similar: Range, outlook: Outlook) -> ProofOnly<Bool> {
   claim succeeds and result
 
@@ -610,7 +610,10 @@ pub fn unwrapping_is_safe(take piece: Piece, similar: Range, outlook: Outlook) -
   prove after.first_risk(outlook) is not some(closure) or closure.eve > outlook.now
   proof_only(
     (every job in after.jobs {
-      if job.task is :wrap { job.due > outlook.now }
+      if job.task is :wrap {
+        job.due > outlook.now + 2h
+          or after.first_risk(outlook) is some(closure) and job.due == closure.eve
+      }
     }) and (after.first_risk(outlook) is not some(closure) or closure.eve > outlook.now)
   )
 }
