@@ -20,7 +20,7 @@
 14. Only I or a manager can change my password or remove my account.
 15. If my pot may be too dry before I'm back, it has a wrapping job, it's under a cover, or I get a warning.
 16. While it's kept for me, nobody else can trim it, and no job takes off a cover that it needs.
-17. A helper who wraps or unwraps it when asked isn't at once asked to undo that.
+17. A helper who wraps or unwraps it when asked isn't at once asked to undo that, and no job takes its cover off within two hours of its wrapping time.
 18. Only I can set or cancel my visit. Someone else ends it only by trimming the piece.
 19. If my trimmed pot is still wrapped tight, someone is told.
 20. Taking the plastic off changes how fast my pot dries from then on, and never its stage or how much it has already dried.
@@ -40,7 +40,7 @@ The *earliest* is the least drying after which similar pieces are expected to be
 - A kept piece is *at risk* if, without a cover from now on, the earliest that it may be too dry is before `kept_until`. Unless its owner wrapped it tight, it then has a *wrapping time*.
 - That's now if it's ready to trim. If it's wet, it's eight hours before the last moment at which a cover would still keep it, or if that's in a closure, the start of the last open day before. If it has passed, or no cover would be enough, it's now.
 - If it's uncovered and its owner wants wrapping help, it has a wrapping job at the first open moment from that time on, whose deadline is the earliest that it may be too dry. If a closure calls for one too, only the sooner is shown, or the closure's on a tie. The closure's warnings stay either way.
-- A kept piece needs its cover if it's ready to trim, if its wrapping time has come, or if the cover was put on during the studio's day that ends at `kept_until`, whatever it was put on for. Unwrapping is then due at the start of the first open day from `kept_until` on, and the forecast expects the cover off at noon that day.
+- A kept piece needs its cover if it's ready to trim, if its wrapping time is no more than two hours away, or if the cover was put on during the studio's day that ends at `kept_until`, whatever it was put on for. Unwrapping is then due at the start of the first open day from `kept_until` on, and the forecast expects the cover off at noon that day.
 - A piece at risk has `may_not_keep`, unless the cover that it has would keep it if it were left on, or one would that's put on when its wrapping job is due.
 
 ## Still wrapped

@@ -134,7 +134,7 @@ A piece is *still wrapped* if it's trimmed and its own `wrapping` is `tight`.
 | A piece has the warning `still_wrapped` exactly when it's still wrapped. Its unwrapping is due as soon as the studio is open. So is that of a trimmed piece under a cover. | That until then its forecast and its look go by the tight wrapping, and that a still-wrapped piece doesn't show as covered. |
 | Only a covered or still-wrapped piece can be unwrapped. A still-wrapped one then dries in the open, and a covered one in its own wrapping. | |
 | Changing a piece's wrapping or cover never changes its stage, or how much it has dried. | |
-| Wrapping or unwrapping a piece when asked doesn't make the opposite job due at that same moment. **It may fall due minutes later, or straight after a report.** | That recording a cover doesn't shift a kept piece's forecast by rounding, which the proof assumes. |
+| Wrapping or unwrapping a piece when asked doesn't make the opposite job due at that same moment. After unwrapping, a visit's wrapping job is more than two hours off. **A closure's may be sooner, once its eve begins, and any job may fall due straight after a report.** | That recording a cover doesn't shift a kept piece's forecast by rounding, which the proof assumes. |
 | Unwrapping a piece when asked doesn't put it at risk in a closure that starts tonight. | |
 
 ### Keeping a pot for a visit
@@ -148,8 +148,8 @@ These rules are about the jobs and warnings that a pot gets. They don't prove th
 | Only its owner can change its visit. Trimming ends the visit, whoever does it. | |
 | A kept piece has `may_not_keep` exactly when it may be too dry before the visit is over, even if any cover stays on and any wrapping job is done when it's due. | |
 | If it may not last without a cover, it has a wrapping job, provided that its owner wants that help and it isn't covered or wrapped tight. The job is due as soon as the studio is open, or for a wet piece, at least eight hours before a cover would be too late. | That the job isn't sooner than NOTES.md says, as when a closure moves it to the eve. Which job is shown if a closure calls for one too. |
-| Its cover stays on until the visit is over, unless it's wet, and would last without one or could be saved by another in eight hours. **That doesn't mean that anyone will be there to put it back, or that its owner still wants that help.** | |
-| Its cover also stays on if its wrapping time (see NOTES.md) has come, or if the cover went on during the last day for which it's kept. | |
+| Its cover stays on until the visit is over, unless it's wet, and would last without one or could be saved by another in ten hours. **That doesn't mean that anyone will be there to put it back, or that its owner still wants that help.** | |
+| Its cover also stays on if its wrapping time (see NOTES.md) is no more than two hours away, or if the cover went on during the last day for which it's kept. | |
 
 ### Learning
 

@@ -183,9 +183,10 @@ fn Model.wrapping_time(self, low: Int) -> Moment? {
 
 // Returns the hour at which a cover that's needed comes off.
 fn Model.needed_until(self, low: Int) -> Int? {
+  is_wrapped_soon = @wrapping_time(low) is some(wanted) and wanted <= at(@hour + 2)
   if @covered_at is some(covered)
       and @kept_until() is some(until)
-      and (@stage is :ready_to_trim or @wrapping_time(low) == at(@hour) or covered >= until - 24) {
+      and (@stage is :ready_to_trim or is_wrapped_soon or covered >= until - 24) {
     return @first_open(until / 24) * 24
   }
 

@@ -7,6 +7,9 @@ import ./plan { Outlook }
 // Helpers get this long to wrap a piece before a cover would be too late.
 const time_to_wrap = 8h
 
+// A cover doesn't come off for this long or less, since whoever took it off may have left by then.
+const too_brief_to_unwrap = 2h
+
 pub data Keeping {
   until: Moment,
   spoils_at: Duration,  // the least drying after which the piece may be too dry
@@ -56,6 +59,10 @@ pub fn wrapping_time(piece: Piece, too_dry: Moment, until: Moment, outlook: Outl
       and can_wait(when + 8h - 1us, piece.details.wrapping, too_dry, until)
   }
 
+  claim if result is some(when) and when > outlook.now + 2h {
+    can_wait(outlook.now + 10h, piece.details.wrapping, too_dry, until)
+  }
+
   proof plan.closures_are_apart(outlook.closures)
   if until <= too_dry or piece.details.wrapping is :tight { return none }
   if piece.stage is :ready_to_trim { return outlook.now }
@@ -84,7 +91,7 @@ pub proof fn cover_leaves_wrapping_time(
 // may be only minutes after a helper was asked to wrap it.
 pub fn Keeping.needs_cover(self, piece: Piece, outlook: Outlook) -> Bool {
   piece.stage is :ready_to_trim
-    or @wrapping_time == outlook.now
+    or @wrapping_time is some(when) and when <= outlook.now + too_brief_to_unwrap
     or piece.is_covered() and outlook.days.end_of_day_at(piece.drying.since) == @until
 }
 

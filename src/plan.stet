@@ -466,17 +466,22 @@ pub fn plan_for(piece: Piece, similar: Range, outlook: Outlook) -> Plan {
     }
   }
 
-  // A visit's job to wrap the piece is only due once its wrapping time has come, and then no job
-  // takes a cover off until the visit is over.
+  // A visit's job to wrap the piece is never due before its wrapping time.
   claim if result.kept_until is some(until) {
     every job in result.jobs {
-      if wrapping_time(piece, spoils_bare, until, outlook) == now {
-        job.task is not :unwrap or until <= job.due
-      } else {
-        job.task is not :wrap
-          or now < job.due
+      if job.task is :wrap {
+        wrapping_time(piece, spoils_bare, until, outlook) is some(when) and when <= job.due
           or result.first_risk(outlook) is some(closure) and job.wraps_for(closure, now)
       }
+    }
+  }
+
+  // From two hours before that time, no job takes a cover off until the visit is over.
+  claim if result.kept_until is some(until)
+      and wrapping_time(piece, spoils_bare, until, outlook) is some(when)
+      and when <= now + 2h {
+    every job in result.jobs {
+      if job.task is :unwrap { until <= job.due }
     }
   }
 
@@ -518,7 +523,8 @@ pub fn plan_for(piece: Piece, similar: Range, outlook: Outlook) -> Plan {
   prove if keeping is some(kept)
       and piece.details.wrapping is not :tight
       and not kept.needs_cover(piece, outlook) {
-    kept.until <= spoils_bare or can_wait(now + 8h, piece.details.wrapping, spoils_bare, kept.until)
+    kept.until <= spoils_bare
+      or can_wait(now + 10h, piece.details.wrapping, spoils_bare, kept.until)
   }
 
   unwrap = Job { task: :unwrap, due: needed_until else outlook.now, deadline: none }
@@ -604,7 +610,9 @@ pub fn unwrapping_is_safe(take piece: Piece, similar: Range, outlook: Outlook) -
   }
 
   prove if after.kept_until is some(until) {
-    wrapping_time(piece, spoils_uncovered(piece, similar, outlook), until, outlook) != outlook.now
+    wrapping_time(piece, spoils_uncovered(piece, similar, outlook), until, outlook)
+        is not some(when)
+      or when > outlook.now + 2h
   }
 
   prove after.first_risk(outlook) is not some(closure) or closure.eve > outlook.now

@@ -161,6 +161,19 @@ test "a cover stays on between two closures if the second threatens the piece to
   expect plan_at(saturday + 57h, piece, open_on_monday).jobs[1].due == saturday + 57h
 }
 
+test "a kept piece needs its cover from exactly two hours before its wrapping time" {
+  (tuesday, now) = (saturday + 3 * 24h, saturday + 3 * 24h + 17h)
+  (sooner, unwrapping) = each((0ms, tuesday + 7 * 24h), (1ms, now))
+  var piece = bowl(saturday + 12h)
+  piece.set_visit(time.date(saturday + 7 * 24h))
+  piece.cover(Air {}, saturday + 15h + 20m - sooner)
+  expect plan_at(now, piece, sundays_and_mondays).jobs[1]
+    == Job { task: :unwrap, due: unwrapping, deadline: none }
+
+  piece.uncover(Air {}, now)
+  expect plan_at(now, piece, sundays_and_mondays).jobs[1].due == now + 2h + sooner
+}
+
 test "a piece that's too dry keeps its cover for a closure, so that its owner can still save it" {
   var piece = bowl(monday)
   piece.cover(Air {}, saturday - 24h)

@@ -136,5 +136,5 @@ test "with a round every eight hours, weekly members' pots keep if they say that
 test "with no round at night, some are wrapped too late, and their owners are warned" {
   losses = [18, 24, 30, 60].map(hours => term(hours, has_visit: true, rounds: [9, 17]))
   expect losses.map(it => it.unwarned) == [0, 0, 0, 0]
-  expect losses.map(it => it.all) == [0, 29, 0, 0]
+  expect losses.map(it => it.all) == [0, 14, 0, 0]
 }
