@@ -1,7 +1,7 @@
 // Pots that are still wrapped tight after trimming, on the running server. Dates are in March 2027,
 // as march.tests sets them up.
 import tasks
-import server/scenarios { Reply, kill, start }
+import server/scenarios { Reply, TestClient, kill, start }
 import ./march { due, on_tuesday, reasons, wait_until, when }
 import ./scenes { add_piece, admit, all_help, bowl, claim_a1, send_report, Studio }
 
@@ -137,11 +137,54 @@ test "a trimmed bowl's temporary cover comes off to leave its own loose wrapping
   })
 }
 
-test "a bowl whose owner wants no help gets the job too, and a helper can do it" {
-  on_tuesday((Studio { ann, hal, .. }) => {
-    path = add_piece(ann, tight_bowl(help: "\{}"))
-    expect plastic(ann.post("{path}/trimmed", "")) == ("tight", "still_wrapped", "02 12:00")
+// Returns how many unwrapping jobs a helper has in his round, and how many the whole studio has.
+fn unwrapping_jobs(helper: TestClient) -> List<Int> {
+  ["/round", "/jobs"].map(list => helper.get(list).body.count(`"task":"unwrap"`))
+}
+
+test "helpers leave a still-wrapped bowl to its owner, unless she wants wrapping help now" {
+  on_tuesday((Studio { meg, ann, hal }) => {
+    path = add_piece(ann, tight_bowl(help: `{"trimming":true}`))
     claim_a1(hal)
-    expect plastic(hal.post("{path}/unwrapped", "")) == ("open", "", "")
+    expect refusal(hal.post("{path}/unwrapped", "")) == "409 not_wrapped"
+    expect plastic(hal.post("{path}/trimmed", "")) == ("tight", "still_wrapped", "")
+    expect unwrapping_jobs(hal) == [0, 0]
+    for helper in [hal, meg] {
+      expect refusal(helper.post("{path}/unwrapped", "")) == "403 help_not_wanted"
+    }
+
+    helped = ann.patch(path, `{"help":{"wrapping":true}}`)
+    expect plastic(helped) == ("tight", "still_wrapped", "02 12:00")
+    expect unwrapping_jobs(hal) == [1, 1]
+    unhelped = ann.patch(path, `{"help":{"wrapping":false}}`)
+    expect plastic(unhelped) == ("tight", "still_wrapped", "")
+    expect plastic(ann.post("{path}/unwrapped", "")) == ("open", "", "")
+  })
+}
+
+test "a temporary cover gets its job and comes off, though wrapping help is no longer wanted" {
+  on_tuesday((Studio { ann, hal, .. }) => {
+    path = add_piece(ann, bowl(`{"wrapping":true}`, `,"wrapping":"loose","hours_old":50`))
+    claim_a1(hal)
+    expect hal.post("{path}/wrapped", "").status() == 200
+    expect ann.patch(path, `{"help":{"wrapping":false}}`).status() == 200
+    expect plastic(ann.post("{path}/trimmed", "")) == ("loose", "", "02 12:00")
+    uncovered = hal.post("{path}/unwrapped", "")
+    expect uncovered.status() == 200 and plastic(uncovered) == ("loose", "", "")
+  })
+}
+
+test "if a helper unwraps a bowl as its owner turns that help off, he's either first or refused" {
+  on_tuesday((Studio { ann, hal, .. }) => {
+    path = add_piece(ann, tight_bowl())
+    claim_a1(hal)
+    expect hal.post("{path}/trimmed", "").status() == 200
+    replies = simulate(only: [], () => tasks.map_index(2, i => {
+      if i == 0 { return hal.post("{path}/unwrapped", "") }
+      ann.patch(path, `{"help":{"wrapping":false}}`)
+    }))
+
+    outcome = "{replies[0].status()} {replies[1].text_at("wrapping")}"
+    expect outcome is "200 open" | "403 tight"
   })
 }
