@@ -134,6 +134,7 @@ pub fn respects_owner(piece: Piece, changed: Piece?, before: State, tx: Tx) -> B
   is_rewrapped = after.drying != piece.drying
   is_unwrapped = piece.stage is :trimmed
     and piece.details.wrapping is :tight
+    and piece.details.help.wrapping
     and after.details == Details { ..piece.details, wrapping: :open }
     and not after.is_covered()
   is_reported = after.last_report != piece.last_report

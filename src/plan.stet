@@ -372,9 +372,10 @@ pub fn plan_for(piece: Piece, similar: Range, outlook: Outlook) -> Plan {
   claim every job in result.jobs { now <= job.due and outlook.is_open_at(job.due) }
 
   // A piece has a job to unwrap it just if it's under a temporary cover, whatever its stage, or is
-  // trimmed and wrapped tight. In that case it has a warning too, and the job is due when the
-  // studio is next open.
-  claim (piece.is_covered() or is_left_tight) == any job in result.jobs { job.task is :unwrap }
+  // trimmed and wrapped tight and its owner wants wrapping help. That job is due when the studio is
+  // next open, and the piece has a warning whatever help is wanted.
+  claim (piece.is_covered() or is_left_tight and piece.details.help.wrapping)
+    == any job in result.jobs { job.task is :unwrap }
   claim result.warns(:still_wrapped) == is_left_tight
   claim every job in result.jobs {
     if job.task is :unwrap and is_left_tight {
@@ -382,10 +383,11 @@ pub fn plan_for(piece: Piece, similar: Range, outlook: Outlook) -> Plan {
     }
   }
 
-  // A trimmed piece is never left drying under tight plastic, whoever put that on, without a job to
-  // take it off by the next open moment.
+  // A trimmed piece is never left drying under tight plastic without a job to take it off by the
+  // next open moment, unless that's its own wrapping, and its owner wants no help and is warned.
   claim if piece.stage is :trimmed and piece.drying.wrapping is :tight {
-    any job in result.jobs { job.task is :unwrap and job.due <= outlook.next_open(now) }
+    (any job in result.jobs { job.task is :unwrap and job.due <= outlook.next_open(now) })
+      or is_left_tight and not piece.details.help.wrapping and result.warns(:still_wrapped)
   }
 
   // Unwrapping waits for the end of a closure that needs the cover. It's due at once unless one is

@@ -320,9 +320,9 @@ test "only its owner can send a too-dry piece on, until it's found fit to trim a
   expect (broken is none) == (person == "ann" or is_dampened)
 }
 
-// Ann's bowl is 200 hours old and wrapped tight, and she has asked for no help.
-fn studio_with_tight_bowl(is_trimmed: Bool) -> State {
-  details = Details { name: "bowl", shelf: "a1", wrapping: :tight, help: Help {} }
+// Ann's bowl is 200 hours old and wrapped tight.
+fn studio_with_tight_bowl(is_trimmed: Bool, help: Help = Help {}) -> State {
+  details = Details { name: "bowl", shelf: "a1", wrapping: :tight, help }
   var bowl = Piece("ann", details, :stoneware, 6, Drying.start(:tight, 200h, Air {}, now))
   if is_trimmed { bowl.mark_trimmed() }
   var state = small_studio()
@@ -331,9 +331,14 @@ fn studio_with_tight_bowl(is_trimmed: Bool) -> State {
 }
 
 // Returns the people who may change that bowl's own wrapping, and give it this name.
-fn who_may_rewrap(wrapping: Wrapping, is_trimmed: Bool, name: piece.PieceName = "bowl") -> Text {
+fn who_may_rewrap(
+  wrapping: Wrapping,
+  is_trimmed: Bool,
+  help: Help,
+  name: piece.PieceName = "bowl",
+) -> Text {
   people = ["ann", "bo", "hal", "ida", "meg"].filter(person => {
-    none == broken_rule(studio_with_tight_bowl(is_trimmed), person, state => {
+    none == broken_rule(studio_with_tight_bowl(is_trimmed, help), person, state => {
       _ = state.pieces.update("bowl", bowl => {
         bowl.revise(Details { ..bowl.details, wrapping, name }, Air {}, now)
       })
@@ -344,10 +349,12 @@ fn who_may_rewrap(wrapping: Wrapping, is_trimmed: Bool, name: piece.PieceName = 
 }
 
 test who_may_rewrap {
-  :open, true         => "ann hal"
-  :open, true, "mine" => "ann"
-  :loose, true        => "ann"
-  :open, false        => "ann"
+  :open, true, Help { wrapping: true }         => "ann hal"
+  :open, true, Help { trimming: true }         => "ann"
+  :open, true, Help {}                         => "ann"
+  :open, true, Help { wrapping: true }, "mine" => "ann"
+  :loose, true, Help { wrapping: true }        => "ann"
+  :open, false, Help { wrapping: true }        => "ann"
 }
 
 type Slip = later_time | stage_too
