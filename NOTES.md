@@ -1,7 +1,7 @@
 # Notes
 
 ## Open questions
-- Should helpers unwrap a trimmed pot whose owner didn't ask for wrapping help? Today they do, since every piece that's still wrapped gets the job, and it's those owners who are told to wrap a pot tight themselves. Rule 6 is read as it is for covers: putting plastic on takes the owner's wish, and taking it off doesn't.
+None, besides those that REVIEWS.md leaves for the owner.
 
 ## Rules that must always hold
 1. My piece joins the firing list only after a person confirms that it's fully dry.
@@ -25,6 +25,7 @@
 19. If my trimmed pot is still wrapped tight, someone is told.
 20. Taking the plastic off changes how fast my pot dries from then on, and never its stage or how much it has already dried.
 21. Deleting my own account always takes my password.
+22. Unless I want wrapping help, no helper changes my pot's own wrapping.
 
 ## Limits on the earliest
 The *earliest* is the least drying after which similar pieces are expected to be ready. It allows for thickness, wrapping and weather. Both limits apply to trimming and to firing separately. If the earliest is already past one, it stays where it is.
@@ -45,9 +46,10 @@ The *earliest* is the least drying after which similar pieces are expected to be
 
 ## Still wrapped
 - A piece is *still wrapped* if its stage is `trimmed` and its own `wrapping` is `tight`, whether it was wrapped before or after trimming. A loose piece isn't, even under a cover, and nor is a tight one at another stage.
-- It has the warning `still_wrapped`, with no closure, and an unwrapping job with no deadline, due at the first open moment from now. That goes whatever help its owner asked for.
+- It has the warning `still_wrapped`, with no closure, whatever help its owner wants. While they want wrapping help, it also has an unwrapping job with no deadline, due at the first open moment from now.
+- While they don't, a helper or manager who tries to unwrap it gets 403 `help_not_wanted`, whether or not they hold its shelf. Its owner can still unwrap it.
 - `/unwrapped`, from its owner or the helper who holds its shelf, sets its `wrapping` to `open`. Until then its forecast and its look go by the tight wrapping, and it doesn't count as covered.
-- On a piece with a temporary cover, `/unwrapped` leaves the piece's own `wrapping`. Any other piece gets 409 `not_wrapped`.
+- A temporary cover gets its job and comes off whatever help is wanted, and `/unwrapped` then leaves the piece's own `wrapping`. Any other piece gets 409 `not_wrapped`.
 
 ## Other rules
 - One server is one studio. Anyone may sign up, but can do nothing until a manager makes them a member.
@@ -65,7 +67,7 @@ The *earliest* is the least drying after which similar pieces are expected to be
 - Every piece is looked at, whatever help its owner asked for. A look is brought forward if the window might otherwise close overnight, and one that falls on a closed day waits for the reopening.
 - A closure is a run of whole days in the studio's time zone. It also threatens a piece that may pass its window before noon on the day of reopening, and from its last open day on, one that's overdue. Noon here is 12 hours after midnight, even on a day when the clocks change. Closures are seen a year ahead, even for a piece that dries for longer, and a piece's job or warning is for the first that threatens it.
 - A closure's wrapping job is due on the last open day. If even tight wrapping may not be enough, there's a warning as well. That warning waits for that day if the window may end sooner.
-- `/wrapped` records a temporary tight cover, which helpers get a job to remove once no closure or visit needs it. That goes for a piece that's too dry or on the firing list too, and a cover also ends when the piece is fired or its owner changes its `wrapping`. An owner who hasn't asked for wrapping help changes the piece's `wrapping` instead, and helpers leave that alone unless it's still wrapped after trimming.
+- `/wrapped` records a temporary tight cover, which helpers get a job to remove once no closure or visit needs it. That goes for a piece that's too dry or on the firing list too, and a cover also ends when the piece is fired or its owner changes its `wrapping`. An owner who hasn't asked for wrapping help changes the piece's `wrapping` instead, and helpers leave that alone.
 - A closure needs a cover while it's under way. On its last open day, it needs the cover of an untrimmed piece that was covered that day, or that it would otherwise threaten. An unwrapping job looks one closure ahead. So if there's just one open day before the next, the job shows for that day, and is put off when the day comes if the cover is still needed.
 - A forecast expects a cover to come off now, or at noon on the day of reopening if a closure needs it, unless a visit needs it for longer. It doesn't count on a wrapping job that hasn't been done.
 - Warnings are only shown when asked for. Nothing is mailed or pushed.

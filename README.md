@@ -46,14 +46,14 @@ Until that day ends, nobody else can trim the pot. If it may be too dry by then,
 
 ## Taking the plastic off
 
-A trimmed pot whose `wrapping` is `tight` dries at a tenth of the usual speed. So it has the warning `still_wrapped`, and helpers get a job to unwrap it, whatever help its owner asked for:
+A trimmed pot whose `wrapping` is `tight` dries at a tenth of the usual speed. So it has the warning `still_wrapped`, and if its owner wants wrapping help, helpers get a job to unwrap it:
 
-    id=$(api POST /pieces '{"name":"jug","shelf":"a1","thickness_mm":6,"help":{},
+    id=$(api POST /pieces '{"name":"jug","shelf":"a1","thickness_mm":6,"help":{"wrapping":true},
       "wrapping":"tight","hours_old":200}' | jq -r .id)
     api POST /pieces/$id/trimmed      # still_wrapped, and an unwrap job
     api POST /pieces/$id/unwrapped    # its wrapping is now open
 
-If you want a trimmed pot to dry slowly, choose `loose`, which is left alone.
+Without wrapping help you get only the warning, and nobody else can unwrap it. If you want a trimmed pot to dry slowly, choose `loose`, which is left alone.
 
 ## The API
 
@@ -81,7 +81,7 @@ The roles are `applicant`, `member`, `helper` and `manager`, and each may do wha
 | `POST /round`, `GET /round`, `DELETE /round` | helper | Claims `shelves` for two hours, lists the jobs due on them by then, and frees them. Wrapping and unwrapping are listed only once they're due |
 | `GET /jobs` | helper | The soonest jobs in the studio, or on one `?shelf=` |
 | `POST /pieces/:id/reports` | owner, holder | `finding` is `too_wet`, `just_right`, `too_dry` or `fully_dry` |
-| `POST /pieces/:id/trimmed`, `/wrapped`, `/unwrapped` | owner, holder | Records that work. Unwrapping takes off a temporary cover, or sets a trimmed piece's `tight` wrapping to `open`. Anything else gets 409 `not_wrapped` |
+| `POST /pieces/:id/trimmed`, `/wrapped`, `/unwrapped` | owner, holder | Records that work. Unwrapping takes off a temporary cover, or sets a trimmed piece's `tight` wrapping to `open`, which a holder may do only if its owner wants wrapping help. Anything else gets 409 `not_wrapped` |
 | `GET /warnings` | member | Your pieces that have a warning, or for a helper, everyone's |
 | `GET /firing-list`, `POST /pieces/:id/fired` | helper | In the order that they were confirmed |
 
@@ -129,9 +129,9 @@ A piece is *still wrapped* if it's trimmed and its own `wrapping` is `tight`.
 
 | Proved | Only tested |
 |-|-|
-| A piece has an unwrapping job exactly when it's covered or still wrapped. | |
+| A piece has an unwrapping job exactly when it's covered, or is still wrapped and its owner wants wrapping help. | |
 | A cover that a closure needs stays on until the closure ends. If no closure is under way or starts tonight, unwrapping is due at once. Either may wait longer for a visit. | That a cover comes off at once on an eve, or before a visit, if it isn't needed. Which day it comes off after a visit. |
-| A piece has the warning `still_wrapped` exactly when it's still wrapped. Its unwrapping is due as soon as the studio is open. So is that of a trimmed piece under a cover. | That until then its forecast and its look go by the tight wrapping, and that a still-wrapped piece doesn't show as covered. |
+| A piece has the warning `still_wrapped` exactly when it's still wrapped. Its unwrapping job, if it has one, is due as soon as the studio is open. So is that of a trimmed piece under a cover. | That until then its forecast and its look go by the tight wrapping, and that a still-wrapped piece doesn't show as covered. |
 | Only a covered or still-wrapped piece can be unwrapped. A still-wrapped one then dries in the open, and a covered one in its own wrapping. | |
 | Changing a piece's wrapping or cover never changes its stage, or how much it has dried. | |
 | Wrapping or unwrapping a piece when asked doesn't make the opposite job due at that same moment. After unwrapping, a visit's wrapping job is more than two hours off. **A closure's may be sooner, once its eve begins, and any job may fall due straight after a report.** | That recording a cover doesn't shift a kept piece's forecast by rounding, which the proof assumes. |
@@ -170,7 +170,7 @@ A *range* runs from the least drying that a piece may need to the most. Similar 
 | Proved | Only tested |
 |-|-|
 | Nobody below a helper can change someone else's piece, and only its owner or a manager can remove it. | |
-| On someone else's piece, a helper or manager can't change the owner, name, shelf, clay, thickness or help. They can change its `wrapping` only from tight to open, while it's trimmed. | |
+| On someone else's piece, a helper or manager can't change the owner, name, shelf, clay, thickness or help. They can change its `wrapping` only from tight to open, while it's trimmed and its owner wants wrapping help. | That they get 403 `help_not_wanted` without that wish, and can take a cover off either way. |
 | They have to hold its shelf to report on it, trim it, cover it or unwrap it, but not to mark it fired. They can trim or cover it only if its owner asked, and no job asks them to otherwise. | |
 | Only its owner can mark a piece trimmed while it's too dry. A helper who reports it just right can then trim it as usual. | |
 | The check on access to a piece always admits its owner, and refuses another member as if there were no such piece. | That every route that shows a piece uses that check, and that lists keep members apart. |

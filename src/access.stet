@@ -88,6 +88,7 @@ fn Viewer.refusal(self, action: Action, piece: Piece, state: State) -> error.Err
     :trim if piece.stage is :too_dry_to_trim =>
       error.forbidden("it's too dry to trim, so its owner decides", code: "waits_for_owner")
     :wrap if not piece.details.help.wrapping => help_not_wanted()
+    :unwrap if piece.is_still_wrapped() and not piece.details.help.wrapping => help_not_wanted()
     :report | :trim | :wrap | :unwrap => {
       if @holds_shelf_of(piece, state) { return none }
       error.forbidden("claim its shelf first", code: "shelf_not_held")

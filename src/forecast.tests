@@ -247,7 +247,10 @@ fn Model.plan(self, similar: Range) -> Plan {
   }
 
   if @is_still_wrapped() {
-    plan.jobs.push(Job { task: :unwrap, due: @next_open(at(@hour)), deadline: none })
+    if @help.wrapping {
+      plan.jobs.push(Job { task: :unwrap, due: @next_open(at(@hour)), deadline: none })
+    }
+
     plan.warnings.push(Warning { reason: :still_wrapped })
   }
 

@@ -561,9 +561,9 @@ pub fn plan_for(piece: Piece, similar: Range, outlook: Outlook) -> Plan {
     plan.warnings.push(Warning { reason: :yours_to_trim })
   }
 
-  if piece.is_still_wrapped() {
+  if piece.is_still_wrapped() { plan.warnings.push(Warning { reason: :still_wrapped }) }
+  if piece.is_still_wrapped() and piece.details.help.wrapping {
     plan.jobs.push(Job { task: :unwrap, due: outlook.next_open(outlook.now), deadline: none })
-    plan.warnings.push(Warning { reason: :still_wrapped })
   } else if piece.is_covered() {
     plan.jobs.push(unwrap)
   }

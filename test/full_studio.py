@@ -159,8 +159,11 @@ try:
     warned = owner.timed("GET", "/warnings?limit=1000")["items"]
     assert [each["warnings"] for each in warned] == [[{"reason": "still_wrapped"}]] * 1000
     jobs = meg.call("GET", "/jobs?shelf=s5&limit=1000")["items"]
-    assert sum(job["task"] == "unwrap" for job in jobs) == PER_SHELF
-    assert meg.timed("POST", f"{kept}/unwrapped")["wrapping"] == "open"
+    helped = {each["id"] for each in warned if each["shelf"] == "s5" and each["help"]["wrapping"]}
+    assert len(helped) == PER_SHELF // 2
+    assert sorted(job["piece"] for job in jobs if job["task"] == "unwrap") == sorted(helped)
+    assert meg.timed("POST", f"{kept}/unwrapped", status=403)["error"] == "help_not_wanted"
+    assert meg.timed("POST", f"/pieces/{min(helped)}/unwrapped")["wrapping"] == "open"
     meg.timed("DELETE", "/round", status=204)
 
     # Someone who has as many pieces as are allowed holds every shelf, and is then removed.
