@@ -413,10 +413,16 @@ pub fn plan_for(piece: Piece, similar: Range, outlook: Outlook) -> Plan {
     any job in result.jobs { job.task is :look | :trim }
   }
 
-  // After a too-wet report, the job is still there, and is at least an hour off.
+  // After a report, the look is still there, and is at least an hour off, or two if it was too wet.
   claim if piece.stage is :wet | :trimmed and piece.last_report is some(report) {
     (any job in result.jobs { job.task is :look }) and every job in result.jobs {
       if job.task is :look { job.due >= report.at + 1h }
+    }
+  }
+
+  claim if piece.last_report is some(report) and report.finding is :too_wet {
+    every job in result.jobs {
+      if job.task is :look { job.due >= report.at + 2h }
     }
   }
 

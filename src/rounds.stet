@@ -4,8 +4,10 @@ import json { Json }
 import server/http { Request, Response }
 import server/verbs { Verbs }
 import ./access { Helper }
+import ./estimate { Range }
 import ./paging { PageSize }
-import ./piece { ShelfName }
+import ./piece { Piece, ShelfName }
+import ./plan { Outlook }
 import ./queue { JobList, JobView }
 import ./state { database, Hold, Shelf, State }
 
@@ -59,6 +61,26 @@ fn is_in_round(job: JobView, shelf: HeldShelf, now: Moment) -> Bool {
   match job.task {
     :look | :trim => job.due < shelf.until
     :wrap | :unwrap => job.due <= now
+  }
+}
+
+// A look that's reported too wet is in no round whose shelf was claimed by the time of that report.
+pub proof fn too_wet_leaves_round(
+  piece: Piece,
+  similar: Range,
+  outlook: Outlook,
+  look: JobView,
+  shelf: HeldShelf,
+) {
+  require piece.last_report is some(report)
+    and report.finding is :too_wet
+    and shelf.until <= report.at + hold_time
+  claim if plan.plan_for(piece, similar, outlook) returns planned {
+    every job in planned.jobs {
+      if job.task is :look and look.task is :look and look.due == job.due {
+        not is_in_round(look, shelf, outlook.now)
+      }
+    }
   }
 }
 
