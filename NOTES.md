@@ -26,6 +26,7 @@ None, besides those that REVIEWS.md leaves for the owner.
 20. Taking the plastic off changes how fast my pot dries from then on, and never its stage or how much it has already dried.
 21. Deleting my own account always takes my password.
 22. Unless I want wrapping help, no helper changes my pot's own wrapping.
+23. A look that a helper reports too wet leaves that round, unless the hold is renewed.
 
 ## Limits on the earliest
 The *earliest* is the least drying after which similar pieces are expected to be ready. It allows for thickness, wrapping and weather. Both limits apply to trimming and to firing separately. If the earliest is already past one, it stays where it is.
@@ -65,6 +66,7 @@ The *earliest* is the least drying after which similar pieces are expected to be
 - A failure is a piece's becoming too dry to trim. It then waits for its owner. Later reports can bring it back, as after dampening. Its owner lets it go on as it is by marking it trimmed. A helper can mark a piece trimmed at the other two stages, even if nobody has reported it just right.
 - Only a trimmed piece can be confirmed fully dry, by its owner or the helper who holds its shelf. "Just right" and "too dry" are refused for a trimmed piece. "Too wet" takes a piece off the firing list.
 - Every piece is looked at, whatever help its owner asked for. A look is brought forward if the window might otherwise close overnight, and one that falls on a closed day waits for the reopening.
+- While a piece's last report is too wet, whoever made it, its look is due at least two hours after that report, for trimming and for firing. After any other finding, it's at least one hour.
 - A closure is a run of whole days in the studio's time zone. It also threatens a piece that may pass its window before noon on the day of reopening, and from its last open day on, one that's overdue. Noon here is 12 hours after midnight, even on a day when the clocks change. Closures are seen a year ahead, even for a piece that dries for longer, and a piece's job or warning is for the first that threatens it.
 - A closure's wrapping job is due on the last open day. If even tight wrapping may not be enough, there's a warning as well. That warning waits for that day if the window may end sooner.
 - `/wrapped` records a temporary tight cover, which helpers get a job to remove once no closure or visit needs it. That goes for a piece that's too dry or on the firing list too, and a cover also ends when the piece is fired or its owner changes its `wrapping`. An owner who hasn't asked for wrapping help changes the piece's `wrapping` instead, and helpers leave that alone.

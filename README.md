@@ -111,7 +111,8 @@ The proofs take the library's code for storage and accounts on trust. A rule abo
 |-|-|
 | A piece becomes ready to fire only when the caller reports it fully dry. | That the firing list shows just those pieces. |
 | A too-wet report on an unfired piece counts as a postponement. Only a too-dry report counts as a failure. | |
-| After a too-wet report, the piece still has a look, at least an hour later. The report never lowers how much it has to dry before that look. | The look's time. It can come sooner than before, as when the report means that a cover comes off. |
+| After a too-wet report, the piece still has a look, at least two hours later. The report never lowers how much it has to dry before that look. | The look's time. It can come sooner than before, as when the report means that a cover comes off. |
+| So that look isn't in a round whose hold ends within two hours of the report. | That a hold lasts two hours from when it was last claimed, and so that the look leaves the round unless the hold is renewed. |
 
 ### Closed days
 

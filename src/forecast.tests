@@ -49,8 +49,8 @@ type Model {
   stage: Stage = :wet,
   low: Int = 1,  // the paces that its own reports allow
   high: Int = estimate.slowest_pace,
-  reported_at: Int? = none,
-  visit: Int? = none,  // a day
+  rests_until: Int = 0,  // the hour before which its last report rules out a look
+  visit: Int? = none,    // a day
   dried: Int = 0,
   changed_at: Int,  // when its wrapping or the weather last changed
   dried_at_change: Int = 0,
@@ -83,7 +83,7 @@ fn Model.report(edit self, finding: Finding) {
   @low = if agrees { max(low, @low) } else { low }
   @high = if agrees { min(high, @high) } else { high }
   @stage = stage
-  @reported_at = @hour
+  @rests_until = @hour + if finding is :too_wet { 2 } else { 1 }
 }
 
 fn Model.paces(self, similar: Range) -> (Int, Int) {
@@ -216,7 +216,7 @@ fn Model.plan(self, similar: Range) -> Plan {
 
   too_dry = Span { earliest: @time_of(2 * low, cover), latest: @time_of(2 * high, cover) }
   deadline = if @is_trimmed() { none } else { some(too_dry.earliest) }
-  rested = at((@reported_at else -1) + 1)
+  rested = at(@rests_until)
 
   var plan = Plan { kept_until: @kept_until().map(hour => at(hour)) }
   match @stage {

@@ -52,6 +52,9 @@ pub Warning is Json
 // However fast a piece dries, nobody is sent back to it sooner than this.
 const rest_after_report = 1h
 
+// After a too-wet report it's as long as a hold lasts, so that the look leaves the round.
+const rest_after_too_wet = 2h
+
 // How long the shelves may go unvisited between two open days.
 const night = 16h
 
@@ -150,7 +153,12 @@ fn Course.too_dry(self, paces: Range) -> Span {
 }
 
 fn look_job(wanted: Moment, deadline: Moment?, piece: Piece, outlook: Outlook) -> Job {
-  rested = if piece.last_report is some(report) { report.at + rest_after_report } else { wanted }
+  rested = match piece.last_report {
+    some(report) if report.finding is :too_wet => report.at + rest_after_too_wet
+    some(report) => report.at + rest_after_report
+    none => wanted
+  }
+
   Job { task: :look, due: outlook.next_open(max(wanted, rested)), deadline }
 }
 
