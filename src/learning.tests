@@ -146,6 +146,27 @@ test "a studio whose clay becomes slow learns to look later" {
   })
 }
 
+test "a studio that expects bowls to be ready in seconds still learns from slow ones" {
+  with_studio((Studio { ann, hal, .. }) => {
+    claim_a1(hal)
+    for _ in 0..40 {
+      expect send_report(hal, add_piece(ann, bowl()), "too_dry").status() == 200
+    }
+
+    kill()
+    start([])
+    expect moment_at(ann.post("/pieces", bowl()), "forecast.ready.earliest") <= now() + 6s
+    for _ in 0..100 {
+      path = add_piece(ann, bowl(more: `,"hours_old":59`))
+      for finding in ["too_wet", "just_right"] {
+        expect send_report(hal, path, finding).status() == 200
+      }
+    }
+
+    expect 29h <= earliest(ann.post("/pieces", bowl())) <= 30h
+  })
+}
+
 test "one slow bowl doesn't delay the firing of the next" {
   with_studio((Studio { ann, hal, .. }) => {
     claim_a1(hal)
