@@ -136,3 +136,40 @@ test "no pot is lost to slower ones, while an ordinary one comes at least once i
     expect pot.piece.stage is :ready_to_trim
   }
 }
+
+// Has a helper make each of these reports, at its age, on a new pot. Returns the earliest then.
+fn State.teach(edit self, step: Step, reports: [(Finding, Duration)]) -> Duration {
+  var pot = Pot(:stoneware, 0s)
+  if step is :firing { pot.piece.mark_trimmed() }
+  id = "{@pieces.size()}"
+  for (finding, age) in reports {
+    report = Report { finding, by: "hal", at: Moment.epoch() + age }
+    @add_report(id, edit pot.piece, report, is_helper: true)
+  }
+
+  @similar_to(pot.piece).low * 6s
+}
+
+type SlowHours = Int where 20 <= it <= 400
+
+// This is the harm that the limits could do, so it doesn't look at them either.
+test "after any run of reports, slow pots teach the studio to look later" (
+  hours: SlowHours,
+  seed: u32,
+) {
+  (step, ready, past) =
+    each((Step.trimming, Finding.just_right, Finding.too_dry), (:firing, :fully_dry, :fully_dry))
+  var state = State(), rng = random.new(seed)
+  for _ in 0..rng.below(5) {
+    finding = [Finding.too_wet, ready, past, past][rng.below(4)]
+    age = rng.below([1, 60, 3_600, 3_600_000][rng.below(4)]) * 1s
+    repeats = if finding is :fully_dry { 1 } else { 1 + rng.below(3) }
+    for _ in 0..rng.below(80) { _ = state.teach(step, List.filled(repeats, (finding, age))) }
+  }
+
+  needs = hours * 1h
+  taught = List.filled_by(100, _ => state.teach(step, [(:too_wet, needs * 3 / 4), (ready, needs)]))
+
+  // The range has to allow for variety, which may hold its low end at 60% of the too-wet reports.
+  expect taught[99] >= needs * 3 / 4 * 60 / 100
+}

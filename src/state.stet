@@ -113,6 +113,23 @@ pub fn State.add_report(edit self, id: Str, edit piece: Piece, report: Report, i
     piece.earliest_before == (old self).similar_to(piece).low
   }
 
+  // Slow pieces always teach, however soon the earliest has become. If a helper's first report on
+  // one shows that it needs three times that, the range moves later, unless a recent piece may have
+  // been ready by the earliest.
+  spec was = (old self).similar_to(old piece)
+  claim if succeeds
+      and is_helper
+      and not (old piece).has_reports()
+      and not piece.has_come_back()
+      and piece.own_range.low >= 3 * was.low {
+    if piece.own_range.low > was.high {
+      @similar_to(piece).high > was.high
+    } else {
+      @similar_to(piece).low > was.low
+        or @recent_like(piece).pieces.any(ready => ready.soonest <= was.low)
+    }
+  }
+
   // This also covers a repeated report that leaves the piece as it is, which `rules` can't see.
   claim if piece.has_come_back() {
     identical(@kinds, old @kinds) and identical(@recent, old @recent)
