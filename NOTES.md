@@ -11,7 +11,7 @@ None, besides those that REVIEWS.md leaves for the owner.
 5. Two helpers never hold the same shelf at once, and only a manager can end someone else's hold early.
 6. Other members can't see or change my pieces, and helpers only trim or wrap them if I asked for that.
 7. Slow pieces never move the earliest past when a recent similar piece may have been ready.
-8. A studio whose clay really is slow still learns to look later.
+8. A studio whose clay really is slow still learns to look later, after any run of reports.
 9. No job falls due on a closed day of the coming year, and a wrapping job falls due before its closure.
 10. A piece under a temporary cover has a job to unwrap it, which isn't due while a closure or a visit needs the cover.
 11. If my piece is too dry to trim, only I can send it on to be fired as it is.
@@ -32,8 +32,8 @@ None, besides those that REVIEWS.md leaves for the owner.
 The *earliest* is the least drying after which similar pieces are expected to be ready. It allows for thickness, wrapping and weather. Both limits apply to trimming and to firing separately. If the earliest is already past one, it stays where it is.
 - No report moves it past the soonest that any recent piece may have been ready. The recent pieces are the last 20 similar ones that a helper found just right, too dry or fully dry. Each counts once, from the last time it was found so, even if it's since been fired or deleted.
 - That soonest goes by all of the piece's own reports for the step, including its owner's and later ones, until it comes back from being too dry. A piece that was just right at its first look, after 20 hours, may have been ready from 10. One that was too dry or fully dry at its first look may have been ready at once, so the earliest moves no later while it's recent.
-- One piece's reports never move it past one and a half times what it was before the first of them, whoever made that.
-- Data that was saved without these limits starts with no recent pieces. A piece in it that already has reports can't make the earliest later until its next step.
+- One piece's reports never move it past one and a half times what it was before the first of them, whoever made that. The one exception is that it may go from one second for each millimeter to two, since it's kept in whole seconds.
+- Data that was saved without these limits starts with no recent pieces. A piece in it that already has reports can't make the earliest later until its next step, but for that exception.
 
 ## Visits
 - A visit is a date in the studio's zone, from today to 28 days ahead. A day outside that is refused first, then a closed day, and then a piece that's already trimmed. A piece that's too dry may have a visit, and is kept if it comes back in time.

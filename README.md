@@ -162,8 +162,9 @@ A *range* runs from the least drying that a piece may need to the most. Similar 
 | Only a helper can change the shared range. | That a helper's report is passed on to it. |
 | A report that contradicts the shared range stretches it by about a quarter at most. **Each repeat can stretch it again, even on the same piece.** | |
 | The earliest is never moved later than the soonest that a recent piece may have been ready. Only reports change that record, and it follows each one until the piece comes back from being too dry. | |
-| For trimming, and again for firing, one piece's reports never move the earliest past one and a half times what it was before the first of them. | |
-| A report that agrees with the shared range moves the earliest at least halfway to what it shows, unless a limit holds it back or the range would get too narrow. | That only the two limits above hold it back, and so that a studio with slow clay learns to look later. REVIEWS.md has a case in which it never does. |
+| For trimming, and again for firing, one piece's reports never move the earliest past one and a half times what it was before the first of them, except from one second for each millimeter to two. | |
+| A report that agrees with the shared range moves the earliest at least halfway to what it shows, unless a limit holds it back or the range would get too narrow. | That only the two limits above hold it back. |
+| However soon the earliest has become, it moves later if a helper's first report on a piece shows that it needs three times that, unless that piece has come back from being too dry, or a recent one may have been ready by the earliest. If the report is past the whole range, the high end moves instead. | That a run of slow pots then teaches the studio to look later, whatever reports came before. Helpers have to find them ready, so that they replace the recent pieces. |
 | Once a piece has come back from being too dry, nothing that's done to it changes a shared range or the recent pieces. That's for good, and applies to no other piece. | That a new piece's forecast is then the same as if that one had been thrown away. |
 
 ### Who may do what

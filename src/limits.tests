@@ -20,7 +20,8 @@ fn model_limit(log: [Entry]) -> Int {
     if entry.is_found_ready { found.push_unique(entry.pot) }
   }
 
-  var limit = similar.filter(entry => entry.pot == newest.pot)[0].earliest * 3 / 2
+  before = similar.filter(entry => entry.pot == newest.pot)[0].earliest
+  var limit = if before == 1 { 2 } else { before * 3 / 2 }
   for pot in found.first_items(20) {
     latest = similar.last_where(entry => entry.pot == pot) else panic("it was found")
     limit = min(limit, latest.soonest)

@@ -106,9 +106,11 @@ fn State.recent_like(self, piece: Piece) -> Recent { @recent.get(piece.kind()) e
 // Saves the piece with a new report, and learns from that for similar pieces, unless it has come
 // back from being too dry.
 pub fn State.add_report(edit self, id: Str, edit piece: Piece, report: Report, is_helper: Bool) {
-  // One piece's reports never move the earliest past one and a half times what it was before them.
+  // One piece's reports never move the earliest past one and a half times what it was before them,
+  // except from 1 to 2.
   claim @similar_to(piece).low <= (old self).similar_to(piece).low
     or 2 * @similar_to(piece).low <= 3 * piece.earliest_before
+    or @similar_to(piece).low == 2
   claim if succeeds and not (old piece).has_reports() {
     piece.earliest_before == (old self).similar_to(piece).low
   }
@@ -153,7 +155,9 @@ pub fn State.add_report(edit self, id: Str, edit piece: Piece, report: Report, i
 
   // Only helpers are trusted with the estimates for other people's pieces.
   if is_helper {
-    @learn_from(piece, evidence, limit: min(recent.soonest(), piece.earliest_before * 3 / 2))
+    // One and a half times a pace of 1 rounds down to 1, where it would stay for good.
+    half_again = max(piece.earliest_before * 3 / 2, 2)
+    @learn_from(piece, evidence, limit: min(recent.soonest(), half_again))
   }
 }
 
@@ -327,7 +331,8 @@ pub State is saved_state.Stored {
       keeps_start
         and (piece.last_report == old_piece?.last_report
           or earliest <= was
-          or 2 * earliest <= 3 * piece.earliest_before)
+          or 2 * earliest <= 3 * piece.earliest_before
+          or (was, earliest) == (1, 2))
     })
 
     kept_limited =

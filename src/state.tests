@@ -210,6 +210,21 @@ test "a piece's reports are limited by the earliest before the first of them" {
   })
 }
 
+test "that limit gives way only for an earliest of 1, which may become 2" {
+  (was, most) = each((1, 2), (2, 3), (3, 4), (9, 13), (11, 16))
+  var before = studio_with_recent(0, soonest: 1)
+  before.set_earliest(was)
+  expect none == broken_rule(before, "hal", state => {
+    for _ in 0..3 { state.report_bowl("hal", :too_wet) }
+    expect state.kinds.get(bowls)?.low == most
+  })
+
+  expect half_again == broken_rule(before, "hal", state => {
+    state.report_bowl("hal", :too_wet)
+    state.set_earliest(most + 1)
+  })
+}
+
 test "a piece's first report records the true earliest" {
   (earliest, expected) = each((9_000, none), (9_001, some(half_again)))
   expect expected == broken_rule(small_studio(), "ann", state => {
