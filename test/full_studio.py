@@ -183,6 +183,12 @@ try:
         assert time.monotonic() < deadline, "their pieces weren't deleted"
         time.sleep(0.1)
 
+    # Another such member leaves, which takes her password, even if it's as long as is allowed.
+    changed = owner.call("PUT", "/me/password", {"password": PASSWORD, "new_password": longest})
+    owner = Client(changed["token"])
+    owner.timed("DELETE", "/me", {"password": longest[::-1]}, 403)
+    owner.timed("DELETE", "/me", {"password": longest}, 204)
+
     server.terminate()
     assert server.wait(30) == 0, "the server didn't stop cleanly"
 finally:
