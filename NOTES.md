@@ -1,7 +1,9 @@
 # Notes
 
 ## Open questions
-None, besides those that REVIEWS.md leaves for the owner.
+REVIEWS.md has others, which the owner has left as built.
+- Should a closure's wrapping job keep a cover on for its last two hours too? Today only a kept piece's wrapping time does. So a pot that's unwrapped late on Friday may be due for the weekend's wrapping at midnight, though helpers then have all of Saturday.
+- Should slow pots teach the studio if no helper finds them ready? Today they don't while a recent piece may have been ready at once, since rule 7 comes before rule 8. So after a run of too-dry reports, the earliest only moves later once helpers have found 20 other pieces just right.
 
 ## Rules that must always hold
 1. My piece joins the firing list only after a person confirms that it's fully dry.

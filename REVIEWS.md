@@ -1,5 +1,7 @@
 # Reviews
 
+Bugs 1 to 3 have since been fixed, and question 1 is settled by rule 17 in NOTES.md. Bug 4 and the other questions stay as built.
+
 ## 2027-01-09, at f1993d2
 
 I ran the built server with odd names, passwords, dates, zones, patches and page cursors, another member's cursor, repeated keys, helpers racing for shelves, members racing for a shelf's last places, kills during writes and during an account's removal, and 40,000 pieces. On a simulated clock I followed visits, covers and still-wrapped pots through weekends, a change of weather, a change of the clocks, and two closures one day apart. I didn't try data from older builds. I found two bugs.
