@@ -2,6 +2,8 @@
 
 A pottery studio's queue, as an HTTP service. Members register pieces and the help they want. Helpers claim rounds of shelves and report too wet, just right or too dry. The service learns from that when each piece and similar ones will be ready, schedules the next look, adds wrapping jobs before closed days, keeps a pot for an owner who'll trim it later, and lists the pieces that are ready to fire.
 
+One server is one studio. Anyone may sign up, but can do nothing until a manager makes them a member. Jobs and warnings are shown when they're asked for, and nothing is mailed or pushed.
+
 ## Running it
 
     stet build
@@ -93,9 +95,20 @@ A piece's `stage` goes from `wet` to `ready_to_trim` (or `too_dry_to_trim`), `tr
 
 A piece that has been too dry to trim and has left that stage, as after dampening, teaches similar pieces nothing more, for trimming or firing. A mistaken too-dry report has the same effect, and correcting it doesn't undo what that report taught.
 
+## Known limits
+
+- Weather that's entered while the machine's clock is ahead spoils forecasts until the clock catches up, and reports that are made meanwhile teach the wrong thing.
+- The service doesn't know the opening hours, so a job can fall due at night, and keeping a pot needs frequent rounds.
+- A dampened pot that's reported too wet is expected to last as long again, and may get no wrapping job or warning.
+- A pot that's registered with an age counts as always having had its present wrapping. If you've just wrapped it, register it as it was, and then change its `wrapping`.
+- A mistaken `/trimmed` can't be undone. An owner can overrule a helper on whether her pot is fully dry, and a helper can bring back a too-dry pot by reporting it just right.
+- Each too-dry report makes similar pots' earliest time to be ready sooner, even if it's repeated on the same pot.
+- A cover stays on for the two hours before a visit's wrapping job, but not before a closure's. So a pot that's unwrapped late on Friday may be due for the weekend's wrapping at midnight, though helpers then have all of Saturday.
+- After a run of too-dry reports, slow pots don't teach the studio to look later until helpers have found 20 other similar pots just right.
+
 ## What's proved, and what isn't
 
-Each table gives rules that are proved, beside the parts of them that are only tested. REVIEWS.md has the known bugs, and cases that these rules allow but that could still cost a pot.
+Each table gives rules that are proved, beside the parts of them that are only tested.
 
 Some things are only tested for all of the rules:
 - **Drying:** how much a piece has dried, the times in its forecast, and which pieces count as similar. The rules go by the forecast. Its figures, in NOTES.md, are rules of thumb that haven't been measured on real clay.
