@@ -1,6 +1,9 @@
 import tasks
-import server/scenarios { day, move_clock, TestClient }
-import ./scenes { add_piece, bowl, claim_a1, send_report, with_studio, Studio }
+import server/scenarios { day, move_clock, wait, TestClient }
+import ./march { on_tuesday }
+import ./scenes {
+  add_piece, bowl, claim_a1, leave, send_report, wrapping_help, with_studio, Studio,
+}
 
 with scenarios
 
@@ -46,6 +49,24 @@ test "pieces are listed as they're confirmed, until they're fired or found too w
     expect meg.post("{second}/fired", "").text_at("stage") == "fired"
     expect send_report(hal, second, "too_wet").text_at("error") == "wrong_stage"
     expect listed(meg).is_empty()
+  })
+}
+
+test "a piece stays on the firing list once the helper who confirmed it has left" {
+  on_tuesday((Studio { meg, ann, hal }) => {
+    path = add_piece(ann, bowl(wrapping_help))
+    expect ann.post("{path}/trimmed", "").status() == 200
+    claim_a1(hal)
+    expect send_report(hal, path, "fully_dry").status() == 200
+    expect leave(hal).status() == 204
+    wait(1m)  // What he leaves behind is deleted in the background.
+
+    expect listed(meg) == [path]
+    list = meg.get("/firing-list")
+    expect list.text_at("items.0.owner") == "ann"
+    expect list.text_at("items.0.last_report.finding") == "fully_dry"
+    expect list.json_at("items.0.last_report.by") == "null"
+    expect meg.post("{path}/fired", "").status() == 200
   })
 }
 

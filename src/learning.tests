@@ -2,7 +2,10 @@
 import tasks
 import time
 import server/scenarios { Reply, checkpoint, kill, move_clock, start }
-import ./scenes { add_piece, bowl, claim_a1, log_in, send_report, with_studio, Studio }
+import ./march { on_tuesday }
+import ./scenes {
+  add_piece, bowl, claim_a1, log_in, send_report, wrapping_help, with_studio, Studio,
+}
 
 with scenarios
 
@@ -50,6 +53,17 @@ fn follow(hours: Int) -> Followed {
 fn follow_all(needs: [Int]) -> List<Followed> { needs.map(hours => follow(hours)) }
 
 fn count_lost(bowls: [Followed]) -> Int { bowls.count(it => it.stage != "ready_to_trim") }
+
+test "a 6 mm bowl teaches those of 5 to 10 mm, and no others" {
+  on_tuesday((Studio { ann, hal, .. }) => {
+    path = add_piece(ann, bowl(wrapping_help, `,"hours_old":24`))
+    claim_a1(hal)
+    expect send_report(hal, path, "too_wet").status() == 200
+    for (mm, expected) in [(4, 10h), (5, 16h + 15m), (10, 32h + 30m), (11, 27h + 30m)] {
+      expect earliest(ann.post("/pieces", bowl(wrapping_help).replace(":6", ":{mm}"))) == expected
+    }
+  })
+}
 
 test "one slow bowl doesn't delay the look at the next, even once the others are deleted" {
   is_deleted = each(false, true)

@@ -1,8 +1,9 @@
 import json
 import tasks
 import server/scenarios { Reply, TestClient, anonymous, as_user, becomes_true, kill, start, wait }
+import ./march { on_tuesday }
 import ./scenes {
-  add_piece, admit, bowl, change_password, claim_a1, log_in, path_of, sign_up, with_server,
+  add_piece, admit, bowl, change_password, claim_a1, log_in, path_of, refusal, sign_up, with_server,
   with_studio, Studio,
 }
 
@@ -120,6 +121,14 @@ test "only a manager sets a password, and never a manager's" {
     for person in [ann, meg, max] {
       expect person.get("/me").status() == 200 and log_in(person.name).get("/me").status() == 200
     }
+  })
+}
+
+test "a password isn't set again under the same idempotency key" {
+  on_tuesday((Studio { meg, ann, .. }) => {
+    (manager, path) = (meg.with_header("idempotency-key", "third"), path_of(ann))
+    expect set_password(manager, path, "one from meg").status() == 204
+    expect refusal(set_password(manager, path, "one from meg")) == "409 already_done"
   })
 }
 

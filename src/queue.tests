@@ -1,5 +1,8 @@
 import server/scenarios { move_clock, Reply, TestClient }
-import ./scenes { add_piece, admit, bowl, claim_a1, send_report, with_studio, Studio }
+import ./march { on_tuesday }
+import ./scenes {
+  add_piece, admit, bowl, claim_a1, refusal, send_report, wrapping_help, with_studio, Studio,
+}
 
 with scenarios
 
@@ -39,6 +42,24 @@ test "a too-wet report takes a job out of this round, and it comes back in a lat
     expect jobs(hal.get("/round"), "jobs.items") == [("trim", path)]
     _ = hal.post("{path}/trimmed", "")
     expect hal.get("/round").int_at("jobs.total") == 0
+  })
+}
+
+test "a piece that's moved keeps its forecast, and its look goes to the new shelf's round" {
+  on_tuesday((Studio { meg, ann, hal }) => {
+    (ida, path) =
+      (admit(meg, "ida", "helper"), add_piece(ann, bowl(wrapping_help, `,"hours_old":24`)))
+    claim_a1(hal)
+    expect ida.post("/round", `{"shelves":["b2"]}`).status() == 200
+    expect jobs(hal.get("/round"), "jobs.items") == [("look", path)]
+    expect jobs(ida.get("/round"), "jobs.items") == []
+
+    forecast = ann.get(path).json_at("forecast")
+    expect ann.patch(path, `{"shelf":"b2"}`).json_at("forecast") == forecast
+    expect jobs(hal.get("/round"), "jobs.items") == []
+    expect jobs(ida.get("/round"), "jobs.items") == [("look", path)]
+    expect refusal(send_report(hal, path, "too_wet")) == "403 shelf_not_held"
+    expect send_report(ida, path, "too_wet").status() == 200
   })
 }
 

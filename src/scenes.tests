@@ -55,6 +55,7 @@ pub fn with_studio(scene: fn(Studio)) {
 }
 
 pub const all_help = `{"trimming":true,"wrapping":true}`
+pub const wrapping_help = `{"wrapping":true}`
 
 // The body that registers a 6 mm bowl on a1. `more` is further fields, each after a comma.
 pub fn bowl(help: Str = all_help, more: Str = "") -> Text {
@@ -77,3 +78,6 @@ pub fn set_visit(by: TestClient, path: Str, day: Str) -> Reply {
 pub fn send_report(by: TestClient, path: Str, finding: Str) -> Reply {
   by.post("{path}/reports", "\{\"finding\":\"{finding}\"}")
 }
+
+// Returns the status and the error's code, as in "409 wrong_stage".
+pub fn refusal(reply: Reply) -> Text { "{reply.status()} {reply.text_at("error")}" }

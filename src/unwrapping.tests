@@ -3,7 +3,7 @@
 import tasks
 import server/scenarios { Reply, TestClient, kill, start }
 import ./march { due, on_tuesday, reasons, wait_until, when }
-import ./scenes { add_piece, admit, all_help, bowl, claim_a1, send_report, Studio }
+import ./scenes { add_piece, admit, all_help, bowl, claim_a1, refusal, send_report, Studio }
 
 with scenarios
 
@@ -12,8 +12,6 @@ fn tight_bowl(help: Str = all_help) -> Text { bowl(help, `,"wrapping":"tight","h
 fn ready(piece: Reply) -> Text {
   "{when(piece, "forecast.ready.earliest")} to {when(piece, "forecast.ready.latest")}"
 }
-
-fn refusal(reply: Reply) -> Text { "{reply.status()} {reply.text_at("error")}" }
 
 // Returns the piece's own wrapping, its warnings, and when its unwrapping is due.
 fn plastic(piece: Reply) -> (Text, Text, Text) {

@@ -3,12 +3,11 @@ import tasks
 import server/scenarios { Reply, checkpoint, kill, move_clock, start }
 import ./march { due, march, on_tuesday, reasons, wait_until, when }
 import ./scenes {
-  add_piece, admit, all_help, bowl, claim_a1, send_report, set_visit, with_studio, Studio,
+  add_piece, admit, all_help, bowl, claim_a1, refusal, send_report, set_visit, with_studio,
+  wrapping_help, Studio,
 }
 
 with scenarios
-
-const wrapping_help = `{"wrapping":true}`
 
 fn bowl_for(day: Int, help: Str = wrapping_help, more: Str = "") -> Text {
   bowl(help, ",\"visit\":\"{march(day)}\"{more}")
@@ -72,6 +71,18 @@ test "only its owner sets or cancels a visit, and trimming ends it" {
     late = set_visit(ann, path, march(9))
     expect late.status() == 409 and late.text_at("error") == "wrong_stage"
     expect ann.delete("{path}/visit").status() == 204
+  })
+}
+
+test "a visit is refused for who asks, then for its day, and then for the piece's stage" {
+  on_tuesday((Studio { meg, ann, hal }) => {
+    path = add_piece(ann, bowl(wrapping_help))
+    expect ann.post("{path}/trimmed", "").status() == 200
+    expect set_visit(admit(meg, "bo", "member"), path, march(1)).status() == 404
+    expect refusal(set_visit(hal, path, march(1))) == "403 not_owner"
+    expect set_visit(ann, path, march(1)).status() == 400
+    expect refusal(set_visit(ann, path, march(7))) == "409 studio_closed"
+    expect refusal(set_visit(ann, path, march(9))) == "409 wrong_stage"
   })
 }
 
