@@ -29,6 +29,16 @@ pub data Closure { first_day: Date, reopens_on: Date, eve: Moment, starts: Momen
 // They're in order, and the studio is open on each one's eve. The proofs about plans rest on this.
 pub type Closures = List<Closure> where every i in 1..it.size { it[i - 1].ends <= it[i].eve }
 
+// Each closure is over by the eve of every later one, and not just of the next.
+pub proof fn closures_are_apart(closures: [Closure]) {
+  require every i in 1..closures.size { closures[i - 1].ends <= closures[i].eve }
+  claim every later in 0..closures.size {
+    every earlier in 0..later { closures[earlier].ends <= closures[later].eve }
+  }
+
+  if closures.size > 0 { closures_are_apart(closures[..closures.size - 1]) }
+}
+
 // A closure that's further off than this comes into view in good time.
 const days_ahead = 366
 

@@ -6,10 +6,12 @@ import random
 import time
 import server/scenarios { Reply, checkpoint, move_clock }
 import ./calendar { Calendar, Holiday, Weekday }
+import ./course { Span }
 import ./drying { Air, Drying, Weather, Wrapping }
 import ./estimate { Finding, Range }
+import ./outlook { Outlook }
 import ./piece { Details, Help, Piece, Report, Stage }
-import ./plan { ClosureDates, Forecast, Job, Outlook, Plan, Reason, Span, Warning }
+import ./plan { ClosureDates, Forecast, Job, Plan, Reason, Warning }
 import ./scenes { add_piece, bowl, send_report, set_visit, with_studio, Studio }
 
 // The model counts hours and days from here.

@@ -1,8 +1,9 @@
 // What it takes for a kept piece to last until its owner's visit is over.
+import ./calendar { closures_are_apart }
 import ./drying { Air, Drying, Wrapping }
 import ./estimate { Range, window_factor }
+import ./outlook { Outlook }
 import ./piece { Piece }
-import ./plan { Outlook }
 
 // Helpers get this long to wrap a piece before a cover would be too late.
 const time_to_wrap = 8h
@@ -63,7 +64,7 @@ pub fn wrapping_time(piece: Piece, too_dry: Moment, until: Moment, outlook: Outl
     can_wait(outlook.now + 10h, piece.details.wrapping, too_dry, until)
   }
 
-  proof plan.closures_are_apart(outlook.closures)
+  proof closures_are_apart(outlook.closures)
   if until <= too_dry or piece.details.wrapping is :tight { return none }
   if piece.stage is :ready_to_trim { return outlook.now }
 

@@ -2,18 +2,14 @@
 // so it always reflects the latest reports, weather and calendar.
 import json { Json }
 import time { Date }
-import ./calendar { Closure, Closures, Days }
-import ./drying { Air, Drying, Wrapping }
-import ./estimate { Range, window_factor }
+import ./calendar { closures_are_apart, Closure }
+import ./course { Course, Span }
+import ./estimate { window_factor, Range }
 import ./keeping { Keeping, can_wait, wrapping_time }
-import ./kind { Millimeters, Step }
+import ./kind { Step }
+import ./outlook { Outlook }
 import ./piece { Piece }
 import ./visit
-
-// What lies ahead for the whole studio.
-pub data Outlook { now: Moment, air: Air, closures: Closures, days: Days }
-
-pub data Span { earliest: Moment, latest: Moment }
 
 // When the piece will be ready for its next step, and when it will be too dry to trim.
 pub data Forecast { step: Step, ready: Span, too_dry: Span? }
@@ -61,32 +57,6 @@ const night = 16h
 // A closure ends at midnight, but nobody can be counted on to reach a piece before noon.
 const reopening_morning = 12h
 
-pub spec fn Outlook.is_open_at(self, when: Moment) -> Bool {
-  every closure in @closures { when < closure.starts or closure.ends <= when }
-}
-
-// Each closure is over by the eve of every later one, and not just of the next.
-pub proof fn closures_are_apart(closures: [Closure]) {
-  require every i in 1..closures.size { closures[i - 1].ends <= closures[i].eve }
-  claim every later in 0..closures.size {
-    every earlier in 0..later { closures[earlier].ends <= closures[later].eve }
-  }
-
-  if closures.size > 0 { closures_are_apart(closures[..closures.size - 1]) }
-}
-
-// Returns the first time from `wanted` on that isn't in the past, and at which the studio is open.
-fn Outlook.next_open(self, wanted: Moment) -> Moment {
-  claim result >= wanted and result >= @now and @is_open_at(result)
-  claim every sooner: Moment {
-    if max(wanted, @now) <= sooner < result { not @is_open_at(sooner) }
-  }
-
-  proof closures_are_apart(@closures)
-  from = max(wanted, @now)
-  @closures.first_where(closure => closure.starts <= from < closure.ends)?.ends else from
-}
-
 // Returns the drying for each millimeter after which to look. Later is likelier to find the piece
 // ready, but it has to be in time for the fastest pace that's thought possible. That should hold
 // even if the look falls due as everyone goes home, and the piece dries by `overnight` first.
@@ -112,44 +82,6 @@ pub proof fn too_wet_postpones(
   spec taught = similar.taught_by(report, limit)
   claim drying_before_look(own.with_report(report), similar, overnight) >= before
   claim drying_before_look(own.with_report(report), taught, overnight) >= before
-}
-
-// How a piece is expected to dry. `unwrapped` is how it goes on once its cover has come off.
-type Course { drying: Drying, unwrapped: Drying?, air: Air, thickness_mm: Millimeters }
-
-fn Course.new(piece: Piece, air: Air, unwrapped_at: Moment) -> Course {
-  unwrapped = if piece.is_covered() {
-    some(piece.drying.rewrapped(piece.details.wrapping, air, unwrapped_at))
-  } else {
-    none
-  }
-
-  Course { drying: piece.drying, unwrapped, air, thickness_mm: piece.thickness_mm }
-}
-
-fn Course.drying_at(self, when: Moment) -> Drying {
-  if @unwrapped is some(unwrapped) and unwrapped.since <= when { unwrapped } else { @drying }
-}
-
-fn Course.wrapped_at(self, when: Moment) -> Course {
-  Course { ..self, drying: @drying_at(when).rewrapped(:tight, @air, when), unwrapped: none }
-}
-
-// Returns when the piece will have dried this many seconds for each millimeter.
-fn Course.time_of(self, dried: Int) -> Moment {
-  amount = Duration.from_seconds(dried * @thickness_mm)
-  @drying_at(@drying.reaches(amount, @air)).reaches(amount, @air)
-}
-
-fn Course.ready(self, paces: Range) -> Span {
-  Span { earliest: @time_of(paces.low), latest: @time_of(paces.high) }
-}
-
-fn Course.too_dry(self, paces: Range) -> Span {
-  Span {
-    earliest: @time_of(window_factor * paces.low),
-    latest: @time_of(window_factor * paces.high),
-  }
 }
 
 fn look_job(wanted: Moment, deadline: Moment?, piece: Piece, outlook: Outlook) -> Job {

@@ -1,6 +1,6 @@
 import time
 import ./calendar { Calendar, Holiday }
-import ./drying { Drying, Wrapping }
+import ./drying { Air, Drying, Wrapping }
 import ./estimate { Finding }
 import ./piece { Details, Help, Report }
 

@@ -5,9 +5,10 @@ import server/http { Request, Response }
 import server/verbs { Verbs }
 import ./access { Helper }
 import ./estimate { Range }
+import ./outlook { Outlook }
 import ./paging { PageSize }
 import ./piece { Piece, ShelfName }
-import ./plan { Outlook }
+import ./plan
 import ./queue { JobList, JobView }
 import ./state { database, Hold, Shelf, State }
 

@@ -6,8 +6,9 @@ import ./calendar { Calendar }
 import ./drying { Air, Drying, Weather, Wrapping }
 import ./estimate { Range }
 import ./kind
+import ./outlook { Outlook }
 import ./piece { Piece, Report }
-import ./plan { Outlook, Plan }
+import ./plan { Plan }
 import ./recent { ReadyPiece, Recent }
 
 // A helper's claim on a shelf, as part of their round.

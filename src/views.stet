@@ -7,8 +7,9 @@ import server/saved_state { Tx }
 import ./drying { Wrapping }
 import ./estimate { Finding }
 import ./kind { Clay }
+import ./outlook { Outlook }
 import ./piece { Help, Piece, Stage }
-import ./plan { Forecast, Job, Outlook, Warning }
+import ./plan { Forecast, Job, Warning }
 import ./state { State }
 
 pub data ReportView { finding: Finding, by: Text?, at: Moment }
