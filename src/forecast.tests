@@ -9,9 +9,10 @@ import ./calendar { Calendar, Holiday, Weekday }
 import ./course { Span }
 import ./drying { Air, Drying, Weather, Wrapping }
 import ./estimate { Finding, Range }
+import ./job { ClosureDates, Job, Reason, Warning }
 import ./outlook { Outlook }
 import ./piece { Details, Help, Piece, Report, Stage }
-import ./plan { ClosureDates, Forecast, Job, Plan, Reason, Warning }
+import ./plan { Forecast, Plan }
 import ./scenes { add_piece, bowl, send_report, set_visit, with_studio, Studio }
 
 // The model counts hours and days from here.

@@ -8,9 +8,6 @@ import ./piece { Piece }
 // Helpers get this long to wrap a piece before a cover would be too late.
 const time_to_wrap = 8h
 
-// A cover doesn't come off for this long or less, since whoever took it off may have left by then.
-const too_brief_to_unwrap = 2h
-
 pub data Keeping {
   until: Moment,
   spoils_at: Duration,  // the least drying after which the piece may be too dry
@@ -86,14 +83,6 @@ pub proof fn cover_leaves_wrapping_time(
     outlook.now < until
   claim wrapping_time(covered, max(too_dry, outlook.now), until, outlook)
     == wrapping_time(bare, too_dry, until, outlook)
-}
-
-// A cover that went on during the last day stays, even once the piece would last without it. That
-// may be only minutes after a helper was asked to wrap it.
-pub fn Keeping.needs_cover(self, piece: Piece, outlook: Outlook) -> Bool {
-  piece.stage is :ready_to_trim
-    or @wrapping_time is some(when) and when <= outlook.now + too_brief_to_unwrap
-    or piece.is_covered() and outlook.days.end_of_day_at(piece.drying.since) == @until
 }
 
 // Whether the piece will last as it is, or once it's wrapped at the time that's given.

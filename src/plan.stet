@@ -1,10 +1,11 @@
 // What should happen to a piece, and when. A plan is never stored. It's worked out when it's read,
 // so it always reflects the latest reports, weather and calendar.
 import json { Json }
-import time { Date }
 import ./calendar { closures_are_apart, Closure }
-import ./course { Course, Span }
+import ./course { Span }
+import ./covers { first_risk_of }
 import ./estimate { window_factor, Range }
+import ./job { Job, Reason, Warning }
 import ./keeping { Keeping, can_wait, wrapping_time }
 import ./kind { Step }
 import ./outlook { Outlook }
@@ -14,25 +15,6 @@ import ./visit
 // When the piece will be ready for its next step, and when it will be too dry to trim.
 pub data Forecast { step: Step, ready: Span, too_dry: Span? }
 
-pub type Task = look | trim | wrap | unwrap
-
-// A job is worth doing from `due`, and may be too late after `deadline`.
-pub data Job { task: Task, due: Moment, deadline: Moment? }
-
-pub type Reason =
-  | yours_to_trim
-  | too_dry_to_trim
-  | wrap_it_yourself
-  | wrapping_may_not_hold
-  | studio_already_closed
-  | may_not_keep
-  | visit_missed
-  | still_wrapped
-
-// A warning has a closure if the piece may pass its trimming window during that.
-pub data ClosureDates { first_day: Date, reopens_on: Date }
-pub data Warning { reason: Reason, closure: ClosureDates? = none }
-
 pub data Plan {
   kept_until: Moment? = none,
   forecast: Forecast? = none,
@@ -40,10 +22,7 @@ pub data Plan {
   warnings: List<Warning> = [],
 }
 
-pub Task is Json
-pub Job is Json { writes_null = true }
 pub Forecast is Json { writes_null = true }
-pub Warning is Json
 
 // However fast a piece dries, nobody is sent back to it sooner than this.
 const rest_after_report = 1h
@@ -53,9 +32,6 @@ const rest_after_too_wet = 2h
 
 // How long the shelves may go unvisited between two open days.
 const night = 16h
-
-// A closure ends at midnight, but nobody can be counted on to reach a piece before noon.
-const reopening_morning = 12h
 
 // Returns the drying for each millimeter after which to look. Later is likelier to find the piece
 // ready, but it has to be in time for the fastest pace that's thought possible. That should hold
@@ -94,114 +70,6 @@ fn look_job(wanted: Moment, deadline: Moment?, piece: Piece, outlook: Outlook) -
   Job { task: :look, due: outlook.next_open(max(wanted, rested)), deadline }
 }
 
-// A piece that's overdue may still be fit to trim, so on a closure's eve it's at risk too.
-fn threatens(closure: Closure, too_dry: Span, now: Moment) -> Bool {
-  now < closure.ends
-    and too_dry.earliest < closure.ends + reopening_morning
-    and (closure.starts <= too_dry.latest or closure.eve <= now)
-}
-
-// Returns the closure that a piece's cover has to stay on for, or none if it can come off now. One
-// that was put on for a closure stays, so that no job undoes it on the same day.
-fn covered_for(piece: Piece, paces: Range, outlook: Outlook) -> Closure? {
-  if not piece.is_covered() { return none }
-  closure = try outlook.closures.first_where(closure => outlook.now < closure.ends)
-  if closure.starts <= outlook.now { return closure }
-  if outlook.now < closure.eve or piece.stage.step is not :trimming { return none }
-
-  too_dry = Course(piece, outlook.air, unwrapped_at: outlook.now).too_dry(paces)
-  is_needed = closure.eve <= piece.drying.since or threatens(closure, too_dry, outlook.now)
-  if is_needed { closure } else { none }
-}
-
-data Precautions { wrap: Job? = none, warning: Warning? = none }
-
-// Returns a wrapping job, a warning or both, for the first closure that threatens the piece.
-fn precautions(piece: Piece, course: Course, paces: Range, outlook: Outlook) -> Precautions {
-  spec risk = first_risk_of(course.too_dry(paces), outlook)
-  claim (risk is none) == (result.wrap is none and result.warning is none)
-  claim if result.wrap is some(job) {
-    piece.details.help.wrapping and risk is some(closure) and job.wraps_for(closure, outlook.now)
-  }
-
-  claim if result.warning is some(warning) { risk is some(closure) and warning.is_about(closure) }
-  claim if risk is some(closure) and outlook.now < closure.starts and piece.details.help.wrapping {
-    result.wrap is not none or course.drying_at(closure.starts).wrapping is :tight
-  }
-
-  too_dry = course.too_dry(paces)
-  closure = outlook.closures.first_where(it => threatens(it, too_dry, outlook.now))
-    else return Precautions {}
-  dates = ClosureDates { first_day: closure.first_day, reopens_on: closure.reopens_on }
-  if course.drying_at(max(closure.starts, outlook.now)).wrapping is :tight {
-    return Precautions { warning: Warning { reason: :wrapping_may_not_hold, closure: dates } }
-  }
-
-  if closure.starts <= outlook.now {
-    return Precautions { warning: Warning { reason: :studio_already_closed, closure: dates } }
-  }
-
-  if not piece.details.help.wrapping {
-    return Precautions { warning: Warning { reason: :wrap_it_yourself, closure: dates } }
-  }
-
-  due = max(closure.eve, outlook.now)
-  wrap = Job { task: :wrap, due, deadline: closure.starts }
-
-  // If the window may end before the eve, the looks until then will tell more than a warning could.
-  if outlook.now < closure.eve and too_dry.earliest < closure.eve { return Precautions { wrap } }
-  if course.wrapped_at(due).too_dry(paces).earliest < closure.ends + reopening_morning {
-    return Precautions { wrap, warning: Warning { reason: :wrapping_may_not_hold, closure: dates } }
-  }
-
-  Precautions { wrap }
-}
-
-// Returns when a cover that a closure or a visit needs can come off, or none if neither needs one.
-fn covered_until(piece: Piece, keeping: Keeping?, paces: Range, outlook: Outlook) -> Moment? {
-  reopening = covered_for(piece, paces, outlook)?.ends
-  if keeping is some(kept) and kept.needs_cover(piece, outlook) {
-    return outlook.next_open(max(kept.until, reopening else kept.until))
-  }
-
-  reopening
-}
-
-fn wrap_for_visit(piece: Piece, keeping: Keeping?, outlook: Outlook) -> Job? {
-  kept = try keeping
-  if piece.is_covered() or not piece.details.help.wrapping { return none }
-  Job { task: :wrap, due: outlook.next_open(try kept.wrapping_time), deadline: kept.too_dry }
-}
-
-// Returns the job that's due sooner, or the first on a tie.
-fn sooner(first: Job?, second: Job?) -> Job? {
-  if first is some(one) and second is some(other) and other.due < one.due { return second }
-  first else second
-}
-
-// The piece may pass its window in the closure, or before noon on the day that it reopens. From the
-// eve on, that includes a piece that's overdue.
-spec fn is_at_risk(too_dry: Span, closure: Closure, now: Moment) -> Bool {
-  now < closure.ends
-    and too_dry.earliest < closure.ends + 12h
-    and (too_dry.latest >= closure.starts or now >= closure.eve)
-}
-
-// It falls due on the last open day before this closure, and can still be done by its deadline.
-spec fn Job.wraps_for(self, closure: Closure, now: Moment) -> Bool {
-  @task is :wrap
-    and @due == max(closure.eve, now)
-    and @due < closure.starts
-    and @deadline == closure.starts
-}
-
-spec fn Warning.is_about(self, closure: Closure) -> Bool {
-  @reason is :wrap_it_yourself | :wrapping_may_not_hold | :studio_already_closed
-    and @closure is some(dates)
-    and dates.first_day == closure.first_day
-    and dates.reopens_on == closure.reopens_on
-}
-
 // A kept piece may have its visit's job in place of the closure's, if that's due sooner.
 spec fn Plan.wraps_in_time(self, closure: Closure, now: Moment) -> Bool {
   any job in @jobs {
@@ -212,10 +80,6 @@ spec fn Plan.wraps_in_time(self, closure: Closure, now: Moment) -> Bool {
 
 spec fn Plan.has_precaution(self, closure: Closure, now: Moment) -> Bool {
   @wraps_in_time(closure, now) or any warning in @warnings { warning.is_about(closure) }
-}
-
-spec fn first_risk_of(too_dry: Span, outlook: Outlook) -> Closure? {
-  outlook.closures.first_where(closure => is_at_risk(too_dry, closure, outlook.now))
 }
 
 // Returns the first closure that puts the piece at risk, going by the plan's forecast.
@@ -456,7 +320,7 @@ pub fn plan_for(piece: Piece, similar: Range, outlook: Outlook) -> Plan {
   paces = estimate.for_piece(piece.own_range, similar)
   status = visit.status_of(piece, outlook.days, outlook.now)
   keeping = status.kept_until.map(until => Keeping(piece, until, paces, outlook))
-  needed_until = covered_until(piece, keeping, paces, outlook)
+  covered_until = covers.needed_until(piece, keeping, paces, outlook)
   prove keeping?.until == status.kept_until
   prove if keeping is some(kept) {
     kept.too_dry == spoils_bare and kept.spoils_at == least_to_spoil(piece, similar)
@@ -464,29 +328,27 @@ pub fn plan_for(piece: Piece, similar: Range, outlook: Outlook) -> Plan {
 
   prove every closure in outlook.closures {
     if piece.is_covered() and needs_cover(closure, piece, similar, outlook) {
-      covered_for(piece, paces, outlook) == closure
+      covers.closure_needing_cover(piece, paces, outlook) == closure
     }
   }
 
   prove if keeping is some(kept)
       and piece.details.wrapping is not :tight
-      and not kept.needs_cover(piece, outlook) {
+      and not covers.visit_needs_cover(piece, kept, outlook) {
     kept.until <= spoils_bare
       or can_wait(now + 10h, piece.details.wrapping, spoils_bare, kept.until)
   }
 
-  unwrap = Job { task: :unwrap, due: needed_until else outlook.now, deadline: none }
+  unwrap = covers.unwrapping_job(piece, covered_until, outlook)
   if piece.stage is :too_dry_to_trim | :ready_to_fire | :fired {
     var plan = Plan {}
-    if piece.is_covered() { plan.jobs.push(unwrap) }
+    if unwrap is some(job) { plan.jobs.push(job) }
     if piece.stage is :too_dry_to_trim { plan.warnings.push(Warning { reason: :too_dry_to_trim }) }
     if status.is_missed { plan.warnings.push(Warning { reason: :visit_missed }) }
     return plan
   }
 
-  unwrapped_at = if needed_until is some(day) { day + reopening_morning } else { outlook.now }
-  course = Course(piece, outlook.air, unwrapped_at)
-
+  course = covers.expected_course(piece, covered_until, outlook)
   step = piece.stage.step
   too_dry = if step is :trimming { some(course.too_dry(paces)) } else { none }
   forecast = Forecast { step, ready: course.ready(paces), too_dry }
@@ -508,16 +370,11 @@ pub fn plan_for(piece: Piece, similar: Range, outlook: Outlook) -> Plan {
   }
 
   if piece.is_still_wrapped() { plan.warnings.push(Warning { reason: :still_wrapped }) }
-  if piece.is_still_wrapped() and piece.details.help.wrapping {
-    plan.jobs.push(Job { task: :unwrap, due: outlook.next_open(outlook.now), deadline: none })
-  } else if piece.is_covered() {
-    plan.jobs.push(unwrap)
-  }
-
+  if unwrap is some(job) { plan.jobs.push(job) }
   if step is not :trimming { return plan }
 
-  for_closure = precautions(piece, course, paces, outlook)
-  wrap = sooner(for_closure.wrap, wrap_for_visit(piece, keeping, outlook))
+  for_closure = covers.precautions(piece, course, paces, outlook)
+  wrap = covers.wrapping_job(for_closure.wrap, piece, keeping, outlook)
   prove if keeping is some(kept)
       and kept.wrapping_time is not none
       and not piece.is_covered()

@@ -2,6 +2,7 @@ import time
 import ./calendar { Calendar, Holiday }
 import ./drying { Air, Drying, Wrapping }
 import ./estimate { Finding }
+import ./job { Task }
 import ./piece { Details, Help, Report }
 
 const monday = Moment.from_seconds(1_803_859_200)  // 2027-03-01 at 00:00 UTC

@@ -4,10 +4,10 @@ import server/http { Request }
 import server/members { Members }
 import server/verbs { Verbs }
 import ./access { Helper, Member }
+import ./job { Task }
 import ./outlook { Outlook }
 import ./paging { Page, PageSize, Paging }
 import ./piece { Piece, ShelfName }
-import ./plan { Task }
 import ./state { database, State }
 import ./views { name_of, piece_view, PieceView }
 

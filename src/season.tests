@@ -5,8 +5,8 @@ import time
 import ./calendar { Calendar }
 import ./drying { Air, Drying }
 import ./estimate { Finding }
+import ./job { Job }
 import ./piece { Details, Help, Piece, Report }
-import ./plan { Job }
 import ./state { State }
 
 const first_monday = Moment.from_seconds(1_803_859_200)

@@ -6,10 +6,11 @@ import server/members { Members }
 import server/saved_state { Tx }
 import ./drying { Wrapping }
 import ./estimate { Finding }
+import ./job { Job, Warning }
 import ./kind { Clay }
 import ./outlook { Outlook }
 import ./piece { Help, Piece, Stage }
-import ./plan { Forecast, Job, Warning }
+import ./plan { Forecast }
 import ./state { State }
 
 pub data ReportView { finding: Finding, by: Text?, at: Moment }
