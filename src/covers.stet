@@ -89,7 +89,7 @@ pub fn wrapping_job(for_closure: Job?, piece: Piece, keeping: Keeping?, outlook:
 
 // Returns the closure that a piece's cover has to stay on for, or none if it can come off now. One
 // that was put on for a closure stays, so that no job undoes it on the same day.
-pub fn closure_needing_cover(piece: Piece, paces: Range, outlook: Outlook) -> Closure? {
+fn closure_needing_cover(piece: Piece, paces: Range, outlook: Outlook) -> Closure? {
   if not piece.is_covered() { return none }
   closure = try outlook.closures.first_where(closure => outlook.now < closure.ends)
   if closure.starts <= outlook.now { return closure }
@@ -105,7 +105,7 @@ pub fn closure_needing_cover(piece: Piece, paces: Range, outlook: Outlook) -> Cl
 // - It would soon have to be wrapped again.
 // - The cover went on during the last day. The piece may last without it only minutes later, and
 //   no job should undo what a helper was just asked to do.
-pub fn visit_needs_cover(piece: Piece, kept: Keeping, outlook: Outlook) -> Bool {
+fn visit_needs_cover(piece: Piece, kept: Keeping, outlook: Outlook) -> Bool {
   piece.stage is :ready_to_trim
     or kept.wrapping_time is some(when) and when <= outlook.now + too_brief_to_unwrap
     or piece.is_covered() and outlook.days.end_of_day_at(piece.drying.since) == kept.until

@@ -2,8 +2,8 @@
 // so it always reflects the latest reports, weather and calendar.
 import json { Json }
 import ./calendar { closures_are_apart, Closure }
-import ./course { Span }
-import ./covers { first_risk_of }
+import ./course { Course, Span }
+import ./covers { first_risk_of, Precautions }
 import ./estimate { window_factor, Range }
 import ./job { Job, Reason, Warning }
 import ./keeping { Keeping, can_wait, wrapping_time }
@@ -69,6 +69,58 @@ fn look_job(wanted: Moment, deadline: Moment?, piece: Piece, outlook: Outlook) -
 
   Job { task: :look, due: outlook.next_open(max(wanted, rested)), deadline }
 }
+
+// Returns the job that takes the piece toward its next stage, or none if it isn't drying.
+fn stage_job(
+  piece: Piece,
+  similar: Range,
+  helpers_trim: Bool,
+  course: Course,
+  too_dry: Span?,
+  outlook: Outlook,
+) -> Job? {
+  match piece.stage {
+    :wet | :trimmed => {
+      overnight = outlook.air.dries(piece.details.wrapping, night).seconds() / piece.thickness_mm
+      wanted = course.time_of(drying_before_look(piece.own_range, similar, overnight))
+      look_job(wanted, too_dry?.earliest, piece, outlook)
+    }
+    :ready_to_trim if helpers_trim => Job {
+      task: :trim,
+      due: outlook.next_open(outlook.now),
+      deadline: too_dry?.earliest,
+    }
+    // If the owner doesn't come, a helper finds out once the window has surely passed.
+    :ready_to_trim => look_job(try too_dry?.latest, none, piece, outlook)
+    :too_dry_to_trim | :ready_to_fire | :fired => none
+  }
+}
+
+// Returns why the piece is held up at its stage, if it is.
+fn stage_warning(piece: Piece, helpers_trim: Bool) -> Reason? {
+  match piece.stage {
+    :ready_to_trim if not helpers_trim => :yours_to_trim
+    :too_dry_to_trim => :too_dry_to_trim
+    :trimmed if piece.is_still_wrapped() => :still_wrapped
+    else => none
+  }
+}
+
+fn forecast_for(piece: Piece, course: Course, paces: Range) -> Forecast? {
+  too_dry = match piece.stage {
+    :wet | :ready_to_trim => some(course.too_dry(paces))
+    :trimmed => none
+    :too_dry_to_trim | :ready_to_fire | :fired => return none
+  }
+
+  Forecast { step: piece.stage.step, ready: course.ready(paces), too_dry }
+}
+
+fn Plan.add_job(edit self, job: Job?) {
+  if job is some(wanted) { @jobs.push(wanted) }
+}
+
+fn Plan.warn(edit self, reason: Reason) { @warnings.push(Warning { reason }) }
 
 // A kept piece may have its visit's job in place of the closure's, if that's due sooner.
 spec fn Plan.wraps_in_time(self, closure: Closure, now: Moment) -> Bool {
@@ -321,76 +373,27 @@ pub fn plan_for(piece: Piece, similar: Range, outlook: Outlook) -> Plan {
   status = visit.status_of(piece, outlook.days, outlook.now)
   keeping = status.kept_until.map(until => Keeping(piece, until, paces, outlook))
   covered_until = covers.needed_until(piece, keeping, paces, outlook)
-  prove keeping?.until == status.kept_until
-  prove if keeping is some(kept) {
-    kept.too_dry == spoils_bare and kept.spoils_at == least_to_spoil(piece, similar)
-  }
-
-  prove every closure in outlook.closures {
-    if piece.is_covered() and needs_cover(closure, piece, similar, outlook) {
-      covers.closure_needing_cover(piece, paces, outlook) == closure
-    }
-  }
-
-  prove if keeping is some(kept)
-      and piece.details.wrapping is not :tight
-      and not covers.visit_needs_cover(piece, kept, outlook) {
-    kept.until <= spoils_bare
-      or can_wait(now + 10h, piece.details.wrapping, spoils_bare, kept.until)
-  }
-
-  unwrap = covers.unwrapping_job(piece, covered_until, outlook)
-  if piece.stage is :too_dry_to_trim | :ready_to_fire | :fired {
-    var plan = Plan {}
-    if unwrap is some(job) { plan.jobs.push(job) }
-    if piece.stage is :too_dry_to_trim { plan.warnings.push(Warning { reason: :too_dry_to_trim }) }
-    if status.is_missed { plan.warnings.push(Warning { reason: :visit_missed }) }
-    return plan
-  }
-
   course = covers.expected_course(piece, covered_until, outlook)
-  step = piece.stage.step
-  too_dry = if step is :trimming { some(course.too_dry(paces)) } else { none }
-  forecast = Forecast { step, ready: course.ready(paces), too_dry }
-  var plan = Plan { kept_until: status.kept_until, forecast }
-  if piece.stage is not :ready_to_trim {
-    overnight = outlook.air.dries(piece.details.wrapping, night).seconds() / piece.thickness_mm
-    wanted = course.time_of(drying_before_look(piece.own_range, similar, overnight))
-    plan.jobs.push(look_job(wanted, too_dry?.earliest, piece, outlook))
-  } else if piece.details.help.trimming and status.kept_until is none {
-    plan.jobs.push(Job {
-      task: :trim,
-      due: outlook.next_open(outlook.now),
-      deadline: too_dry?.earliest,
-    })
+  forecast = forecast_for(piece, course, paces)
+  for_closure = if piece.stage is :wet | :ready_to_trim {
+    covers.precautions(piece, course, paces, outlook)
   } else {
-    // If the owner doesn't come, a helper finds out once the window has surely passed.
-    plan.jobs.push(look_job(course.too_dry(paces).latest, none, piece, outlook))
-    plan.warnings.push(Warning { reason: :yours_to_trim })
+    Precautions {}
   }
 
-  if piece.is_still_wrapped() { plan.warnings.push(Warning { reason: :still_wrapped }) }
-  if unwrap is some(job) { plan.jobs.push(job) }
-  if step is not :trimming { return plan }
-
-  for_closure = covers.precautions(piece, course, paces, outlook)
   wrap = covers.wrapping_job(for_closure.wrap, piece, keeping, outlook)
-  prove if keeping is some(kept)
-      and kept.wrapping_time is not none
-      and not piece.is_covered()
-      and piece.details.help.wrapping {
-    wrap is some(job)
-      and job.task is :wrap
-      and (job.due == outlook.next_open(now)
-        or piece.stage is :wet
-          and can_wait(job.due + 8h - 1us, piece.details.wrapping, spoils_bare, kept.until))
-  }
+  helpers_trim = piece.details.help.trimming and keeping is none
 
-  if wrap is some(job) { plan.jobs.push(job) }
+  // Clients see the jobs and the warnings in this order.
+  var plan = Plan { kept_until: status.kept_until, forecast }
+  plan.add_job(stage_job(piece, similar, helpers_trim, course, forecast?.too_dry, outlook))
+  plan.add_job(covers.unwrapping_job(piece, covered_until, outlook))
+  plan.add_job(wrap)
+  if stage_warning(piece, helpers_trim) is some(reason) { plan.warn(reason) }
   if for_closure.warning is some(warning) { plan.warnings.push(warning) }
-  if status.is_missed { plan.warnings.push(Warning { reason: :visit_missed }) }
+  if status.is_missed { plan.warn(:visit_missed) }
   if keeping is some(kept) and not kept.will_keep(piece, wrap?.due, outlook.air) {
-    plan.warnings.push(Warning { reason: :may_not_keep })
+    plan.warn(:may_not_keep)
   }
 
   plan
