@@ -89,7 +89,7 @@ pub fn wrapping_job(for_closure: Job?, piece: Piece, keeping: Keeping?, outlook:
 
 // Returns the closure that a piece's cover has to stay on for, or none if it can come off now. One
 // that was put on for a closure stays, so that no job undoes it on the same day.
-fn closure_needing_cover(piece: Piece, paces: Range, outlook: Outlook) -> Closure? {
+pub fn closure_needing_cover(piece: Piece, paces: Range, outlook: Outlook) -> Closure? {
   if not piece.is_covered() { return none }
   closure = try outlook.closures.first_where(closure => outlook.now < closure.ends)
   if closure.starts <= outlook.now { return closure }
@@ -123,6 +123,8 @@ pub fn needed_until(piece: Piece, keeping: Keeping?, paces: Range, outlook: Outl
 
 // Returns the job to take off a cover, or a still-wrapped piece's own wrapping.
 pub fn unwrapping_job(piece: Piece, covered_until: Moment?, outlook: Outlook) -> Job? {
+  claim if result is some(job) { job.task is :unwrap }
+
   due = if piece.is_still_wrapped() and piece.details.help.wrapping {
     outlook.next_open(outlook.now)
   } else if piece.is_covered() {
