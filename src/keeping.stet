@@ -38,6 +38,17 @@ pub spec fn can_wait(when: Moment, bare: Wrapping, too_dry: Moment, until: Momen
   (too_dry.micros() - when.micros()) * bare.speed >= (until.micros() - when.micros()) * 10
 }
 
+// A helper who's asked at `due` has eight hours in which to cover the piece. `last_chance` rounds
+// to a whole microsecond, which may make it a fraction of one late, so this allows for that.
+pub spec fn leaves_time_to_wrap(
+  due: Moment,
+  bare: Wrapping,
+  too_dry: Moment,
+  until: Moment,
+) -> Bool {
+  can_wait(due + 8h - 1us, bare, too_dry, until)
+}
+
 // Returns the last moment at which a cover makes a piece last `until`, which is the same in any
 // weather. Each hour sooner that it goes on gains a whole number of hours.
 fn last_chance(bare: Wrapping, too_dry: Moment, until: Moment) -> Moment {
@@ -54,9 +65,10 @@ pub fn wrapping_time(piece: Piece, too_dry: Moment, until: Moment, outlook: Outl
     outlook.now < when
       and piece.stage is not :ready_to_trim
       and outlook.is_open_at(when)
-      and can_wait(when + 8h - 1us, piece.details.wrapping, too_dry, until)
+      and leaves_time_to_wrap(when, piece.details.wrapping, too_dry, until)
   }
 
+  // Ten hours is the two until that time, and the eight that a helper has.
   claim if result is some(when) and when > outlook.now + 2h {
     can_wait(outlook.now + 10h, piece.details.wrapping, too_dry, until)
   }

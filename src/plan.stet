@@ -8,7 +8,7 @@ import ./course { Course, Span }
 import ./covers { first_risk_of, Precautions }
 import ./estimate { window_factor, Range }
 import ./job { Job, Reason, Warning }
-import ./keeping { Keeping, can_wait, wrapping_time }
+import ./keeping { can_wait, leaves_time_to_wrap, wrapping_time, Keeping }
 import ./kind { Step }
 import ./outlook { Outlook }
 import ./piece { Piece }

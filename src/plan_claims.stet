@@ -181,7 +181,7 @@ pub proof fn visits_get_precautions(plan: Plan, piece: Piece, similar: Range, ou
       job.task is :wrap
         and (job.due == outlook.next_open(now)
           or piece.stage is :wet
-            and can_wait(job.due + 8h - 1us, piece.details.wrapping, spoils_bare, until))
+            and leaves_time_to_wrap(job.due, piece.details.wrapping, spoils_bare, until))
     }
   }
 
@@ -216,7 +216,7 @@ pub proof fn visits_get_precautions(plan: Plan, piece: Piece, similar: Range, ou
       wrap is some(job)
         and (job.due == outlook.next_open(now)
           or piece.stage is :wet
-            and can_wait(job.due + 8h - 1us, piece.details.wrapping, spoils_bare, until))
+            and leaves_time_to_wrap(job.due, piece.details.wrapping, spoils_bare, until))
     }
   }
 }
@@ -299,7 +299,8 @@ pub proof fn needed_covers_stay_on(plan: Plan, piece: Piece, similar: Range, out
   }
 
   // A kept piece's cover stays on until its visit is over, unless it's wet, and would either last
-  // without one or could still be saved by another in ten hours.
+  // without one or could still be saved by another in ten hours, which is two until its wrapping
+  // time and eight for a helper to come.
   claim if plan.kept_until is some(until) and piece.details.wrapping is not :tight {
     every job in plan.jobs {
       if job.task is :unwrap and job.due < until {
