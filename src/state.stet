@@ -1,4 +1,8 @@
-// The stored data, and the rules that every change to it follows.
+// The stored data. Its parts have the rules that every change to it follows, by subject. A rule
+// judges the code that makes the change, so don't merge the two, however alike they look. The
+// rules are `inline` because some of their proofs aren't found otherwise.
+part rules_access, rules_learning, rules_pieces, rules_quotas
+
 import server/saved_state { Tx }
 import server/store
 import ./access
@@ -189,217 +193,25 @@ pub fn State.remove_member(edit self, edit tx: Tx, _member_id: Str) {
   }
 }
 
-// Whether the piece's last report is the caller's, from this change.
-fn is_just_reported(piece: Piece, tx: Tx) -> Bool {
-  piece.last_report is some(report) and report.by == tx.user_id and report.at == tx.now
-}
-
-// Whether the recent pieces are as they should be after the caller's report on this one. This
-// judges what recent.stet does, so it calls none of that.
-fn follows_report(before: Recent, after: Recent, id: Str, piece: Piece, tx: Tx) -> Bool {
-  ready = ReadyPiece { id, soonest: piece.own_range.low }
-  if access.writer_for(tx).is_helper() and piece.last_report?.finding != :too_wet {
-    after.pieces == before.pieces.filter(other => other.id != id).last_items(19) + [ready]
-  } else {
-    after.pieces == before.pieces.map(other => if other.id == id { ready } else { other })
-  }
-}
-
 pub State is saved_state.Stored {
   keeps_members = true
 
   // This runs after every change, whichever route made it. If a rule is broken, nothing is saved.
   fn rules(before: State, after: State, edit tx: Tx) {
     // A new table won't compile until it's listed here.
-    State { air: _, past_air: _, calendar: _, shelves, pieces, kinds, recent } = after
+    State { air: _, past_air: _, calendar: _, shelves: _, pieces: _, kinds: _, recent: _ } = after
 
-    // So neither time nor an estimate can put a piece on the list.
-    confirmed = pieces.all_changes(before.pieces, (_, old_piece, new_piece) => {
-      piece = new_piece else return true
-      if piece.stage is not :ready_to_fire or old_piece?.stage == :ready_to_fire { return true }
-      piece.last_report == Report { finding: :fully_dry, by: tx.user_id, at: tx.now }
-    })
-
-    kept_confirmed = tx.keeps_rule("a person confirms each piece on the firing list", confirmed)
-    proved require kept_confirmed
-
-    // A background job has no user, and so can't stand in for that person.
-    by_person = tx.user_id != ""
-      or pieces.all_new_values(
-        before.pieces,
-        piece => piece.stage,
-        stage => stage != :ready_to_fire,
-      )
-    tx.guard_rule("only someone who is signed in adds to the firing list", by_person)
-
-    only_too_dry = pieces.all_changes(before.pieces, (_, old_piece, new_piece) => {
-      piece = new_piece else return true
-      piece.failures <= (old_piece?.failures else 0)
-        or is_just_reported(piece, tx) and piece.last_report?.finding == :too_dry
-    })
-
-    kept_only_too_dry = tx.keeps_rule("only a too-dry report counts as a failure", only_too_dry)
-    proved require kept_only_too_dry
-
-    as_asked = pieces.all_changes(before.pieces, (_, old_piece, new_piece) => {
-      piece = old_piece else return true
-      piece.owner == tx.user_id or access.respects_owner(piece, new_piece, before, tx)
-    })
-
-    kept_as_asked =
-      tx.keeps_rule("only helpers change another's piece, and only as its owner asked", as_asked)
-    proved require kept_as_asked
-
-    only_pace = pieces.all_changes(before.pieces, (_, old_piece, new_piece) => {
-      piece = new_piece else return true
-      earlier = old_piece else return true
-      piece.drying == earlier.drying and piece.details.wrapping == earlier.details.wrapping
-        or piece.stage == earlier.stage
-          and piece.drying.amount_at(after.air, tx.now)
-            == earlier.drying.amount_at(before.air, tx.now)
-    })
-
-    kept_only_pace = tx.keeps_rule(
-      "a change of wrapping leaves a piece's stage, and how much it has dried",
-      only_pace,
+    // Keep a proved rule here. Without one, those below aren't passed on to be proved for each
+    // route.
+    kept_confirmation = tx.keeps_rule(
+      "a person confirms each piece on the firing list",
+      is_confirmed_when_listed(before, after, tx),
     )
-    proved require kept_only_pace
+    proved require kept_confirmation
 
-    holds_last = shelves.all_changes(before.shelves, (_, old_shelf, new_shelf) => {
-      hold = old_shelf?.hold else return true
-      hold.until <= tx.now
-        or hold.helper == tx.user_id
-        or tx.role >= access.Role.manager.rank and new_shelf == Shelf { hold: none }
-    })
-
-    kept_holds_last =
-      tx.keeps_rule("a held shelf is only changed by its helper, or freed by a manager", holds_last)
-    proved require kept_holds_last
-
-    in_time = kinds.all_changes(before.kinds, (key, old_range, new_range) => {
-      earliest = (new_range else kind.first_guess_for(key)).low
-      earliest <= (old_range else kind.first_guess_for(key)).low
-        or (recent.get(key) else Recent()).pieces.all(ready => earliest <= ready.soonest)
-    })
-
-    kept_in_time = tx.keeps_rule(
-      "the earliest never moves past when a recent piece may have been ready",
-      in_time,
-    )
-    proved require kept_in_time
-
-    // The rule above trusts the recent pieces. So a change can't forget them, whether it makes the
-    // earliest later itself or leaves that to the next one.
-    only_by_report = recent.all_changes(before.recent, (key, old_recent, new_recent) => {
-      (was, found) = (old_recent else Recent(), new_recent else Recent())
-      found.pieces == was.pieces or found.pieces.any(ready => {
-        pieces.get(ready.id) is some(piece)
-          and piece.kind() == key
-          and is_just_reported(piece, tx)
-          and follows_report(was, found, ready.id, piece, tx)
-      })
-    })
-
-    kept_only_by_report =
-      tx.keeps_rule("the recent pieces change only as a report says", only_by_report)
-    proved require kept_only_by_report
-
-    // Nor can it leave a report out of them, unless the piece has come back from being too dry.
-    remembered = pieces.all_changes(before.pieces, (id, old_piece, new_piece) => {
-      piece = new_piece else return true
-      piece.last_report == old_piece?.last_report
-        or is_just_reported(piece, tx)
-          and (piece.has_come_back()
-            or follows_report(before.recent_like(piece), after.recent_like(piece), id, piece, tx))
-    })
-
-    kept_remembered =
-      tx.keeps_rule("each report is the caller's, and counts for the recent pieces", remembered)
-    proved require kept_remembered
-
-    // A piece's reports are measured from the earliest before the first of them, for each step.
-    limited = pieces.all_changes(before.pieces, (_, old_piece, new_piece) => {
-      piece = new_piece else return true
-      (was, earliest) = (before.similar_to(piece).low, after.similar_to(piece).low)
-      keeps_start = if old_piece is some(earlier)
-          and earlier.has_reports()
-          and earlier.stage.step == piece.stage.step {
-        piece.has_reports() and piece.earliest_before == earlier.earliest_before
-      } else {
-        not piece.has_reports() or piece.earliest_before == was
-      }
-
-      keeps_start
-        and (piece.last_report == old_piece?.last_report
-          or earliest <= was
-          or 2 * earliest <= 3 * piece.earliest_before
-          or (was, earliest) == (1, 2))
-    })
-
-    kept_limited =
-      tx.keeps_rule("one piece's reports make the earliest at most half as late again", limited)
-    proved require kept_limited
-
-    same_ranges = kinds.all_changes(before.kinds, (_, _, _) => false)
-    by_helper = access.writer_for(tx).is_helper() or same_ranges
-    kept_by_helper =
-      tx.keeps_rule("only a helper changes the estimates for similar pieces", by_helper)
-    proved require kept_by_helper
-
-    same_recent = recent.all_changes(before.recent, (_, _, _) => false)
-    teaches_nothing = pieces.all_changes(before.pieces, (_, _, new_piece) => {
-      piece = new_piece else return true
-      not piece.has_come_back() or same_ranges and same_recent
-    })
-
-    kept_teaches_nothing = tx.keeps_rule(
-      "a piece that has come back from being too dry teaches nothing",
-      teaches_nothing,
-    )
-    proved require kept_teaches_nothing
-
-    // The rule above trusts `has_come_back`, so this ties that to the stages.
-    back_for_good = pieces.all_changes(before.pieces, (_, old_piece, new_piece) => {
-      piece = new_piece else return true
-      earlier = old_piece else return not piece.has_come_back()
-      is_leaving = earlier.stage is :too_dry_to_trim and piece.stage is not :too_dry_to_trim
-      piece.has_come_back() == (earlier.has_come_back() or is_leaving)
-    })
-
-    kept_back_for_good = tx.keeps_rule(
-      "a piece has come back once it stops being too dry, and for good",
-      back_for_good,
-    )
-    proved require kept_back_for_good
-
-    own_pieces = pieces.all_new_values(before.pieces, piece => piece.owner, id => id == tx.user_id)
-    tx.guard_rule("a piece belongs to the member who registered it", own_pieces)
-
-    // A request may run into these quotas. Each has a message, so it gets 409 and not 500.
-    tx.guard_rule(
-      "a studio has at most 200 shelves",
-      shelves.size() <= max(200, before.shelves.size()),
-      message: "The studio has too many shelves.",
-    )
-
-    tx.guard_rule(
-      "a shelf holds at most 200 pieces",
-      pieces.all_new_values(
-        before.pieces,
-        piece => piece.details.shelf,
-        shelf => pieces.count_by(it => it.shelf, shelf) <= 200,
-      ),
-      message: "That shelf is full.",
-    )
-
-    tx.guard_rule(
-      "a member has at most 1,000 pieces",
-      pieces.all_new_values(
-        before.pieces,
-        piece => piece.owner,
-        owner => pieces.count_by(it => it.owner, owner) <= 1_000,
-      ),
-      message: "You have too many pieces. Remove some that are finished.",
-    )
+    check_piece_rules(before, after, edit tx)
+    check_access_rules(before, after, edit tx)
+    check_learning_rules(before, after, edit tx)
+    check_quotas(before, after, edit tx)
   }
 }
