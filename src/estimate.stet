@@ -86,6 +86,10 @@ pub fn for_piece(own: Range, similar: Range) -> Range {
   }
 }
 
+// Returns how late one piece's reports may make the earliest, given what it was before the first of
+// them. One and a half times a pace of 1 would round down to 1, where it would stay for good.
+pub fn limit_for_piece(earliest_before: Pace) -> Int { max(earliest_before * 3 / 2, 2) }
+
 // Similar pieces still differ, so their range always spans a quarter of its low end.
 fn Range.allows_for_variety(self) -> Bool { 4 * @high >= 5 * @low }
 

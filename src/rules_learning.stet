@@ -21,7 +21,7 @@ inline fn check_learning_rules(before: State, after: State, edit tx: Tx) {
   proved require kept_reports
 
   kept_limit = tx.keeps_rule(
-    "one piece's reports make the earliest at most half as late again",
+    "one piece's reports make the earliest at most half as late again, or move it from 1 to 2",
     limits_each_piece(before, after),
   )
   proved require kept_limit
@@ -83,6 +83,13 @@ inline fn reports_count_for_recent(before: State, after: State, tx: Tx) -> Bool 
   })
 }
 
+// Whether a report on this piece may move the earliest from `was` to `earliest`. It can't go past
+// one and a half times what it was before the piece's first report, except from 1 to 2. This judges
+// `estimate.limit_for_piece`, so it doesn't call that.
+inline fn is_within_piece_limit(was: Int, earliest: Int, piece: Piece) -> Bool {
+  earliest <= was or 2 * earliest <= 3 * piece.earliest_before or (was, earliest) == (1, 2)
+}
+
 // A piece's reports are measured from the earliest before the first of them, for each step.
 inline fn limits_each_piece(before: State, after: State) -> Bool {
   after.pieces.all_changes(before.pieces, (_, old_piece, new_piece) => {
@@ -98,9 +105,7 @@ inline fn limits_each_piece(before: State, after: State) -> Bool {
 
     keeps_start
       and (piece.last_report == old_piece?.last_report
-        or earliest <= was
-        or 2 * earliest <= 3 * piece.earliest_before
-        or (was, earliest) == (1, 2))
+        or is_within_piece_limit(was, earliest, piece))
   })
 }
 

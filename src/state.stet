@@ -111,11 +111,7 @@ fn State.recent_like(self, piece: Piece) -> Recent { @recent.get(piece.kind()) e
 // Saves the piece with a new report, and learns from that for similar pieces, unless it has come
 // back from being too dry.
 pub fn State.add_report(edit self, id: Str, edit piece: Piece, report: Report, is_helper: Bool) {
-  // One piece's reports never move the earliest past one and a half times what it was before them,
-  // except from 1 to 2.
-  claim @similar_to(piece).low <= (old self).similar_to(piece).low
-    or 2 * @similar_to(piece).low <= 3 * piece.earliest_before
-    or @similar_to(piece).low == 2
+  claim is_within_piece_limit((old self).similar_to(piece).low, @similar_to(piece).low, piece)
   claim if succeeds and not (old piece).has_reports() {
     piece.earliest_before == (old self).similar_to(piece).low
   }
@@ -160,9 +156,8 @@ pub fn State.add_report(edit self, id: Str, edit piece: Piece, report: Report, i
 
   // Only helpers are trusted with the estimates for other people's pieces.
   if is_helper {
-    // One and a half times a pace of 1 rounds down to 1, where it would stay for good.
-    half_again = max(piece.earliest_before * 3 / 2, 2)
-    @learn_from(piece, evidence, limit: min(recent.soonest(), half_again))
+    limit = min(recent.soonest(), estimate.limit_for_piece(piece.earliest_before))
+    @learn_from(piece, evidence, limit)
   }
 }
 

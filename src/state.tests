@@ -187,7 +187,8 @@ test "a helper's finding has to be remembered, and an owner's can't be" {
   expect put_in == "the recent pieces change only as a report says"
 }
 
-const half_again = "one piece's reports make the earliest at most half as late again"
+const piece_limit =
+  "one piece's reports make the earliest at most half as late again, or move it from 1 to 2"
 
 test "a piece's reports are limited by the earliest before the first of them" {
   var before = studio_with_recent(0, soonest: 1)
@@ -197,14 +198,14 @@ test "a piece's reports are limited by the earliest before the first of them" {
   _ = bowl.record(Report { finding: :too_wet, by: "ann", at: now - 1h }, Air {}, 13_000)
   before.pieces.put("bowl", bowl)
 
-  (low, expected) = each((13_500, none), (13_501, some(half_again)))
+  (low, expected) = each((13_500, none), (13_501, some(piece_limit)))
   expect expected == broken_rule(before, "hal", state => {
     state.report_bowl("hal", :too_wet)
     state.set_earliest(low)
   })
 
   // Nor can a change forget the bowl's reports, and so start again from the later figure.
-  expect half_again == broken_rule(before, "ann", state => {
+  expect piece_limit == broken_rule(before, "ann", state => {
     var fresh = new_piece("ann", "a1", age: 40h)
     state.add_report("bowl", edit fresh, Report { finding: :too_wet, by: "ann", at: now }, false)
   })
@@ -219,14 +220,14 @@ test "that limit gives way only for an earliest of 1, which may become 2" {
     expect state.kinds.get(bowls)?.low == most
   })
 
-  expect half_again == broken_rule(before, "hal", state => {
+  expect piece_limit == broken_rule(before, "hal", state => {
     state.report_bowl("hal", :too_wet)
     state.set_earliest(most + 1)
   })
 }
 
 test "a piece's first report records the true earliest" {
-  (earliest, expected) = each((9_000, none), (9_001, some(half_again)))
+  (earliest, expected) = each((9_000, none), (9_001, some(piece_limit)))
   expect expected == broken_rule(small_studio(), "ann", state => {
     var bowl = new_piece("ann", "a1")
     _ = bowl.record(Report { finding: :too_wet, by: "ann", at: now }, Air {}, earliest)
