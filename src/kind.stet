@@ -18,17 +18,29 @@ pub Step is Json
 
 pub fn Step.first_guess(self) -> Range { Range { low: @first_low, high: @first_high } }
 
-table thickness_band(thickness: Millimeters) -> Str {
-  1..=4  => "thin"
-  5..=10 => "medium"
-  else   => "thick"
+pub type Band = thin | medium | thick
+
+pub table band_of(thickness: Millimeters) -> Band {
+  1..=4  => :thin
+  5..=10 => :medium
+  else   => :thick
 }
 
-// Pieces are similar if they have the same key.
-pub fn kind_key(step: Step, clay: Clay, thickness: Millimeters) -> (Text, Text, Text) {
-  (step.name, clay.name, thickness_band(thickness))
-}
+// Pieces are similar if they're of the same kind.
+pub data Kind { step: Step, clay: Clay, band: Band }
 
-pub fn first_guess_for(key: (Text, Text, Text)) -> Range {
-  (Step.from_name(key.0) else panic("a key begins with a step's name")).first_guess()
+pub const all_kinds: List<Kind> = Step.all.flat_map(step => {
+  Clay.all.flat_map(clay => Band.all.map(band => Kind { step, clay, band }))
+})
+
+// A table's key can't hold a variant, so a kind is saved under the names of its three cases.
+// Renaming one would lose what has been learned about it.
+pub type KindKey = (Text, Text, Text)
+
+pub fn Kind.key(self) -> KindKey { (@step.name, @clay.name, @band.name) }
+
+pub fn Kind.has_key(self, key: KindKey) -> Bool {
+  claim result == (@key() == key)
+
+  key.0 == @step.name and key.1 == @clay.name and key.2 == @band.name
 }

@@ -5,7 +5,7 @@ import time { Date }
 import server/store
 import ./drying { Air, Drying, Wrapping }
 import ./estimate { Finding, Pace, Range }
-import ./kind { Clay, Millimeters, Step }
+import ./kind { Clay, Kind, Millimeters, Step }
 
 const shelf_letters = ascii_set("abcdefghijklmnopqrstuvwxyz0123456789-")
 
@@ -148,7 +148,9 @@ pub fn Piece.uncover(edit self, air: Air, now: Moment) {
   @drying = @drying.rewrapped(@details.wrapping, air, now)
 }
 
-pub fn Piece.kind(self) -> (Text, Text, Text) { kind.kind_key(@stage.step, @clay, @thickness_mm) }
+pub fn Piece.kind(self) -> Kind {
+  Kind { step: @stage.step, clay: @clay, band: kind.band_of(@thickness_mm) }
+}
 
 // Whether it has had a report since it began its current step.
 pub fn Piece.has_reports(self) -> Bool { @own_range != estimate.unknown }

@@ -40,16 +40,19 @@ inline fn check_learning_rules(before: State, after: State, edit tx: Tx) {
 }
 
 inline fn earliest_respects_recent(before: State, after: State) -> Bool {
-  after.kinds.all_changes(before.kinds, (key, old_range, new_range) => {
-    earliest = (new_range else kind.first_guess_for(key)).low
-    earliest <= (old_range else kind.first_guess_for(key)).low
-      or (after.recent.get(key) else Recent()).pieces.all(ready => earliest <= ready.soonest)
+  after.kinds.all_changes(before.kinds, (key, _, _) => {
+    all_kinds.all(kind => {
+      if not kind.has_key(key) { return true }
+      earliest = after.range_of(kind).low
+      earliest <= before.range_of(kind).low
+        or after.recent_of(kind).pieces.all(ready => earliest <= ready.soonest)
+    })
   })
 }
 
 // Whether the recent pieces are as they should be after the caller's report on this one. This
 // judges what recent.stet does, so it calls none of that.
-fn follows_report(before: Recent, after: Recent, id: Str, piece: Piece, tx: Tx) -> Bool {
+inline fn follows_report(before: Recent, after: Recent, id: Str, piece: Piece, tx: Tx) -> Bool {
   ready = ReadyPiece { id, soonest: piece.own_range.low }
   if access.writer_for(tx).is_helper() and piece.last_report?.finding != :too_wet {
     after.pieces == before.pieces.filter(other => other.id != id).last_items(19) + [ready]
@@ -65,7 +68,7 @@ inline fn recent_changes_only_by_report(before: State, after: State, tx: Tx) -> 
     (was, found) = (old_recent else Recent(), new_recent else Recent())
     found.pieces == was.pieces or found.pieces.any(ready => {
       after.pieces.get(ready.id) is some(piece)
-        and piece.kind() == key
+        and piece.kind().key() == key
         and is_just_reported(piece, tx)
         and follows_report(was, found, ready.id, piece, tx)
     })

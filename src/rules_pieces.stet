@@ -40,7 +40,7 @@ inline fn is_listed_by_person(before: State, after: State, tx: Tx) -> Bool {
 }
 
 // Whether the piece's last report is the caller's, from this change.
-fn is_just_reported(piece: Piece, tx: Tx) -> Bool {
+inline fn is_just_reported(piece: Piece, tx: Tx) -> Bool {
   piece.last_report is some(report) and report.by == tx.user_id and report.at == tx.now
 }
 

@@ -9,7 +9,7 @@ import ./access
 import ./calendar { Calendar }
 import ./drying { Air, Drying, Weather, Wrapping }
 import ./estimate { Range }
-import ./kind
+import ./kind { all_kinds, Kind, KindKey }
 import ./outlook { Outlook }
 import ./piece { Piece, Report }
 import ./plan { Plan }
@@ -50,8 +50,8 @@ pub type State {
   pub calendar: Calendar = Calendar {},
   pub shelves: store.Table<Text, Shelf> = store.Table(),
   pub pieces: store.Table<Text, Piece, store.InMemory, PieceIndexes> = store.Table(),
-  kinds: store.Table<(Text, Text, Text), Range> = store.Table(),    // what reports have taught
-  recent: store.Table<(Text, Text, Text), Recent> = store.Table(),  // for each of those kinds
+  kinds: store.Table<KindKey, Range> = store.Table(),    // what reports have taught
+  recent: store.Table<KindKey, Recent> = store.Table(),  // for each of those kinds
 }
 
 pub State is store.Tables
@@ -101,12 +101,14 @@ pub fn State.end_holds(edit self, helper: Str) {
   }
 }
 
-// Returns the range of paces for pieces like this one.
-pub fn State.similar_to(self, piece: Piece) -> Range {
-  @kinds.get(piece.kind()) else piece.stage.step.first_guess()
-}
+fn State.range_of(self, kind: Kind) -> Range { @kinds.get(kind.key()) else kind.step.first_guess() }
 
-fn State.recent_like(self, piece: Piece) -> Recent { @recent.get(piece.kind()) else Recent() }
+fn State.recent_of(self, kind: Kind) -> Recent { @recent.get(kind.key()) else Recent() }
+
+// Returns the range of paces for pieces like this one.
+pub fn State.similar_to(self, piece: Piece) -> Range { @range_of(piece.kind()) }
+
+fn State.recent_like(self, piece: Piece) -> Recent { @recent_of(piece.kind()) }
 
 // Saves the piece with a new report, and learns from that for similar pieces, unless it has come
 // back from being too dry.
@@ -152,7 +154,7 @@ pub fn State.add_report(edit self, id: Str, edit piece: Piece, report: Report, i
 
   // If they changed, this is the entry that `rules` asks for.
   prove recent.pieces == @recent_like(piece).pieces or recent.pieces.has(ready)
-  @recent.put(piece.kind(), recent)
+  @recent.put(piece.kind().key(), recent)
 
   // Only helpers are trusted with the estimates for other people's pieces.
   if is_helper {
@@ -164,7 +166,7 @@ pub fn State.add_report(edit self, id: Str, edit piece: Piece, report: Report, i
 fn State.learn_from(edit self, piece: Piece, evidence: Range, limit: Int) {
   claim @similar_to(piece) == (old self).similar_to(piece).taught_by(evidence, limit)
 
-  @kinds.put(piece.kind(), @similar_to(piece).taught_by(evidence, limit))
+  @kinds.put(piece.kind().key(), @similar_to(piece).taught_by(evidence, limit))
 }
 
 pub fn State.outlook(self, now: Moment) -> Outlook {

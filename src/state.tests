@@ -90,7 +90,7 @@ test "the quotas allow just what they say" {
   })
 }
 
-const bowls = kind.kind_key(:trimming, :stoneware, 6)
+const bowls = Kind { step: :trimming, clay: :stoneware, band: :medium }.key()
 
 fn recent_of(pieces: [ReadyPiece]) -> Recent {
   var found = Recent()
