@@ -2,9 +2,10 @@
 import server/http { Request, Response }
 import server/verbs { Verbs }
 import ./access { Helper }
+import ./changes { change_and_show }
 import ./paging { Page, Paging }
 import ./state { database }
-import ./views { piece_view, saved_view, PieceView }
+import ./views { piece_view, PieceView }
 
 pub fn add_routes(edit router: http.Router<Text>) {
   router.read("GET /firing-list", list)
@@ -27,9 +28,6 @@ fn list(_: Helper, request: Request, paging: Paging) -> Page<PieceView> {
 
 fn mark_fired(helper: Helper, request: Request, id: Str) -> Response {
   database.write(request, helper.caller, (state, tx) => {
-    var piece = access.piece_for(:fire, state, access.writer_for(tx), id)
-    piece.mark_fired()
-    state.pieces.put(id, piece)
-    http.json_of(200, saved_view(id, piece, state, tx))
+    change_and_show(edit state, tx, :fire, id, (piece, _) => piece.mark_fired())
   })
 }

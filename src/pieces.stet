@@ -5,6 +5,7 @@ import time { Date }
 import server/http { Created, Reply, Request, Response }
 import server/verbs { Verbs }
 import ./access { Member }
+import ./changes { change_and_show, change_piece }
 import ./drying { Wrapping }
 import ./kind { Clay, Millimeters }
 import ./paging { Page, Paging }
@@ -78,12 +79,11 @@ fn show(member: Member, id: Str) -> PieceView {
 
 fn revise(member: Member, request: Request, id: Str, patch: http.Patch<Details>) -> Response {
   database.write(request, member.caller, (state, tx) => {
-    var piece = access.piece_for(:revise, state, access.writer_for(tx), id)
-    details = patch.applied_to(piece.details)
-    if details.shelf != piece.details.shelf { check_shelf(state, details.shelf) }
-    piece.revise(details, state.air, tx.now)
-    state.pieces.put(id, piece)
-    http.json_of(200, saved_view(id, piece, state, tx))
+    change_and_show(edit state, tx, :revise, id, (piece, studio) => {
+      details = patch.applied_to(piece.details)
+      if details.shelf != piece.details.shelf { check_shelf(studio, details.shelf) }
+      piece.revise(details, studio.air, tx.now)
+    })
   })
 }
 
@@ -99,19 +99,16 @@ data NewVisit is Json { day: Date }
 
 fn set_visit(member: Member, request: Request, id: Str, new: NewVisit) -> Response {
   database.write(request, member.caller, (state, tx) => {
-    var piece = access.piece_for(:revise, state, access.writer_for(tx), id)
-    visit.check_day(new.day, state.calendar.days(), tx.now)
-    piece.set_visit(new.day)
-    state.pieces.put(id, piece)
-    http.json_of(200, saved_view(id, piece, state, tx))
+    change_and_show(edit state, tx, :revise, id, (piece, studio) => {
+      visit.check_day(new.day, studio.calendar.days(), tx.now)
+      piece.set_visit(new.day)
+    })
   })
 }
 
 fn cancel_visit(member: Member, request: Request, id: Str) -> Response {
   database.write(request, member.caller, (state, tx) => {
-    var piece = access.piece_for(:revise, state, access.writer_for(tx), id)
-    piece.cancel_visit()
-    state.pieces.put(id, piece)
+    _ = change_piece(edit state, tx, :revise, id, (piece, _) => piece.cancel_visit())
     http.empty(204)
   })
 }

@@ -3,6 +3,7 @@ import json { Json }
 import server/http { Request, Response }
 import server/verbs { Verbs }
 import ./access { Member }
+import ./changes { change_and_show }
 import ./estimate { Finding }
 import ./piece { Piece, Report }
 import ./state { database, State }
@@ -33,27 +34,20 @@ fn report(member: Member, request: Request, id: Str, new: NewReport) -> Response
 
 fn mark_trimmed(member: Member, request: Request, id: Str) -> Response {
   database.write(request, member.caller, (state, tx) => {
-    var piece = access.piece_for(:trim, state, access.writer_for(tx), id)
-    piece.mark_trimmed()
-    state.pieces.put(id, piece)
-    http.json_of(200, saved_view(id, piece, state, tx))
+    change_and_show(edit state, tx, :trim, id, (piece, _) => piece.mark_trimmed())
   })
 }
 
 fn mark_wrapped(member: Member, request: Request, id: Str) -> Response {
   database.write(request, member.caller, (state, tx) => {
-    var piece = access.piece_for(:wrap, state, access.writer_for(tx), id)
-    piece.cover(state.air, tx.now)
-    state.pieces.put(id, piece)
-    http.json_of(200, saved_view(id, piece, state, tx))
+    change_and_show(edit state, tx, :wrap, id, (piece, studio) => piece.cover(studio.air, tx.now))
   })
 }
 
 fn mark_unwrapped(member: Member, request: Request, id: Str) -> Response {
   database.write(request, member.caller, (state, tx) => {
-    var piece = access.piece_for(:unwrap, state, access.writer_for(tx), id)
-    piece.uncover(state.air, tx.now)
-    state.pieces.put(id, piece)
-    http.json_of(200, saved_view(id, piece, state, tx))
+    change_and_show(edit state, tx, :unwrap, id, (piece, studio) => {
+      piece.uncover(studio.air, tx.now)
+    })
   })
 }
