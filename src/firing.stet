@@ -5,7 +5,7 @@ import ./access { Helper }
 import ./changes { change_and_show }
 import ./paging { Page, Paging }
 import ./state { database }
-import ./views { piece_view, PieceView }
+import ./views { page_of_pieces, PieceView }
 
 pub fn add_routes(edit router: http.Router<Text>) {
   router.read("GET /firing-list", list)
@@ -16,13 +16,8 @@ pub fn add_routes(edit router: http.Router<Text>) {
 fn list(_: Helper, request: Request, paging: Paging) -> Page<PieceView> {
   (people, now) = (database.members(), Clock.now())
   database.read(request, state => {
-    outlook = state.outlook(now)
     rows = state.pieces.all_by(it => it.confirmed)
-    page = rows.page(paging.from, paging.limit, (id, piece) => {
-      piece_view(id, piece, state, outlook, people)
-    })
-
-    Page { items: page.items, next: page.next }
+    page_of_pieces(rows, paging, state, now, people, _ => true)
   })
 }
 

@@ -11,7 +11,7 @@ import ./kind { Clay, Millimeters }
 import ./paging { Page, Paging }
 import ./piece { Details, Help, Piece, PieceName, ShelfName }
 import ./state { database, State }
-import ./views { piece_view, saved_view, PieceView }
+import ./views { page_of_pieces, piece_view, saved_view, PieceView }
 import ./visit
 
 pub fn add_routes(edit router: http.Router<Text>) {
@@ -61,13 +61,8 @@ fn register(member: Member, request: Request, new: NewPiece) -> Response {
 fn list_own(member: Member, request: Request, paging: Paging) -> Page<PieceView> {
   (people, now) = (database.members(), Clock.now())
   database.read(request, state => {
-    outlook = state.outlook(now)
     rows = state.pieces.all_with_key(it => it.owner, member.caller.id).reversed()
-    page = rows.page(paging.from, paging.limit, (id, piece) => {
-      piece_view(id, piece, state, outlook, people)
-    })
-
-    Page { items: page.items, next: page.next }
+    page_of_pieces(rows, paging, state, now, people, _ => true)
   })
 }
 

@@ -7,9 +7,9 @@ import ./access { Helper, Member }
 import ./job { Task }
 import ./outlook { Outlook }
 import ./paging { Page, PageSize, Paging }
-import ./piece { Piece, ShelfName }
+import ./piece { ShelfName }
 import ./state { database, State }
-import ./views { name_of, piece_view, PieceView }
+import ./views { name_of, page_of_pieces, PieceView }
 
 pub fn add_routes(edit router: http.Router<Text>) {
   router.read("GET /jobs", list_jobs)
@@ -71,28 +71,18 @@ fn list_jobs(_: Helper, request: Request, search: JobSearch) -> JobList {
   })
 }
 
-fn if_warned(id: Str, piece: Piece, state: State, outlook: Outlook, people: Members) -> PieceView? {
-  view = piece_view(id, piece, state, outlook, people)
-  if view.warnings.is_empty() { none } else { view }
-}
+fn has_warning(view: PieceView) -> Bool { not view.warnings.is_empty() }
 
 // A member gets their own pieces that have a warning, and a helper gets everyone's.
 fn list_warnings(member: Member, request: Request, paging: Paging) -> Page<PieceView> {
   (people, now) = (database.members(), Clock.now())
   database.read(request, state => {
-    (viewer, outlook) = (access.viewer_for(member.caller, now), state.outlook(now))
-    page = if viewer.is_helper() {
-      state.pieces.all().page(paging.from, paging.limit, (id, piece) => {
-        if_warned(id, piece, state, outlook, people)
-      })
-    } else {
-      state.pieces
-        .all_with_key(it => it.owner, viewer.id)
-        .page(paging.from, paging.limit, (id, piece) => {
-          if_warned(id, piece, state, outlook, people)
-        })
+    viewer = access.viewer_for(member.caller, now)
+    if viewer.is_helper() {
+      return page_of_pieces(state.pieces.all(), paging, state, now, people, has_warning)
     }
 
-    Page { items: page.items, next: page.next }
+    own = state.pieces.all_with_key(it => it.owner, viewer.id)
+    page_of_pieces(own, paging, state, now, people, has_warning)
   })
 }

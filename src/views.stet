@@ -4,11 +4,13 @@ import json { Json }
 import time { Date }
 import server/members { Members }
 import server/saved_state { Tx }
+import server/store
 import ./drying { Wrapping }
 import ./estimate { Finding }
 import ./job { Job, Warning }
 import ./kind { Clay }
 import ./outlook { Outlook }
+import ./paging { Page, Paging }
 import ./piece { Help, Piece, Stage }
 import ./plan { Forecast }
 import ./state { State }
@@ -77,4 +79,22 @@ pub fn piece_view(
 // Returns the view of a piece that this change has just saved.
 pub fn saved_view(id: Str, piece: Piece, state: State, tx: Tx) -> PieceView {
   piece_view(id, piece, state, state.outlook(tx.now), tx.members)
+}
+
+// Returns a page of the pieces in `rows`, in their order, leaving out any that isn't wanted.
+pub fn page_of_pieces<O: store.Order<Text, Piece, store.InMemory>>(
+  take rows: store.Iter<Text, Piece, store.InMemory, O>,
+  paging: Paging,
+  state: State,
+  now: Moment,
+  people: Members,
+  is_wanted: fn(PieceView) -> Bool,
+) -> Page<PieceView> {
+  outlook = state.outlook(now)
+  page = rows.page(paging.from, paging.limit, (id, piece) => {
+    view = piece_view(id, piece, state, outlook, people)
+    if is_wanted(view) { some(view) } else { none }
+  })
+
+  Page { items: page.items, next: page.next }
 }
