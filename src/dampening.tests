@@ -1,16 +1,13 @@
 // What the running server expects of a new bowl, once others have come back from being too dry.
-import time
-import server/scenarios { Reply, checkpoint, kill, move_clock, start }
-import ./scenes { add_piece, bowl, claim_a1, send_report, with_studio, Studio }
+import server/scenarios { Reply, kill, move_clock, start }
+import ./scenes { add_piece, bowl, moment_at, now, send_report, with_studio, Studio }
 
 with scenarios
-
-fn now() -> Moment { Moment.from_ms(checkpoint().at) }
 
 // The hours until the piece may be ready, and until it surely is. A reply takes under a second.
 fn ready_after(piece: Reply) -> Text {
   hours = ["earliest", "latest"].map(end => {
-    when = time.parse(piece.text_at("forecast.ready.{end}")) else panic("that's a time")
+    when = moment_at(piece, "forecast.ready.{end}")
     (F64((when - now() + 500ms) / 1s) / 3_600.0).to_fixed(2)
   })
 
@@ -19,23 +16,14 @@ fn ready_after(piece: Reply) -> Text {
 
 fn Studio.new_bowl(self) -> Text { ready_after(@ann.post("/pieces", bowl())) }
 
-// Lets some time pass, and then has Hal report on the piece.
-fn Studio.look(self, path: Str, after: Duration, finding: Str) -> Reply {
-  move_clock(after)
-  claim_a1(@hal)
-  reply = send_report(@hal, path, finding)
-  expect reply.status() == 200
-  reply
-}
-
 test "a dampened bowl gets its trimming job, and teaches a new one nothing" {
   with_studio(studio => {
     path = add_piece(studio.ann, bowl())
-    _ = studio.look(path, 45h, "too_dry")
+    _ = studio.finds(path, "too_dry", after: 45h)
     expect studio.new_bowl() == "15.00 to 35.25"
 
-    _ = studio.look(path, 1h, "too_wet")
-    rescued = studio.look(path, 4h, "just_right")
+    _ = studio.finds(path, "too_wet", after: 1h)
+    rescued = studio.finds(path, "just_right", after: 4h)
     expect (rescued.text_at("stage"), rescued.text_at("jobs.0.task")) == ("ready_to_trim", "trim")
     expect (rescued.int_at("postponements"), rescued.int_at("failures")) == (1, 1)
     expect studio.new_bowl() == "15.00 to 35.25"
@@ -51,10 +39,10 @@ test "twelve fast bowls teach the same, whether or not they're dampened" {
   with_studio(studio => {
     for _ in 0..12 {
       path = add_piece(studio.ann, bowl())
-      _ = studio.look(path, 20h, "too_dry")
+      _ = studio.finds(path, "too_dry", after: 20h)
       if is_dampened {
-        _ = studio.look(path, 2h, "too_wet")
-        _ = studio.look(path, 6h, "just_right")
+        _ = studio.finds(path, "too_wet", after: 2h)
+        _ = studio.finds(path, "just_right", after: 6h)
       }
     }
 
@@ -65,11 +53,11 @@ test "twelve fast bowls teach the same, whether or not they're dampened" {
 test "a bowl that its owner dampened still may have been ready at once" {
   with_studio(studio => {
     path = add_piece(studio.ann, bowl())
-    _ = studio.look(path, 45h, "too_dry")
+    _ = studio.finds(path, "too_dry", after: 45h)
     move_clock(24h)
     expect send_report(studio.ann, path, "just_right").status() == 200
 
-    _ = studio.look(add_piece(studio.ann, bowl()), 25h, "too_wet")
+    _ = studio.finds(add_piece(studio.ann, bowl()), "too_wet", after: 25h)
     expect studio.new_bowl() == "15.00 to 35.25"
   })
 }
@@ -79,11 +67,11 @@ test "a bowl teaches while it stays too dry, and nothing about firing once it's 
     (ann, path) = (studio.ann, add_piece(studio.ann, bowl()))
     move_clock(45h)
     expect send_report(ann, path, "too_dry").status() == 200
-    _ = studio.look(path, 0s, "too_dry")
+    _ = studio.finds(path, "too_dry")
     expect studio.new_bowl() == "15.00 to 35.25"
 
     expect ann.post("{path}/trimmed", "").status() == 200
-    confirmed = studio.look(path, 63h, "fully_dry")
+    confirmed = studio.finds(path, "fully_dry", after: 63h)
     expect studio.hal.get("/firing-list").text_at("items.0.id") == confirmed.text_at("id")
     expect ready_after(ann.post("{add_piece(ann, bowl())}/trimmed", "")) == "72.00 to 216.00"
   })

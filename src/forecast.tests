@@ -4,20 +4,19 @@
 import json
 import random
 import time
-import server/scenarios { Reply, checkpoint, move_clock }
+import server/scenarios { Reply, move_clock }
 import ./calendar { Calendar, Holiday, Weekday }
 import ./course { Span }
 import ./drying { Air, Drying, Weather, Wrapping }
 import ./estimate { Finding, Range }
 import ./job { ClosureDates, Job, Reason, Warning }
+import ./moments { monday }
 import ./outlook { Outlook }
 import ./piece { Details, Help, Piece, Report, Stage }
 import ./plan { Forecast, Plan }
-import ./scenes { add_piece, bowl, send_report, set_visit, with_studio, Studio }
+import ./scenes { add_piece, bowl, moment_at, send_report, set_visit, with_studio, Studio }
 
-// The model counts hours and days from here.
-const monday = Moment.from_seconds(1_803_859_200)  // 2027-03-01 at 00:00 UTC
-
+// The model counts hours and days from `monday`.
 fn at(hour: Int) -> Moment { monday + hour * 1h }
 
 fn date_at(hour: Int) -> time.Date { time.date(at(hour)) }
@@ -493,8 +492,7 @@ fn expect_time(reply: Reply, field: Str, expected: Moment?) {
     return
   }
 
-  shown = time.parse(reply.text_at(field)) else panic("that's a time")
-  expect (shown - wanted).abs() < 2s
+  expect (moment_at(reply, field) - wanted).abs() < 2s
 }
 
 fn expect_plan(reply: Reply, expected: Plan) {
@@ -554,7 +552,7 @@ test "the server shows the model's plan throughout a piece's life" with scenario
   with_studio(studio => {
     _ = studio.hal.put("/weather", `{"weather":"humid"}`)
     body = bowl(more: `,"wrapping":"loose","hours_old":10`).replace(":6", ":7")
-    move_clock(at(10) - Moment.from_ms(checkpoint().at))
+    move_clock(at(10) - scenes.now())
     path = add_piece(studio.ann, body)
     dried = 9 * hourly(:normal, :loose) + hourly(:humid, :loose)  // It turned humid at 09:00.
     var model = Model {
@@ -570,7 +568,7 @@ test "the server shows the model's plan throughout a piece's life" with scenario
 
     for event in fortnight {
       model.apply(event)
-      move_clock(max(at(model.hour) - Moment.from_ms(checkpoint().at), 0s))
+      move_clock(max(at(model.hour) - scenes.now(), 0s))
       expect send(event, path, studio).status() == 200
       expect_plan(studio.ann.get(path), model.plan(model.stage.step.first_guess()))
     }

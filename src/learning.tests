@@ -1,19 +1,14 @@
 // What the running server learns from one bowl for the next, when some bowls are slow.
 import tasks
-import time
-import server/scenarios { Reply, checkpoint, kill, move_clock, start }
+import server/scenarios { Reply, kill, move_clock, start }
 import ./march { on_tuesday }
+import ./moments { moment }
 import ./scenes {
-  add_piece, bowl, claim_a1, log_in, send_report, wrapping_help, with_studio, Studio,
+  add_piece, bowl, claim_a1, log_in, moment_at, now, send_report, with_studio, wrapping_help,
+  Studio,
 }
 
 with scenarios
-
-fn now() -> Moment { Moment.from_ms(checkpoint().at) }
-
-fn moment_at(reply: Reply, field: Str) -> Moment {
-  time.parse(reply.text_at(field)) else panic("that's a time")
-}
 
 // How far off a time in the reply is, to the nearest minute.
 fn time_until(reply: Reply, field: Str) -> Duration {
@@ -88,7 +83,7 @@ test "one slow bowl doesn't cost the next its wrapping job" {
     _ = follow_all([18; 20])
     _ = follow(100)
     expect log_in("meg").patch("/calendar", `{"closed_weekdays":["sunday"]}`).status() == 200
-    saturday_morning = time.parse("2027-03-27T09:00:00Z") else panic("that's a time")
+    saturday_morning = moment("2027-03-27T09:00:00Z")
     expect now() < saturday_morning
     move_clock(saturday_morning - now())
 

@@ -1,14 +1,14 @@
 // Helpers for scenes in March 2027, in a studio that's closed on Sundays and Mondays. Each starts
 // on Tuesday the 2nd at 12:00.
 import time
-import server/scenarios { Reply, checkpoint, move_clock }
-import ./scenes { with_studio, Studio }
+import server/scenarios { Reply, move_clock }
+import ./moments { moment, monday }
+import ./scenes { now, with_studio, Studio }
 
 pub fn march(day: Int) -> Text { "2027-03-{day.zero_pad(2)}" }
 
 pub fn wait_until(day: Int, hour: Int, minute: Int = 0) {
-  then = time.parse("{march(day)}T{hour.zero_pad(2)}:00:00Z") else panic("that's a time")
-  move_clock(then + minute * 1m - Moment.from_ms(checkpoint().at))
+  move_clock(monday + (day - 1) * 24h + hour * 1h + minute * 1m - now())
 }
 
 pub fn on_tuesday(scene: fn(Studio)) {
@@ -24,7 +24,7 @@ pub fn on_tuesday(scene: fn(Studio)) {
 pub fn when(piece: Reply, field: Str) -> Text {
   if piece.json_at(field) == "null" { return "null" }
   shown = piece.text_at(field)
-  exact = if time.parse(shown) is some(moment) { time.format(moment + 1s) } else { shown }
+  exact = if shown.has('T') { time.format(moment(shown) + 1s) } else { shown }
   exact.trim_prefix("2027-03-").first_bytes(8).replace("T", " ")
 }
 

@@ -3,9 +3,9 @@ import ./calendar { Calendar, Holiday }
 import ./drying { Air, Drying, Wrapping }
 import ./estimate { Finding }
 import ./job { Task }
+import ./moments { monday }
 import ./piece { Details, Help, Report }
 
-const monday = Moment.from_seconds(1_803_859_200)  // 2027-03-01 at 00:00 UTC
 const all_help = Help { trimming: true, wrapping: true }
 
 // A 6 mm bowl, which is first expected to be ready to trim after 15 to 48 hours in the open.

@@ -1,8 +1,9 @@
 // Helpers for tests that run the real server on a simulated network, disk and clock. A scene
 // starts on Monday 2027-03-01, just after 09:00 UTC.
 import json
-import server/scenarios { Reply, TestClient, anonymous, as_user }
+import server/scenarios { Reply, TestClient, anonymous, as_user, checkpoint, move_clock }
 import ./main
+import ./moments { moment }
 
 // Runs a scene on a new server, whose manager is Meg.
 pub fn with_server(scene: fn()) {
@@ -81,3 +82,18 @@ pub fn send_report(by: TestClient, path: Str, finding: Str) -> Reply {
 
 // Returns the status and the error's code, as in "409 wrong_stage".
 pub fn refusal(reply: Reply) -> Text { "{reply.status()} {reply.text_at("error")}" }
+
+// Lets some time pass, and then has Hal claim a1 and report on the piece, which has to succeed.
+pub fn Studio.finds(self, path: Str, finding: Str, after: Duration = 0s) -> Reply {
+  move_clock(after)
+  claim_a1(@hal)
+  reply = send_report(@hal, path, finding)
+  expect reply.status() == 200
+  reply
+}
+
+// The time on the server's clock.
+pub fn now() -> Moment { Moment.from_ms(checkpoint().at) }
+
+// Returns the time in a field of the reply.
+pub fn moment_at(reply: Reply, field: Str) -> Moment { moment(reply.text_at(field)) }

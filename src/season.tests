@@ -6,10 +6,10 @@ import ./calendar { Calendar }
 import ./drying { Air, Drying }
 import ./estimate { Finding }
 import ./job { Job }
+import ./moments { monday }
 import ./piece { Details, Help, Piece, Report }
 import ./state { State }
 
-const first_monday = Moment.from_seconds(1_803_859_200)
 const weekends_off = Calendar { closed_weekdays: [:sunday, :monday] }
 
 // `needs` is its drying until it can be trimmed, and `dried` is kept apart from the server's sum.
@@ -57,7 +57,7 @@ fn season(hours: Int, wrapping: Bool) -> List<Piece> {
   var state = State(), pots = List<Pot>(), rng = random.new(7)
   state.calendar = weekends_off
   for hour in 0..200 * 24 {
-    (now, day) = (first_monday + hour * 1h, hour / 24)
+    (now, day) = (monday + hour * 1h, hour / 24)
     is_open = 1 <= day % 7 <= 5
     if is_open and hour % 24 == 12 and day < 26 * 7 {
       needs = hours * 1h * (100 + rng.below(26)) / 100
@@ -99,7 +99,7 @@ fn term(hours: Int, has_visit: Bool, rounds: [Int]) -> Losses {
   var state = State(), pots = Deque<Pot>(), rng = random.new(7), losses = Losses {}
   state.calendar = weekends_off
   for hour in 0..11 * 7 * 24 {
-    (now, day) = (first_monday + hour * 1h, hour / 24)
+    (now, day) = (monday + hour * 1h, hour / 24)
     if 1 <= day % 7 <= 5 and hour % 24 == 14 {
       for seat in 0..4 {
         if day >= 7 and pots.pop_front() is some(pot) and pot.finding() is :too_dry {

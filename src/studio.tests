@@ -1,7 +1,6 @@
 import random
-import time
-import server/scenarios { Reply, checkpoint, move_clock }
-import ./scenes { add_piece, admit, bowl, log_in, with_server, with_studio, Studio }
+import server/scenarios { Reply, move_clock }
+import ./scenes { add_piece, admit, bowl, log_in, moment_at, now, with_server, with_studio, Studio }
 
 with scenarios
 
@@ -38,8 +37,7 @@ test "a manager revises the calendar, and members can read it" {
 
 // Each request takes a few milliseconds, which wrapping stretches.
 fn is_same_time(field: Str, first: Reply, second: Reply) -> Bool {
-  times = [first, second].map(it => time.parse(it.text_at(field)) else panic("that's a time"))
-  (times[0] - times[1]).abs() < 2s
+  (moment_at(first, field) - moment_at(second, field)).abs() < 2s
 }
 
 test "a bowl that's registered after a dry night has dried as much as one that was registered before" {
@@ -60,7 +58,7 @@ test "whatever the weather did, registering a piece late doesn't change its fore
   wrapping = ["open", "loose", "tight"][rng.below(3)]
   with_studio((Studio { ann, hal, .. }) => {
     var made = List<(Text, Int)>(), hour = 0
-    began = checkpoint().at
+    began = now()
     for _ in 0..12 {
       match rng.below(6) {
         0..=2 =>
@@ -70,7 +68,7 @@ test "whatever the weather did, registering a piece late doesn't change its fore
       }
 
       hour += rng.below(3) * rng.below(10)
-      move_clock(max(Duration.from_ms(began - checkpoint().at) + hour * 1h, 0s))
+      move_clock(max(began + hour * 1h - now(), 0s))
     }
 
     for (path, made_at) in made {

@@ -1,10 +1,9 @@
 // Visits, on the running server. Dates are in March 2027, as march.tests sets them up.
 import tasks
-import server/scenarios { Reply, checkpoint, kill, move_clock, start }
+import server/scenarios { Reply, kill, move_clock, start }
 import ./march { due, march, on_tuesday, reasons, wait_until, when }
 import ./scenes {
-  add_piece, admit, all_help, bowl, claim_a1, refusal, send_report, set_visit, with_studio,
-  wrapping_help, Studio,
+  add_piece, admit, all_help, bowl, claim_a1, moment_at, refusal, set_visit, wrapping_help, Studio,
 }
 
 with scenarios
@@ -19,12 +18,6 @@ fn visit_of(piece: Reply) -> Text { "{when(piece, "visit")} until {when(piece, "
 fn wrapping(piece: Reply) -> Text {
   last = "jobs.{piece.int_at("jobs.size") - 1}"
   "{due(piece, "wrap")} by {when(piece, "{last}.deadline")}"
-}
-
-// Has Hal claim the shelf, and then record a finding.
-fn Studio.finds(self, path: Str, finding: Str) -> Reply {
-  claim_a1(@hal)
-  send_report(@hal, path, finding)
 }
 
 // Has Hal claim the shelf, and then record that he trimmed, wrapped or unwrapped the piece.
@@ -370,7 +363,7 @@ test "the server saves times in whole milliseconds, as the proof about wrapping 
   on_tuesday(studio => {
     path = add_piece(studio.ann, bowl_for(9))
     move_clock(250us)
-    saved = time.parse(studio.finds(path, "too_wet").text_at("last_report.at"))
-    expect saved.map(at => at.micros() % 1_000) == 0
+    saved = moment_at(studio.finds(path, "too_wet"), "last_report.at")
+    expect saved.micros() % 1_000 == 0
   })
 }

@@ -1,7 +1,6 @@
 import tasks
-import time
 import server/scenarios { move_clock, Reply }
-import ./scenes { add_piece, admit, bowl, claim_a1, send_report, with_studio, Studio }
+import ./scenes { add_piece, admit, bowl, claim_a1, moment_at, send_report, with_studio, Studio }
 
 with scenarios
 
@@ -68,8 +67,8 @@ test "reports that arrive at once are all counted" {
 
 // The hours between the earliest and the latest time at which the piece may be ready.
 fn uncertainty(piece: Reply) -> Int {
-  earliest = time.parse(piece.text_at("forecast.ready.earliest")) else panic("that's a time")
-  latest = time.parse(piece.text_at("forecast.ready.latest")) else panic("that's a time")
+  earliest = moment_at(piece, "forecast.ready.earliest")
+  latest = moment_at(piece, "forecast.ready.latest")
   (latest - earliest + 1m) / 1h
 }
 
