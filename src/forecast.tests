@@ -551,7 +551,7 @@ const fortnight: List<Event> = [
 test "the server shows the model's plan throughout a piece's life" with scenarios {
   with_studio(studio => {
     _ = studio.hal.put("/weather", `{"weather":"humid"}`)
-    body = bowl(more: `,"wrapping":"loose","hours_old":10`).replace(":6", ":7")
+    body = bowl(thickness_mm: 7, wrapping: "loose", hours_old: 10)
     move_clock(at(10) - scenes.now())
     path = add_piece(studio.ann, body)
     dried = 9 * hourly(:normal, :loose) + hourly(:humid, :loose)  // It turned humid at 09:00.

@@ -51,11 +51,11 @@ fn count_lost(bowls: [Followed]) -> Int { bowls.count(it => it.stage != "ready_t
 
 test "a 6 mm bowl teaches those of 5 to 10 mm, and no others" {
   on_tuesday((Studio { ann, hal, .. }) => {
-    path = add_piece(ann, bowl(wrapping_help, `,"hours_old":24`))
+    path = add_piece(ann, bowl(wrapping_help, hours_old: 24))
     claim_a1(hal)
     expect send_report(hal, path, "too_wet").status() == 200
     for (mm, expected) in [(4, 10h), (5, 16h + 15m), (10, 32h + 30m), (11, 27h + 30m)] {
-      expect earliest(ann.post("/pieces", bowl(wrapping_help).replace(":6", ":{mm}"))) == expected
+      expect earliest(ann.post("/pieces", bowl(wrapping_help, thickness_mm: mm))) == expected
     }
   })
 }
@@ -98,7 +98,7 @@ test "a studio's first bowl may be the slow one" {
 
 test "reports on one bowl, however many, make the earliest at most half as late again" {
   with_studio((Studio { ann, hal, .. }) => {
-    path = add_piece(ann, bowl(more: `,"hours_old":200`))
+    path = add_piece(ann, bowl(hours_old: 200))
     claim_a1(hal)
     for _ in 0..10 { expect send_report(hal, path, "too_wet").status() == 200 }
     expect earliest(ann.post("/pieces", bowl())) == 22h + 30m
@@ -107,7 +107,7 @@ test "reports on one bowl, however many, make the earliest at most half as late 
 
 test "the limit on one bowl outlasts a restart, and reports that arrive at once" {
   with_studio((Studio { hal, .. }) => {
-    path = add_piece(hal, bowl(more: `,"hours_old":200`))
+    path = add_piece(hal, bowl(hours_old: 200))
     for _ in 0..8 { expect send_report(hal, path, "too_wet").status() == 200 }
     kill()
     start([])
@@ -124,9 +124,9 @@ test "a bowl that a helper found ready holds the earliest back, and one that its
   (is_by_helper, expected) = each((true, 16h), (false, 22h + 30m))
   with_studio((Studio { ann, hal, .. }) => {
     claim_a1(hal)
-    ready = add_piece(ann, bowl(more: `,"hours_old":32`))
+    ready = add_piece(ann, bowl(hours_old: 32))
     _ = send_report(if is_by_helper { hal } else { ann }, ready, "just_right")
-    slow = add_piece(ann, bowl(more: `,"hours_old":200`))
+    slow = add_piece(ann, bowl(hours_old: 200))
     for _ in 0..10 { _ = send_report(hal, slow, "too_wet") }
     expect earliest(ann.post("/pieces", bowl())) == expected
   })
@@ -166,7 +166,7 @@ test "a studio that expects bowls to be ready in seconds still learns from slow 
     start([])
     expect moment_at(ann.post("/pieces", bowl()), "forecast.ready.earliest") <= now() + 6s
     for _ in 0..100 {
-      path = add_piece(ann, bowl(more: `,"hours_old":59`))
+      path = add_piece(ann, bowl(hours_old: 59))
       for finding in ["too_wet", "just_right"] {
         expect send_report(hal, path, finding).status() == 200
       }
@@ -180,12 +180,12 @@ test "one slow bowl doesn't delay the firing of the next" {
   with_studio((Studio { ann, hal, .. }) => {
     claim_a1(hal)
     for _ in 0..20 {
-      path = add_piece(ann, bowl(more: `,"hours_old":108`))
+      path = add_piece(ann, bowl(hours_old: 108))
       _ = hal.post("{path}/trimmed", "")
       expect send_report(hal, path, "fully_dry").status() == 200
     }
 
-    slow = add_piece(ann, bowl(more: `,"hours_old":400`))
+    slow = add_piece(ann, bowl(hours_old: 400))
     _ = hal.post("{slow}/trimmed", "")
     for _ in 0..10 {
       expect send_report(hal, slow, "too_wet").text_at("stage") == "trimmed"

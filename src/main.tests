@@ -5,8 +5,8 @@ import server/request_search
 import server/scenarios { Reply, TestClient, anonymous, as_user, day, kill, start, wait }
 import server/two_worlds
 import ./scenes {
-  add_piece, admit, bowl, change_password, claim_a1, leave, log_in, send_report, set_visit, sign_up,
-  with_server, with_studio, Studio,
+  add_piece, admit, bowl, change_password, claim_a1, leave, log_in, no_help, send_report, set_visit,
+  sign_up, with_server, with_studio, wrapping_help, Studio,
 }
 
 test "a manager adds a shelf, which survives a crash" with scenarios {
@@ -40,7 +40,7 @@ fn report_with_key(helper: TestClient, path: Str, number: Int) -> Reply {
 test "whatever fails, an acknowledged report is kept and a retry doesn't count twice"
     with scenarios {
   with_studio((Studio { ann, hal, .. }) => {
-    path = add_piece(ann, bowl(more: `,"hours_old":24`))
+    path = add_piece(ann, bowl(hours_old: 24))
     claim_a1(hal)
     replies = simulate(() => tasks.map_index(3, i => report_with_key(hal, path, i)))
     expect ann.get(path).int_at("postponements") >= replies.count(it => it.end is :status(200))
@@ -77,7 +77,7 @@ fn leave_with_password_of(person: TestClient) {
 fn set_up_member(name: Str) -> Customer {
   (meg, helper) = (log_in("meg"), log_in("hal"))
   owner = with_password_changed(admit(meg, name, "member"))
-  body = bowl().replace("bowl", "bowl of {name}")
+  body = bowl(name: "bowl of {name}")
   (covered, spoiled, finished) =
     (add_piece(owner, body), add_piece(owner, body), add_piece(owner, body))
   _ = owner.post("{covered}/wrapped", "")
@@ -88,7 +88,7 @@ fn set_up_member(name: Str) -> Customer {
   _ = send_report(owner, finished, "just_right")
   _ = owner.post("{finished}/trimmed", "")
   _ = send_report(owner, finished, "fully_dry")
-  still_wrapped = add_piece(owner, body.replace(":6", `:6,"wrapping":"tight"`))
+  still_wrapped = add_piece(owner, bowl(name: "bowl of {name}", wrapping: "tight"))
   _ = owner.post("{still_wrapped}/trimmed", "")
   _ = meg.post("/round", `{"shelves":["b2"]}`)
   _ = meg.post("/shelves", `{"name":"c3"}`)
@@ -143,9 +143,9 @@ test "nor can they tell from her warnings, her covers or what she has reported" 
     _ = meg.post("/shelves", `{"name":"a1"}`)
     _ = meg.patch("/calendar", `{"closed_weekdays":["tuesday"]}`)
     (ann, bo) = (admit(meg, "ann", "member"), with_password_changed(admit(meg, "bo", "member")))
-    _ = add_piece(bo, bowl(help: "\{}"))
+    _ = add_piece(bo, bowl(no_help))
     secret = worlds.secretly(owner: ann, outsiders: [bo, anonymous()], () => {
-      path = add_piece(ann, bowl(help: `{"wrapping":true}`, more: `,"hours_old":40`))
+      path = add_piece(ann, bowl(wrapping_help, hours_old: 40))
       expect ann.post("{path}/wrapped", "").status() == 200
       reported = send_report(ann, path, "just_right")
       expect reported.text_at("warnings.0.reason") == "yours_to_trim"

@@ -20,7 +20,7 @@ test "each list of pieces keeps its own order from page to page" {
   on_tuesday((Studio { meg, ann, hal }) => {
     bo = admit(meg, "bo", "member")
     [a, b, c, d] = [("A", ann), ("B", bo), ("C", ann), ("D", ann)].map(((name, owner)) => {
-      path = add_piece(owner, bowl(wrapping_help, `,"wrapping":"tight"`).replace("bowl", name))
+      path = add_piece(owner, bowl(wrapping_help, name: name, wrapping: "tight"))
       expect owner.post("{path}/trimmed", "").status() == 200
       move_clock(1m)
       path

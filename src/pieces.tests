@@ -23,9 +23,9 @@ test "a member registers a piece, revises it and removes it" {
 
 test "a piece that makes no sense is refused, and so is an applicant's" {
   with_studio((Studio { ann, .. }) => {
-    expect ann.post("/pieces", bowl().replace("a1", "c3")).text_at("error") == "no_such_shelf"
-    expect ann.post("/pieces", bowl().replace(":6", ":0")).text_at("field") == "thickness_mm"
-    expect ann.post("/pieces", bowl(more: `,"hours_old":-1`)).text_at("field") == "hours_old"
+    expect ann.post("/pieces", bowl(shelf: "c3")).text_at("error") == "no_such_shelf"
+    expect ann.post("/pieces", bowl(thickness_mm: 0)).text_at("field") == "thickness_mm"
+    expect ann.post("/pieces", bowl(hours_old: -1)).text_at("field") == "hours_old"
     expect sign_up("eve").post("/pieces", bowl()).status() == 403
   })
 }
@@ -60,7 +60,7 @@ fn finish(path: Str, owner: TestClient, helper: TestClient) {
 test "a move to a full shelf changes nothing, and works once a piece there is fired" {
   on_tuesday((Studio { ann, hal, .. }) => {
     on_a1 = List.filled_by(200, _ => add_piece(ann, bowl(wrapping_help)))
-    path = add_piece(ann, bowl(wrapping_help).replace("a1", "b2"))
+    path = add_piece(ann, bowl(wrapping_help, shelf: "b2"))
     change = `{"shelf":"a1","name":"mug"}`
     refused = ann.patch(path, change)
     expect (refused.status(), refused.text_at("message")) == (409, "That shelf is full.")

@@ -1,7 +1,8 @@
 import server/scenarios { move_clock, Reply, TestClient }
 import ./march { on_tuesday }
 import ./scenes {
-  add_piece, admit, bowl, claim_a1, refusal, send_report, wrapping_help, with_studio, Studio,
+  add_piece, admit, bowl, claim_a1, no_help, refusal, send_report, with_studio, wrapping_help,
+  Studio,
 }
 
 with scenarios
@@ -16,8 +17,8 @@ fn jobs(reply: Reply, field: Str) -> List<(Text, Text)> {
 test "jobs are listed by when they're due, and overdue ones by deadline" {
   with_studio((Studio { ann, hal, .. }) => {
     fresh = add_piece(ann, bowl())
-    due = add_piece(ann, bowl(more: `,"hours_old":24`))
-    urgent = add_piece(ann, bowl(more: `,"hours_old":28`).replace("a1", "b2"))
+    due = add_piece(ann, bowl(hours_old: 24))
+    urgent = add_piece(ann, bowl(shelf: "b2", hours_old: 28))
     expect jobs(hal.get("/jobs"), "items") == [("look", urgent), ("look", due), ("look", fresh)]
 
     first_on_a1 = hal.get("/jobs?shelf=a1&limit=1")
@@ -28,8 +29,8 @@ test "jobs are listed by when they're due, and overdue ones by deadline" {
 
 test "a too-wet report takes a job out of this round, and it comes back in a later one" {
   with_studio((Studio { ann, hal, .. }) => {
-    path = add_piece(ann, bowl(more: `,"hours_old":24`))
-    _ = add_piece(ann, bowl(more: `,"hours_old":24`).replace("a1", "b2"))
+    path = add_piece(ann, bowl(hours_old: 24))
+    _ = add_piece(ann, bowl(shelf: "b2", hours_old: 24))
     claim_a1(hal)
     expect jobs(hal.get("/round"), "jobs.items") == [("look", path)]
     expect send_report(hal, path, "too_wet").int_at("failures") == 0
@@ -47,8 +48,7 @@ test "a too-wet report takes a job out of this round, and it comes back in a lat
 
 test "a piece that's moved keeps its forecast, and its look goes to the new shelf's round" {
   on_tuesday((Studio { meg, ann, hal }) => {
-    (ida, path) =
-      (admit(meg, "ida", "helper"), add_piece(ann, bowl(wrapping_help, `,"hours_old":24`)))
+    (ida, path) = (admit(meg, "ida", "helper"), add_piece(ann, bowl(wrapping_help, hours_old: 24)))
     claim_a1(hal)
     expect ida.post("/round", `{"shelves":["b2"]}`).status() == 200
     expect jobs(hal.get("/round"), "jobs.items") == [("look", path)]
@@ -65,7 +65,7 @@ test "a piece that's moved keeps its forecast, and its look goes to the new shel
 
 test "a warning is shown to the piece's owner and to helpers" {
   with_studio((Studio { meg, ann, hal }) => {
-    (path, _) = (add_piece(ann, bowl(help: "\{}")), add_piece(ann, bowl()))
+    (path, _) = (add_piece(ann, bowl(no_help)), add_piece(ann, bowl()))
     claim_a1(hal)
     _ = send_report(hal, path, "just_right")
     for person in [ann, hal] {
@@ -80,7 +80,7 @@ test "a warning is shown to the piece's owner and to helpers" {
 
 test "a piece is wrapped before a new closure, and unwrapped after it" {
   with_studio((Studio { meg, ann, hal }) => {
-    (helped, unhelped) = (add_piece(ann, bowl()), add_piece(ann, bowl(help: "\{}")))
+    (helped, unhelped) = (add_piece(ann, bowl()), add_piece(ann, bowl(no_help)))
     claim_a1(hal)
     expect hal.get("/round").int_at("jobs.total") == 0
 

@@ -56,11 +56,28 @@ pub fn with_studio(scene: fn(Studio)) {
 }
 
 pub const all_help = `{"trimming":true,"wrapping":true}`
+pub const trimming_help = `{"trimming":true}`
 pub const wrapping_help = `{"wrapping":true}`
+pub const no_help = `{}`
 
-// The body that registers a 6 mm bowl on a1. `more` is further fields, each after a comma.
-pub fn bowl(help: Str = all_help, more: Str = "") -> Text {
-  `{"name":"bowl","shelf":"a1","thickness_mm":6,"help":` + help + more + "}"
+// Returns the body that registers a bowl. A field that's none is left to the server's default.
+pub fn bowl(
+  help: Str = all_help,
+  name: Str = "bowl",
+  shelf: Str = "a1",
+  thickness_mm: Int = 6,
+  clay: Text? = none,
+  wrapping: Text? = none,
+  hours_old: Int? = none,
+  visit: Text? = none,
+) -> Text {
+  var body = json.object().text("name", name).text("shelf", shelf)
+  body = body.put("thickness_mm", thickness_mm).raw("help", help)
+  if clay is some(given) { body = body.put("clay", given) }
+  if wrapping is some(given) { body = body.put("wrapping", given) }
+  if hours_old is some(given) { body = body.put("hours_old", given) }
+  if visit is some(given) { body = body.put("visit", given) }
+  body.finish()
 }
 
 // Returns the new piece's path.

@@ -46,7 +46,7 @@ test "a bowl that's registered after a dry night has dried as much as one that w
     path = add_piece(ann, bowl())
     move_clock(16h)
     _ = hal.put("/weather", `{"weather":"humid"}`)
-    late = ann.post("/pieces", bowl(more: `,"hours_old":16`))
+    late = ann.post("/pieces", bowl(hours_old: 16))
     expect is_same_time("forecast.too_dry.earliest", late, ann.get(path))
     expect is_same_time("jobs.0.due", late, ann.get(path))
   })
@@ -63,7 +63,10 @@ test "whatever the weather did, registering a piece late doesn't change its fore
       match rng.below(6) {
         0..=2 =>
           _ = hal.put("/weather", json.object().put("weather", Weather.all[rng.below(3)]).finish())
-        3 => made.push((add_piece(ann, thick_pot(wrapping, hours_old: 0)), hour))
+        3 => {
+          path = add_piece(ann, bowl(thickness_mm: 100, wrapping: wrapping, hours_old: 0))
+          made.push((path, hour))
+        }
         else => {}
       }
 
@@ -72,12 +75,9 @@ test "whatever the weather did, registering a piece late doesn't change its fore
     }
 
     for (path, made_at) in made {
-      late = ann.post("/pieces", thick_pot(wrapping, hours_old: hour - made_at))
+      late =
+        ann.post("/pieces", bowl(thickness_mm: 100, wrapping: wrapping, hours_old: hour - made_at))
       expect is_same_time("forecast.too_dry.earliest", late, ann.get(path))
     }
   })
-}
-
-fn thick_pot(wrapping: Str, hours_old: Int) -> Text {
-  bowl(more: ",\"wrapping\":\"{wrapping}\",\"hours_old\":{hours_old}").replace("mm\":6", "mm\":100")
 }

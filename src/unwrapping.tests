@@ -3,11 +3,11 @@
 import tasks
 import server/scenarios { Reply, TestClient, kill, start }
 import ./march { due, on_tuesday, reasons, wait_until, when }
-import ./scenes { add_piece, admit, all_help, bowl, claim_a1, refusal, send_report, Studio }
+import ./scenes {
+  add_piece, admit, bowl, claim_a1, refusal, send_report, trimming_help, wrapping_help, Studio,
+}
 
 with scenarios
-
-fn tight_bowl(help: Str = all_help) -> Text { bowl(help, `,"wrapping":"tight","hours_old":200`) }
 
 fn ready(piece: Reply) -> Text {
   "{when(piece, "forecast.ready.earliest")} to {when(piece, "forecast.ready.latest")}"
@@ -20,7 +20,7 @@ fn plastic(piece: Reply) -> (Text, Text, Text) {
 
 test "once a tight bowl is trimmed, its owner and the helpers are told until it's unwrapped" {
   on_tuesday((Studio { ann, hal, .. }) => {
-    path = add_piece(ann, tight_bowl())
+    path = add_piece(ann, bowl(wrapping: "tight", hours_old: 200))
     claim_a1(hal)
     expect not ann.get(path).contains("still_wrapped") and due(ann.get(path), "unwrap") == ""
     expect refusal(hal.post("{path}/unwrapped", "")) == "409 not_wrapped"
@@ -50,7 +50,8 @@ test "once a tight bowl is trimmed, its owner and the helpers are told until it'
 
 test "a helper needs the shelf to unwrap a trimmed bowl, which keeps the drying that it has" {
   on_tuesday((Studio { meg, ann, hal }) => {
-    (path, bo) = (add_piece(ann, tight_bowl()), admit(meg, "bo", "member"))
+    (path, bo) =
+      (add_piece(ann, bowl(wrapping: "tight", hours_old: 200)), admit(meg, "bo", "member"))
     expect ann.post("{path}/trimmed", "").status() == 200
 
     wait_until(3, 18)
@@ -65,7 +66,7 @@ test "a helper needs the shelf to unwrap a trimmed bowl, which keeps the drying 
 
 test "if its owner and a helper unwrap a bowl at once, just one of them does" {
   on_tuesday((Studio { ann, hal, .. }) => {
-    path = add_piece(ann, tight_bowl())
+    path = add_piece(ann, bowl(wrapping: "tight", hours_old: 200))
     claim_a1(hal)
     expect hal.post("{path}/trimmed", "").status() == 200
     statuses = simulate(only: [], () => {
@@ -79,7 +80,7 @@ test "if its owner and a helper unwrap a bowl at once, just one of them does" {
 
 test "a tight bowl can't be unwrapped at any other stage" {
   on_tuesday((Studio { ann, hal, .. }) => {
-    path = add_piece(ann, tight_bowl())
+    path = add_piece(ann, bowl(wrapping: "tight", hours_old: 200))
     claim_a1(hal)
     for finding in ["too_wet", "just_right", "too_dry", "fully_dry"] {
       if finding == "fully_dry" { expect ann.post("{path}/trimmed", "").status() == 200 }
@@ -95,7 +96,7 @@ test "a tight bowl can't be unwrapped at any other stage" {
 
 test "unwrapping waits for an open day, and follows the wrapping that its owner chooses" {
   on_tuesday((Studio { ann, hal, .. }) => {
-    path = add_piece(ann, tight_bowl())
+    path = add_piece(ann, bowl(wrapping: "tight", hours_old: 200))
     claim_a1(hal)
     expect hal.post("{path}/trimmed", "").status() == 200
 
@@ -111,7 +112,7 @@ test "unwrapping waits for an open day, and follows the wrapping that its owner 
 
 test "a tight bowl on the firing list is left alone, until it's found too wet" {
   on_tuesday((Studio { ann, hal, .. }) => {
-    path = add_piece(ann, tight_bowl())
+    path = add_piece(ann, bowl(wrapping: "tight", hours_old: 200))
     claim_a1(hal)
     expect hal.post("{path}/trimmed", "").status() == 200
     dry = send_report(hal, path, "fully_dry")
@@ -124,7 +125,7 @@ test "a tight bowl on the firing list is left alone, until it's found too wet" {
 
 test "a trimmed bowl's temporary cover comes off to leave its own loose wrapping" {
   on_tuesday((Studio { ann, hal, .. }) => {
-    path = add_piece(ann, bowl(more: `,"wrapping":"loose","hours_old":50`))
+    path = add_piece(ann, bowl(wrapping: "loose", hours_old: 50))
     claim_a1(hal)
     for work in ["wrapped", "trimmed", "unwrapped"] {
       piece = hal.post("{path}/{work}", "")
@@ -142,7 +143,7 @@ fn unwrapping_jobs(helper: TestClient) -> List<Int> {
 
 test "helpers leave a still-wrapped bowl to its owner, unless she wants wrapping help now" {
   on_tuesday((Studio { meg, ann, hal }) => {
-    path = add_piece(ann, tight_bowl(help: `{"trimming":true}`))
+    path = add_piece(ann, bowl(trimming_help, wrapping: "tight", hours_old: 200))
     claim_a1(hal)
     expect refusal(hal.post("{path}/unwrapped", "")) == "409 not_wrapped"
     expect plastic(hal.post("{path}/trimmed", "")) == ("tight", "still_wrapped", "")
@@ -162,7 +163,7 @@ test "helpers leave a still-wrapped bowl to its owner, unless she wants wrapping
 
 test "a temporary cover gets its job and comes off, though wrapping help is no longer wanted" {
   on_tuesday((Studio { ann, hal, .. }) => {
-    path = add_piece(ann, bowl(`{"wrapping":true}`, `,"wrapping":"loose","hours_old":50`))
+    path = add_piece(ann, bowl(wrapping_help, wrapping: "loose", hours_old: 50))
     claim_a1(hal)
     expect hal.post("{path}/wrapped", "").status() == 200
     expect ann.patch(path, `{"help":{"wrapping":false}}`).status() == 200
@@ -174,7 +175,7 @@ test "a temporary cover gets its job and comes off, though wrapping help is no l
 
 test "if a helper unwraps a bowl as its owner turns that help off, he's either first or refused" {
   on_tuesday((Studio { ann, hal, .. }) => {
-    path = add_piece(ann, tight_bowl())
+    path = add_piece(ann, bowl(wrapping: "tight", hours_old: 200))
     claim_a1(hal)
     expect hal.post("{path}/trimmed", "").status() == 200
     replies = simulate(only: [], () => tasks.map_index(2, i => {

@@ -3,14 +3,11 @@ import tasks
 import server/scenarios { Reply, kill, move_clock, start }
 import ./march { due, march, on_tuesday, reasons, wait_until, when }
 import ./scenes {
-  add_piece, admit, all_help, bowl, claim_a1, moment_at, refusal, set_visit, wrapping_help, Studio,
+  add_piece, admit, all_help, bowl, claim_a1, moment_at, no_help, refusal, set_visit, wrapping_help,
+  Studio,
 }
 
 with scenarios
-
-fn bowl_for(day: Int, help: Str = wrapping_help, more: Str = "") -> Text {
-  bowl(help, ",\"visit\":\"{march(day)}\"{more}")
-}
 
 fn visit_of(piece: Reply) -> Text { "{when(piece, "visit")} until {when(piece, "kept_until")}" }
 
@@ -53,7 +50,7 @@ test "a visit is on an open day within four weeks, and a refusal changes nothing
 
 test "only its owner sets or cancels a visit, and trimming ends it" {
   on_tuesday((Studio { meg, ann, hal }) => {
-    path = add_piece(ann, bowl_for(9))
+    path = add_piece(ann, bowl(wrapping_help, visit: march(9)))
     for (person, status) in [(hal, 403), (meg, 403), (admit(meg, "bo", "member"), 404)] {
       expect set_visit(person, path, march(10)).status() == status
       expect person.delete("{path}/visit").status() == status
@@ -81,9 +78,11 @@ test "a visit is refused for who asks, then for its day, and then for the piece'
 
 test "a piece isn't registered if its visit is refused" {
   on_tuesday((Studio { ann, .. }) => {
-    closed = ann.post("/pieces", bowl_for(7))
+    closed = ann.post("/pieces", bowl(wrapping_help, visit: march(7)))
     expect closed.status() == 409 and closed.text_at("error") == "studio_closed"
-    expect [1, 31].all(day => ann.post("/pieces", bowl_for(day)).status() == 400)
+    expect [1, 31].all(
+      day => ann.post("/pieces", bowl(wrapping_help, visit: march(day))).status() == 400
+    )
     expect ann.get("/pieces").int_at("items.size") == 0
   })
 }
@@ -96,11 +95,9 @@ test "today is the studio's, where it may already be Wednesday" {
   })
 }
 
-const day_old = `,"hours_old":24`
-
 test "a kept piece is its owner's to trim, and helpers take over if she doesn't come" {
   on_tuesday(studio => {
-    path = add_piece(studio.ann, bowl_for(3, all_help, day_old))
+    path = add_piece(studio.ann, bowl(hours_old: 24, visit: march(3)))
     ready = studio.finds(path, "just_right")
     expect visit_of(ready) == "03 until 04 00:00" and ready.json_at("help") == all_help
     expect reasons(ready) == "yours_to_trim" and due(ready, "trim") == ""
@@ -122,7 +119,7 @@ test "a kept piece is its owner's to trim, and helpers take over if she doesn't 
 
 test "a piece that's too dry isn't kept, so a helper can't get at it by reporting that" {
   on_tuesday(studio => {
-    path = add_piece(studio.ann, bowl_for(3, all_help, day_old))
+    path = add_piece(studio.ann, bowl(hours_old: 24, visit: march(3)))
     expect visit_of(studio.finds(path, "too_dry")) == "03 until null"
     expect studio.has("trimmed", path).text_at("error") == "waits_for_owner"
     expect visit_of(studio.finds(path, "just_right")) == "03 until 04 00:00"
@@ -136,7 +133,7 @@ test "a piece that's too dry isn't kept, so a helper can't get at it by reportin
 
 test "the next open day counts for a closed one, and a second chance is a week after that" {
   on_tuesday((Studio { meg, ann, .. }) => {
-    path = add_piece(ann, bowl_for(6))
+    path = add_piece(ann, bowl(wrapping_help, visit: march(6)))
     holidays =
       `[{"first":"2027-03-16","last":"2027-03-16"},{"first":"2027-03-06","last":"2027-03-06"}]`
     expect meg.patch("/calendar", "\{\"holidays\":{holidays}}").status() == 200
@@ -151,8 +148,9 @@ test "the next open day counts for a closed one, and a second chance is a week a
 test "a piece is kept until the studio's midnight, even after the clocks change" {
   on_tuesday((Studio { meg, ann, .. }) => {
     expect meg.patch("/calendar", `{"time_zone":"America/New_York"}`).status() == 200
-    expect visit_of(ann.post("/pieces", bowl_for(13))) == "13 until 14 05:00"
-    expect visit_of(ann.post("/pieces", bowl_for(16))) == "16 until 17 04:00"
+    shown =
+      [13, 16].map(day => visit_of(ann.post("/pieces", bowl(wrapping_help, visit: march(day)))))
+    expect shown == ["13 until 14 05:00", "16 until 17 04:00"]
   })
 }
 
@@ -176,7 +174,7 @@ test "if a visit and a helper's trimming race, just one of them happens" {
 
 test "a bowl is wrapped in time to keep for a week, and stays so through a closure" {
   on_tuesday(studio => {
-    (ann, path) = (studio.ann, add_piece(studio.ann, bowl_for(9)))
+    (ann, path) = (studio.ann, add_piece(studio.ann, bowl(wrapping_help, visit: march(9))))
     fresh = ann.get(path)
     expect visit_of(fresh) == "09 until 10 00:00"
     expect wrapping(fresh) == "02 17:20 by 03 18:00" and reasons(fresh) == ""
@@ -204,7 +202,7 @@ test "a bowl is wrapped in time to keep for a week, and stays so through a closu
 
 test "a bowl that wasn't wrapped in time may not keep, unless it turns out to be slow" {
   on_tuesday(studio => {
-    path = add_piece(studio.ann, bowl_for(9))
+    path = add_piece(studio.ann, bowl(wrapping_help, visit: march(9)))
     wait_until(3, 10)
     expect due(studio.ann.get(path), "wrap") == "03 10:00"
     warned = studio.ann.get("/warnings")
@@ -219,7 +217,7 @@ test "a bowl that wasn't wrapped in time may not keep, unless it turns out to be
 
 test "wrapping follows the reports, and a bowl that's too dry no longer needs its cover" {
   on_tuesday(studio => {
-    path = add_piece(studio.ann, bowl_for(5))
+    path = add_piece(studio.ann, bowl(wrapping_help, visit: march(5)))
     expect due(studio.ann.get(path), "wrap") == "03 04:00"
     wait_until(3, 10)
     expect due(studio.finds(path, "too_wet"), "wrap") == "03 19:33"
@@ -237,7 +235,7 @@ test "a cover that went on during the day of the visit stays, though the bowl wo
   on_tuesday(studio => {
     wait_until(2, 17)
     move_clock(55m)
-    path = add_piece(studio.ann, bowl_for(3, all_help))
+    path = add_piece(studio.ann, bowl(visit: march(3)))
     wait_until(2, 18)
     if not is_on_the_day { expect studio.ann.post("{path}/wrapped", "").status() == 200 }
     wait_until(3, 16)
@@ -258,7 +256,10 @@ test "that day is the studio's, and has 23 hours when the clocks go forward" {
     expect meg.patch("/calendar", calendar).status() == 200
     wait_until(14, 4)
     move_clock(59m)
-    (before, during) = (add_piece(ann, bowl_for(14)), add_piece(ann, bowl_for(14)))
+    (before, during) = (
+      add_piece(ann, bowl(wrapping_help, visit: march(14))),
+      add_piece(ann, bowl(wrapping_help, visit: march(14))),
+    )
     expect ann.post("{before}/wrapped", "").status() == 200
     wait_until(14, 5)
     expect due(ann.post("{during}/wrapped", ""), "unwrap") == "15 04:00"
@@ -269,7 +270,7 @@ test "that day is the studio's, and has 23 hours when the clocks go forward" {
 test "a wrapping time in a closure moves to its eve, and that cover comes off again after it" {
   on_tuesday(studio => {
     wait_until(6, 12)
-    path = add_piece(studio.ann, bowl_for(13, more: `,"wrapping":"loose"`))
+    path = add_piece(studio.ann, bowl(wrapping_help, wrapping: "loose", visit: march(13)))
     expect due(studio.ann.get(path), "wrap") == "06 12:00"
     expect due(studio.has("wrapped", path), "unwrap") == "16 00:00"
 
@@ -284,7 +285,7 @@ test "a wrapping time in a closure moves to its eve, and that cover comes off ag
 // Returns the path of a bowl for the 13th, which is made on Saturday at noon and wrapped as asked.
 fn Studio.wraps_on_saturday(self, hour: Int, minute: Int) -> Text {
   wait_until(6, 12)
-  path = add_piece(@ann, bowl_for(13))
+  path = add_piece(@ann, bowl(wrapping_help, visit: march(13)))
   expect due(@ann.get(path), "wrap") == "06 12:00"
   wait_until(6, hour, minute)
   expect @has("wrapped", path).status() == 200
@@ -318,17 +319,21 @@ test "a cover stays on if the wrapping time is two hours away, and not if it's a
 
 test "a closure's wrapping job is the one that's shown, if it's due sooner or as soon" {
   on_tuesday((Studio { ann, .. }) => {
-    wait_until(5, 12)
-    expect wrapping(ann.post("/pieces", bowl_for(9))) == "06 00:00 by 07 00:00"  // not 06 01:20
-    expect wrapping(ann.post("/pieces", bowl_for(10))) == "05 22:40 by 06 18:00"
-    wait_until(6, 12)
-    expect wrapping(ann.post("/pieces", bowl_for(9))) == "06 12:00 by 07 00:00"  // a tie
+    for (made_on, visit_on, expected) in [
+      (5, 9, "06 00:00 by 07 00:00"),  // not 06 01:20
+      (5, 10, "05 22:40 by 06 18:00"),
+      (6, 9, "06 12:00 by 07 00:00"),  // a tie
+    ] {
+      wait_until(made_on, 12)
+      expect wrapping(ann.post("/pieces", bowl(wrapping_help, visit: march(visit_on)))) == expected
+    }
   })
 }
 
 test "a bowl that only its owner may trim is kept for one more week, and no longer" {
   on_tuesday(studio => {
-    (ann, path) = (studio.ann, add_piece(studio.ann, bowl_for(3, more: day_old)))
+    (ann, path) =
+      (studio.ann, add_piece(studio.ann, bowl(wrapping_help, hours_old: 24, visit: march(3))))
     expect reasons(studio.finds(path, "just_right")) == "yours_to_trim"
     expect studio.has("wrapped", path).status() == 200
 
@@ -348,7 +353,7 @@ test "a bowl that only its owner may trim is kept for one more week, and no long
 
 test "an owner who wants no help is warned, unless her own wrapping will keep the bowl" {
   on_tuesday((Studio { meg, ann, .. }) => {
-    path = add_piece(ann, bowl_for(9, help: "\{}"))
+    path = add_piece(ann, bowl(no_help, visit: march(9)))
     expect reasons(ann.get(path)) == "may_not_keep" and due(ann.get(path), "wrap") == ""
     expect reasons(ann.patch(path, `{"wrapping":"tight"}`)) == "wrapping_may_not_hold"
     expect reasons(set_visit(ann, path, march(16))) == "wrapping_may_not_hold may_not_keep"
@@ -361,7 +366,7 @@ test "an owner who wants no help is warned, unless her own wrapping will keep th
 
 test "the server saves times in whole milliseconds, as the proof about wrapping takes as given" {
   on_tuesday(studio => {
-    path = add_piece(studio.ann, bowl_for(9))
+    path = add_piece(studio.ann, bowl(wrapping_help, visit: march(9)))
     move_clock(250us)
     saved = moment_at(studio.finds(path, "too_wet"), "last_report.at")
     expect saved.micros() % 1_000 == 0

@@ -1,6 +1,8 @@
 import tasks
 import server/scenarios { move_clock, Reply }
-import ./scenes { add_piece, admit, bowl, claim_a1, moment_at, send_report, with_studio, Studio }
+import ./scenes {
+  add_piece, admit, bowl, claim_a1, moment_at, send_report, with_studio, wrapping_help, Studio,
+}
 
 with scenarios
 
@@ -28,7 +30,7 @@ test "too wet is a postponement, and only passing the window is a failure" {
 
 test "a helper needs the shelf to report, and the owner's wish to trim" {
   with_studio((Studio { meg, ann, hal }) => {
-    path = add_piece(ann, bowl(help: `{"wrapping":true}`))
+    path = add_piece(ann, bowl(wrapping_help))
     expect send_report(hal, path, "too_wet").text_at("error") == "shelf_not_held"
     claim_a1(hal)
     expect send_report(meg, path, "too_wet").text_at("error") == "shelf_not_held"
@@ -74,7 +76,7 @@ fn uncertainty(piece: Reply) -> Int {
 
 test "a helper's report narrows the forecast for similar pieces, and an owner's only for theirs" {
   with_studio((Studio { ann, hal, .. }) => {
-    paths = [bowl(), bowl(), bowl(more: `,"clay":"porcelain"`), bowl().replace(":6", ":12")].map(
+    paths = [bowl(), bowl(), bowl(clay: "porcelain"), bowl(thickness_mm: 12)].map(
       body => add_piece(ann, body)
     )
     expect paths.map(path => uncertainty(ann.get(path))) == [33, 33, 33, 66]
@@ -95,8 +97,8 @@ test "wrapping and weather stretch the forecast" {
     expect uncertainty(ann.patch(path, `{"wrapping":"tight"}`)) == 330
     expect hal.put("/weather", `{"weather":"dry"}`).status() == 200
     expect uncertainty(ann.get(path)) == 220
-    expect uncertainty(ann.post("/pieces", bowl(more: `,"hours_old":20`))) == 18
+    expect uncertainty(ann.post("/pieces", bowl(hours_old: 20))) == 18
     move_clock(20h)
-    expect uncertainty(ann.post("/pieces", bowl(more: `,"hours_old":20`))) == 12
+    expect uncertainty(ann.post("/pieces", bowl(hours_old: 20))) == 12
   })
 }
