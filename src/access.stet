@@ -1,5 +1,5 @@
-// Who may do what. Handlers get a piece through these functions, and don't test the caller
-// themselves.
+// Who may do what. A handler's first parameter gives the role that it takes, and these functions
+// make every other refusal that depends on who is calling, but for a wrong password.
 import error
 import json { Json }
 import server/http
@@ -7,7 +7,7 @@ import server/members
 import server/saved_state { Tx }
 import server/verbs
 import ./piece { Details, Piece }
-import ./state { State }
+import ./state { Shelf, State }
 import ./visit
 
 // Each role may do all that the ones before it may. Someone who has only signed up is an applicant.
@@ -52,6 +52,11 @@ pub fn check_may_leave(viewer: Viewer) {
   }
 }
 
+// This keeps the last manager from stepping down by mistake.
+pub fn check_may_set_role(viewer: Viewer, id: Str) {
+  if id == viewer.id { fail error.conflict("ask another manager", code: "own_role") }
+}
+
 // A manager changes their own password, which takes the old one.
 pub fn check_may_set_password(person: members.Member) {
   if person.role >= Role.manager.rank {
@@ -63,6 +68,13 @@ pub fn check_may_set_password(person: members.Member) {
 pub fn check_may_remove(person: members.Member) {
   if person.role != Role.applicant.rank {
     fail error.conflict("make them an applicant first", code: "not_applicant")
+  }
+}
+
+// Even a manager has to free a shelf before claiming it.
+pub fn check_may_claim(viewer: Viewer, shelf: Shelf) {
+  if shelf.hold_at(viewer.now) is some(hold) and hold.helper != viewer.id {
+    fail error.conflict("another helper holds one of those shelves", code: "shelf_held")
   }
 }
 

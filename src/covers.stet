@@ -21,7 +21,8 @@ fn threatens(closure: Closure, too_dry: Span, now: Moment) -> Bool {
 }
 
 // The piece may pass its window in the closure, or before noon on the day that it reopens. From the
-// eve on, that includes a piece that's overdue.
+// eve on, that includes a piece that's overdue. The claims judge `threatens` by this, so keep the
+// two apart.
 spec fn is_at_risk(too_dry: Span, closure: Closure, now: Moment) -> Bool {
   now < closure.ends
     and too_dry.earliest < closure.ends + 12h
@@ -78,7 +79,7 @@ pub fn precautions(piece: Piece, course: Course, paces: Range, outlook: Outlook)
 fn wrap_for_visit(piece: Piece, keeping: Keeping?, outlook: Outlook) -> Job? {
   kept = try keeping
   if piece.is_covered() or not piece.details.help.wrapping { return none }
-  Job { task: :wrap, due: outlook.next_open(try kept.wrapping_time), deadline: kept.too_dry }
+  Job { task: :wrap, due: outlook.next_open(try kept.wrapping_time), deadline: kept.too_dry_at }
 }
 
 // Returns the closure's wrapping job, unless the visit calls for one sooner.

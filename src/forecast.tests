@@ -302,7 +302,7 @@ type Event =
   | rewrap(Wrapping)
   | ask_for(Help)
   | cover
-  | uncover
+  | unwrap
   | report(Finding)
   | trim
   | visit(Int)
@@ -313,7 +313,7 @@ fn Model.allows(self, event: Event) -> Bool {
   match event {
     :cover =>
       @help.wrapping and not @is_trimmed() and @covered_at is none and @wrapping is not :tight
-    :uncover => @covered_at is not none or @is_still_wrapped()
+    :unwrap => @covered_at is not none or @is_still_wrapped()
     :report(:fully_dry) => @stage is :trimmed
     :report(:just_right | :too_dry) | :trim | :visit(_) => not @is_trimmed()
     else => true
@@ -333,8 +333,8 @@ fn Model.apply(edit self, event: Event) {
       @note_change()
     }
     :ask_for(help) => @help = help
-    :cover | :uncover => {
-      if event is :uncover and @is_still_wrapped() { @wrapping = :open }
+    :cover | :unwrap => {
+      if event is :unwrap and @is_still_wrapped() { @wrapping = :open }
       @covered_at = if event is :cover { @hour } else { none }
       @note_change()
     }
@@ -368,7 +368,7 @@ fn Real.apply(edit self, event: Event, now: Moment) {
     :rewrap(wrapping) => @piece.revise(Details { ..@piece.details, wrapping }, @air, now)
     :ask_for(help) => @piece.revise(Details { ..@piece.details, help }, @air, now)
     :cover => @piece.cover(@air, now)
-    :uncover => @piece.uncover(@air, now)
+    :unwrap => @piece.unwrap(@air, now)
     :report(finding) => _ = @piece.record(Report { finding, by: "hal", at: now }, @air, 1)
     :trim => @piece.mark_trimmed()
     :visit(day) => @piece.set_visit(date_at(day * 24))
@@ -396,7 +396,7 @@ fn draw_event(edit rng: random.Rng, today: Int) -> Event {
     20..=22 => :rewrap([Wrapping.open, :open, :loose, :tight][rng.below(4)])
     23..=24 => :ask_for(Help { trimming: rng.below(2) == 0, wrapping: rng.below(4) > 0 })
     25..=29 => :cover
-    30..=31 => :uncover
+    30..=31 => :unwrap
     32..=36 => :report([Finding.too_wet, :too_wet, :just_right, :too_dry, :fully_dry][rng.below(5)])
     37 => :trim
     else => draw_calendar(edit rng, today)
@@ -476,7 +476,7 @@ fn send(event: Event, path: Str, studio: Studio) -> Reply {
     :rewrap(wrapping) => ann.patch(path, json.object().put("wrapping", wrapping).finish())
     :ask_for(help) => ann.patch(path, json.object().put("help", help).finish())
     :cover => ann.post("{path}/wrapped", "")
-    :uncover => ann.post("{path}/unwrapped", "")
+    :unwrap => ann.post("{path}/unwrapped", "")
     :report(finding) => send_report(ann, path, finding.name)
     :trim => ann.post("{path}/trimmed", "")
     :visit(day) => set_visit(ann, path, "{date_at(day * 24)}")
@@ -526,7 +526,7 @@ const fortnight: List<Event> = [
   :wait(30),
   :weather(:humid),
   :wait(28),
-  :uncover,
+  :unwrap,
   :wait(7),
   :rewrap(:loose),
   :wait(2),

@@ -22,7 +22,7 @@ test "a manager adds a shelf, which survives a crash" with scenarios {
   })
 }
 
-test "an old session needs the password to delete the account" with scenarios {
+test "deleting an account takes its password, a day after logging in too" with scenarios {
   with_server(() => {
     ann = sign_up("ann")
     wait(day)

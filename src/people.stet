@@ -38,10 +38,7 @@ data NewRole is Json { role: Role }
 fn set_role(manager: Manager, request: Request, id: Str, new: NewRole) -> Response {
   database.write(request, manager.caller, (state, tx) => {
     access.check_manager(tx)
-
-    // This keeps the last manager from stepping down by mistake.
-    if id == tx.user_id { fail error.conflict("ask another manager", code: "own_role") }
-
+    access.check_may_set_role(access.writer_for(tx), id)
     members.set_role(edit tx, id, new.role.rank, members.allowed_by_app(), database)
     if new.role.rank < Role.helper.rank { state.end_holds(id) }
     tx.withhold_stored_responses(id)

@@ -126,7 +126,7 @@ pub fn Piece.cover(edit self, air: Air, now: Moment) {
 }
 
 // Takes off a temporary cover, or the piece's own wrapping if it's still wrapped.
-pub fn Piece.uncover(edit self, air: Air, now: Moment) {
+pub fn Piece.unwrap(edit self, air: Air, now: Moment) {
   spec was_left_tight = (old @stage) is :trimmed and (old @details.wrapping) is :tight
 
   // An unwrapping job can always be done, and that ends it.

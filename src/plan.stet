@@ -47,8 +47,10 @@ fn drying_before_look(own: Range, similar: Range, overnight: Size) -> Int {
   min(likeliest, in_time)
 }
 
-// A too-wet report never brings the look forward, whether or not similar pieces learn from it.
-pub proof fn too_wet_postpones(
+// A too-wet report never lowers how much the piece has to dry before its look, whether or not
+// similar pieces learn from it. The look's time can still come sooner, as when the report means
+// that a cover comes off.
+pub proof fn too_wet_never_lowers_drying_before_look(
   own: Range,
   similar: Range,
   dried: Int,

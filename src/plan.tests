@@ -171,7 +171,7 @@ test "a kept piece needs its cover from exactly two hours before its wrapping ti
   expect plan_at(now, piece, sundays_and_mondays).jobs[1]
     == Job { task: :unwrap, due: unwrapping, deadline: none }
 
-  piece.uncover(Air {}, now)
+  piece.unwrap(Air {}, now)
   expect plan_at(now, piece, sundays_and_mondays).jobs[1].due == now + 2h + sooner
 }
 

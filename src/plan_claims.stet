@@ -203,7 +203,7 @@ pub proof fn visits_get_precautions(plan: Plan, piece: Piece, similar: Range, ou
     spec course = covers.expected_course(piece, covered_until, outlook)
     spec for_closure = covers.precautions(piece, course, paces, outlook)
     spec wrap = covers.wrapping_job(for_closure.wrap, piece, kept, outlook)
-    prove kept.too_dry == spoils_bare and kept.spoils_at == least_to_spoil(piece, similar)
+    prove kept.too_dry_at == spoils_bare and kept.drying_to_spoil == least_to_spoil(piece, similar)
     prove every job in plan.jobs {
       if job.task is :wrap { wrap == job }
     }
@@ -251,7 +251,12 @@ pub proof fn plastic_comes_off(plan: Plan, piece: Piece, similar: Range, outlook
 
 // The closure is under way, or it starts tonight and the piece isn't trimmed yet. In that case the
 // cover went on today, or without it the piece may pass its window by noon on the day of reopening.
-spec fn needs_cover(closure: Closure, piece: Piece, similar: Range, outlook: Outlook) -> Bool {
+spec fn must_stay_covered_for(
+  closure: Closure,
+  piece: Piece,
+  similar: Range,
+  outlook: Outlook,
+) -> Bool {
   uncovered = piece.drying.rewrapped(piece.details.wrapping, outlook.air, outlook.now)
   too_dry = uncovered.reaches(least_to_spoil(piece, similar), outlook.air)
   closure.starts <= outlook.now < closure.ends
@@ -275,7 +280,7 @@ pub proof fn needed_covers_stay_on(plan: Plan, piece: Piece, similar: Range, out
   claim every job in plan.jobs {
     if job.task is :unwrap {
       every closure in outlook.closures {
-        if needs_cover(closure, piece, similar, outlook) {
+        if must_stay_covered_for(closure, piece, similar, outlook) {
           job.due == closure.ends or job.due > closure.ends and plan.outlasts_visit(job)
         }
       }
@@ -323,13 +328,13 @@ pub proof fn needed_covers_stay_on(plan: Plan, piece: Piece, similar: Range, out
   spec kept = keeping_for(piece, plan.kept_until, paces, outlook)
   spec covered_until = covers.needed_until(piece, kept, paces, outlook)
   spec unwrap = covers.unwrapping_job(piece, covered_until, outlook)
-  prove kept?.until == plan.kept_until and (kept is none or kept?.too_dry == spoils_bare)
+  prove kept?.until == plan.kept_until and (kept is none or kept?.too_dry_at == spoils_bare)
   prove every job in plan.jobs {
     if job.task is :unwrap { unwrap == job }
   }
 
   prove every closure in outlook.closures {
-    if piece.is_covered() and needs_cover(closure, piece, similar, outlook) {
+    if piece.is_covered() and must_stay_covered_for(closure, piece, similar, outlook) {
       covers.closure_needing_cover(piece, paces, outlook) == closure
     }
   }
@@ -350,7 +355,7 @@ pub fn unwrapping_is_safe(take piece: Piece, similar: Range, outlook: Outlook) -
   }
 
   spec covered = piece
-  piece.uncover(outlook.air, outlook.now)
+  piece.unwrap(outlook.air, outlook.now)
   after = plan_for(piece, similar, outlook)
   proof forecast_shows_risk(after, piece, similar, outlook)
   proof closures_get_precautions(after, piece, similar, outlook)
@@ -403,7 +408,7 @@ pub fn wrapping_is_safe(take piece: Piece, similar: Range, outlook: Outlook) -> 
 
   prove if asked.first_risk(outlook) is some(closure)
       and closure.eve <= outlook.now < closure.starts {
-    needs_cover(closure, piece, similar, outlook)
+    must_stay_covered_for(closure, piece, similar, outlook)
   }
 
   spec is_rounded = after.kept_until is not none and spoils != max(was, outlook.now)

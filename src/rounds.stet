@@ -40,10 +40,7 @@ fn claim_shelves(helper: Helper, request: Request, wanted: Wanted) -> Response {
     for name in wanted.shelves {
       shelf = state.shelves.get(name)
         else fail error.bad_request("there's no such shelf", code: "no_such_shelf")
-      if shelf.hold_at(tx.now) is some(hold) and hold.helper != tx.user_id {
-        fail error.conflict("another helper holds one of those shelves", code: "shelf_held")
-      }
-
+      access.check_may_claim(access.writer_for(tx), shelf)
       state.shelves.put(name, Shelf {
         hold: Hold { helper: tx.user_id, until: tx.now + hold_time },
       })

@@ -34,7 +34,8 @@ fn Pot.needs_doing(self, job: Job, now: Moment) -> Bool {
   }
 }
 
-fn visit(edit pot: Pot, edit state: State, now: Moment) {
+// Has the helper do all that's due for one pot.
+fn do_round(edit pot: Pot, edit state: State, now: Moment) {
   outlook = state.outlook(now)
   while pot.piece.stage is :wet | :ready_to_trim {
     job = state.plan(pot.piece, outlook).jobs.first_where(job => pot.needs_doing(job, now))
@@ -46,7 +47,7 @@ fn visit(edit pot: Pot, edit state: State, now: Moment) {
       }
       :trim => pot.piece.mark_trimmed()
       :wrap => pot.piece.cover(Air {}, now)
-      :unwrap => pot.piece.uncover(Air {}, now)
+      :unwrap => pot.piece.unwrap(Air {}, now)
     }
   }
 }
@@ -66,7 +67,7 @@ fn season(hours: Int, wrapping: Bool) -> List<Piece> {
 
     for edit pot in pots {
       if pot.piece.stage is :trimmed { continue }
-      if is_open and hour % 24 is 9 | 17 { visit(edit pot, edit state, now) }
+      if is_open and hour % 24 is 9 | 17 { do_round(edit pot, edit state, now) }
       pot.dried += if pot.piece.is_covered() { 6m } else { 1h }
     }
   }
@@ -119,7 +120,7 @@ fn term(hours: Int, has_visit: Bool, rounds: [Int]) -> Losses {
 
     for i in 0..pots.size {
       edit pot = pots[i]
-      if 1 <= day % 7 <= 5 and rounds.has(hour % 24) { visit(edit pot, edit state, now) }
+      if 1 <= day % 7 <= 5 and rounds.has(hour % 24) { do_round(edit pot, edit state, now) }
       pot.dried += if pot.piece.is_covered() { 6m } else { 1h }
     }
   }

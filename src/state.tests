@@ -379,7 +379,7 @@ test "unwrapping can change neither how much a piece has dried nor its stage" {
   slip = each(Slip.all)
   broken = broken_rule(studio_with_tight_bowl(is_trimmed: true), "ann", state => {
     _ = state.pieces.update("bowl", bowl => {
-      bowl.uncover(Air {}, if slip is :later_time { now + 1h } else { now })
+      bowl.unwrap(Air {}, if slip is :later_time { now + 1h } else { now })
     })
 
     if slip is :stage_too { state.report_bowl("ann", :fully_dry) }

@@ -47,7 +47,7 @@ fn mark_wrapped(member: Member, request: Request, id: Str) -> Response {
 fn mark_unwrapped(member: Member, request: Request, id: Str) -> Response {
   database.write(request, member.caller, (state, tx) => {
     change_and_show(edit state, tx, :unwrap, id, (piece, studio) => {
-      piece.uncover(studio.air, tx.now)
+      piece.unwrap(studio.air, tx.now)
     })
   })
 }
