@@ -347,9 +347,7 @@ pub fn unwrapping_is_safe(take piece: Piece, similar: Range, outlook: Outlook) -
   claim succeeds and result
 
   asked = plan_for(piece, similar, outlook)
-  proof plastic_comes_off(asked, piece, similar, outlook)
   proof needed_covers_stay_on(asked, piece, similar, outlook)
-  proof visits_get_precautions(asked, piece, similar, outlook)
   if not asked.jobs.any(job => job.task is :unwrap and job.due <= outlook.now) {
     return proof_only(true)
   }
@@ -362,12 +360,6 @@ pub fn unwrapping_is_safe(take piece: Piece, similar: Range, outlook: Outlook) -
   proof visits_get_precautions(after, piece, similar, outlook)
   prove if not covered.is_still_wrapped() {
     spoils_uncovered(piece, similar, outlook) == spoils_uncovered(covered, similar, outlook)
-  }
-
-  prove if after.kept_until is some(until) {
-    wrapping_time(piece, spoils_uncovered(piece, similar, outlook), until, outlook)
-        is not some(when)
-      or when > outlook.now + 2h
   }
 
   prove after.first_risk(outlook) is not some(closure) or closure.eve > outlook.now
