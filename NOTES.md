@@ -7,7 +7,7 @@
 4. A report narrows the estimate for that piece and similar ones, within the limits under "Learning". An estimate only widens when reports disagree with it. But a pot that has come back from being too dry never changes what's expected of other pots.
 5. Slow pieces never move the earliest past when a recent similar piece may have been ready. Within that limit, a studio whose clay really is slow learns to look later, after any run of reports.
 6. Two helpers never hold the same shelf at once, and only a manager can end someone else's hold early.
-7. Other members can't see or change my pieces. Helpers only trim them, cover them or change their own wrapping if I asked for that help.
+7. Other members can't see or change my pieces. Helpers only trim one, cover it or change its own wrapping if I asked for that help.
 8. If my piece is too dry to trim, only I can send it on to be fired as it is.
 9. No job falls due on a closed day of the coming year, and a wrapping job falls due before its closure.
 10. A piece under a cover has a job to unwrap it, which isn't due while a closure or a visit needs the cover, or within two hours of its wrapping time. A helper who wraps or unwraps it when asked isn't at once asked to undo that.
@@ -41,7 +41,7 @@ Pieces are *similar* if they have the same clay and the same band of thickness: 
   - No report moves it past the soonest that any *recent* piece may have been ready. Those are the last 20 similar ones that a helper found just right, too dry or fully dry. Each counts once, from the last time it was found so, even if it's since been fired or deleted.
   - One piece's reports never move it past one and a half times what it was before the first of them, whoever made that. The one exception is that it may go from one second for each millimeter to two, since it's kept in whole seconds.
 - A recent piece's soonest goes by all of its own reports for the step, including its owner's and later ones. A piece that was just right at its first look, after 20 hours, may have been ready from 10. One that was too dry or fully dry at its first look may have been ready at once.
-- A piece has *come back* once it has been too dry to trim and has left that stage, by a report or by being marked trimmed. From then on, starting with the report that brings it back, its reports count only for the piece itself. It keeps the place and the soonest that it had among the recent pieces, and what it had taught stays.
+- A piece has *come back* once it has been too dry to trim and has left that stage, by a report or by being marked trimmed. From then on, starting with the report that brings it back, its reports count only for the piece itself. It keeps the place and the soonest that it had among the recent pieces, and what it had taught stays, even if the too-dry report was a mistake.
 - Data that was saved before the two limits starts with no recent pieces. A piece in it that already has reports can't make the earliest later until its next step, but for the exception above.
 
 ## Closures
